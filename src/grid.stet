@@ -1,0 +1,105 @@
+// Lays a text out in rows and columns, as an editor with a fixed-width font shows it.
+import unicode
+import ./geometry { Place }
+
+const tab_width = 8
+
+// What a reader sees as one visible character, such as a letter with its accents.
+pub data Character { text: Str, place: Place, width: Int }
+
+// What one column holds. A wide character fills each of its columns.
+type Cell { symbol: Char, is_alphanumeric: Bool }
+
+const blank = Cell { symbol: ' ', is_alphanumeric: false }
+
+// Stands for a character of several code points, which is never part of a drawing.
+const compound_symbol: Char = '\u{fffd}'
+
+pub type Grid {
+  pub readonly characters: List<Character> = [],  // in reading order
+  rows: List<List<Cell>> = [],
+}
+
+pub type Unreadable = not_utf8(line: Int) | control_character(line: Int, code: Int)
+
+pub Unreadable is Shown {
+  fn text(self) -> LogLine {
+    match self {
+      :not_utf8(line) => "line {line} isn't UTF-8"
+      :control_character(line, code) =>
+        "line {line} has the unprintable character U+{code.hex(4).upper_ascii()}"
+    }
+  }
+}
+
+pub fn Grid.parse(source: [u8]) -> Grid {
+  var grid = Grid {}
+  for bytes in source.split('\n') {
+    line = bytes.utf8() else fail Unreadable.not_utf8(grid.rows.size + 1)
+    grid.add_row(line.trim_suffix("\r"))
+  }
+
+  grid
+}
+
+fn Grid.add_row(edit self, line: Str) {
+  from line
+
+  row = @rows.size
+  for symbol in line.chars {
+    if is_unprintable(symbol) { fail Unreadable.control_character(row + 1, Int(symbol)) }
+  }
+
+  var cells = List<Cell>()
+  for text in unicode.graphemes(line) {
+    if text == "\t" {
+      cells.grow_by(tab_width - cells.size % tab_width, blank)
+    } else if is_invisible(text) {
+      cells.grow_by(unicode.display_width(text), blank)
+    } else {
+      // An accent with no letter under it has no width, but it can be seen, so it needs a column.
+      width = max(unicode.display_width(text), 1)
+      @characters.push(Character { text, place: Place { column: cells.size, row }, width })
+      cells.grow_by(width, cell_for(text))
+    }
+  }
+
+  @rows.push(cells)
+}
+
+// These have no place in a grid, and XML forbids most of them.
+fn is_unprintable(symbol: Char) -> Bool {
+  symbol != '\t' and Int(symbol) is 0..=0x1f | 0x7f..=0x9f | 0xfffe | 0xffff
+}
+
+fn is_invisible(text: Str) -> Bool {
+  text.chars.all(symbol => symbol.is_space() or unicode.is_default_ignorable(symbol))
+}
+
+fn cell_for(text: Str) -> Cell {
+  first = text.chars.first() else panic("a grapheme is never empty")
+  Cell {
+    symbol: if text.size == first.utf8_size() { first } else { compound_symbol },
+    is_alphanumeric: text.chars.any(each => unicode.is_letter(each) or unicode.is_digit(each)),
+  }
+}
+
+// Everything outside the text is blank.
+fn Grid.cell(self, place: Place) -> Cell {
+  cells = @rows.get(place.row) else return blank
+  cells.get(place.column) else blank
+}
+
+pub fn Grid.symbol(self, place: Place) -> Char { @cell(place).symbol }
+pub fn Grid.is_blank(self, place: Place) -> Bool { @symbol(place) == ' ' }
+pub fn Grid.is_alphanumeric(self, place: Place) -> Bool { @cell(place).is_alphanumeric }
+
+// The number of columns up to the last visible character.
+pub fn Grid.width(self) -> Int {
+  @characters.map(character => character.place.column + character.width).max() else 0
+}
+
+// The number of rows up to the last visible character.
+pub fn Grid.height(self) -> Int {
+  if @characters.last() is some(character) { character.place.row + 1 } else { 0 }
+}
