@@ -1,0 +1,37 @@
+// Writes the picture as an SVG document.
+import markup
+import ./grid { Grid }
+import ./labels { Label }
+
+// Sizes are in pixels.
+const cell_width = 10
+const cell_height = 20
+const margin = 10
+const baseline = 15  // below the top of a cell
+
+pub fn render(grid: Grid) -> Text {
+  width = grid.width() * cell_width + 2 * margin
+  height = grid.height() * cell_height + 2 * margin
+  layers = [text_layer(labels.gather(grid.characters, _ => true))]
+  document: Html = """
+    <svg xmlns="http://www.w3.org/2000/svg" width="{width}" height="{height}" viewBox="{-margin} {-margin} {width} {height}" color="#1f2937">
+    <rect class="paper" x="{-margin}" y="{-margin}" width="{width}" height="{height}" fill="#fff"/>
+    {Html.join(layers)}</svg>\n
+    """
+
+  document.xml()
+}
+
+// At this size, most fixed-width fonts fill a cell exactly. `textLength` corrects the others.
+fn text_layer(phrases: [Label]) -> Html {
+  """
+    <g class="text" fill="currentColor" font-family="DejaVu Sans Mono, Menlo, Consolas, monospace" font-size="16.6">
+    {phrases.map(text_element)}</g>\n
+    """
+}
+
+fn text_element(label: Label) -> Html {
+  x = label.place.column * cell_width
+  y = label.place.row * cell_height + baseline
+  "<text x=\"{x}\" y=\"{y}\" textLength=\"{label.width * cell_width}\">{label.text}</text>\n"
+}
