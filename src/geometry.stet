@@ -1,4 +1,4 @@
-// Directions, and positions in the text. Columns grow to the right, and rows grow downward.
+// Directions, and positions in the text and in the drawing. Both grow to the right and downward.
 
 // These are in clockwise order.
 pub table Direction | dx: Int | dy: Int {
@@ -12,9 +12,52 @@ pub table Direction | dx: Int | dy: Int {
   north_east        | 1       | -1
 }
 
+// Turns clockwise by eighths of a circle, or counterclockwise if they're negative.
+pub fn Direction.turned(self, eighths: Int) -> Direction {
+  Direction.all[(Int(self) + eighths).floor_mod(8)]
+}
+
+pub fn Direction.opposite(self) -> Direction {
+  claim result.dx == -@dx and result.dy == -@dy
+
+  @turned(4)
+}
+
+// A set of directions.
+pub type Directions { bits: u8 = 0 }
+
+fn bit_for(direction: Direction) -> u8 { u8(1) << Int(direction) }
+
+pub fn Directions.of(directions: [Direction]) -> Directions {
+  var set = Directions {}
+  for direction in directions { set.add(direction) }
+  set
+}
+
+pub fn Directions.has(self, direction: Direction) -> Bool { (@bits & bit_for(direction)) != 0 }
+pub fn Directions.add(edit self, direction: Direction) { @bits |= bit_for(direction) }
+pub fn Directions.remove(edit self, direction: Direction) { @bits &= ~bit_for(direction) }
+pub fn Directions.count(self) -> Int { Direction.all.count(each => @has(each)) }
+pub fn Directions.list(self) -> List<Direction> { Direction.all.filter(each => @has(each)) }
+
 // A cell of the text, counted from 0. It may be outside the text.
 pub data Place { column: Int, row: Int }
 
 pub fn Place.step(self, direction: Direction, count: Int = 1) -> Place {
   Place { column: @column + direction.dx * count, row: @row + direction.dy * count }
+}
+
+// A position in the drawing, in half cells. So a cell's center has odd coordinates, and its corners
+// have even ones. Strokes only ever end at these points, which is why they meet exactly.
+pub data Point { x: Int, y: Int }
+
+pub fn Point.step(self, direction: Direction, count: Int = 1) -> Point {
+  Point { x: @x + direction.dx * count, y: @y + direction.dy * count }
+}
+
+pub fn Place.center(self) -> Point { Point { x: 2 * @column + 1, y: 2 * @row + 1 } }
+
+// Strokes that two neighboring cells draw toward each other end at exactly the same point.
+pub proof fn neighbors_meet(place: Place, direction: Direction) {
+  claim place.center().step(direction) == place.step(direction).center().step(direction.opposite())
 }

@@ -1,0 +1,18 @@
+import ./geometry { Direction, Point }
+import ./mesh { Mesh }
+import ./strokes { Stroke }
+
+// The range is small so that generated lines often cross and close.
+pub type Small = Int where 0 <= it <= 3
+
+// Each line is an x, a y, a heading and a number of steps.
+pub fn mesh_of(lines: [(Int, Int, Direction, Int)]) -> Mesh {
+  var drawn = Mesh()
+  for (x, y, heading, steps) in lines { drawn.draw(Point { x, y }, heading, steps) }
+  drawn
+}
+
+pub fn show(stroke: Stroke) -> Text {
+  points = stroke.vertices.map(point => "{point.x},{point.y}").join(" ")
+  if stroke.is_closed { "{points} closed" } else { points }
+}
