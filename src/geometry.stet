@@ -12,6 +12,10 @@ pub table Direction | dx: Int | dy: Int {
   north_east        | 1       | -1
 }
 
+pub const sides: [Direction; 2] = [:west, :east]
+
+pub fn Direction.is_diagonal(self) -> Bool { @dx != 0 and @dy != 0 }
+
 // Turns clockwise by eighths of a circle, or counterclockwise if they're negative.
 pub fn Direction.turned(self, eighths: Int) -> Direction {
   Direction.all[(Int(self) + eighths).floor_mod(8)]
@@ -34,6 +38,16 @@ pub fn Directions.of(directions: [Direction]) -> Directions {
   set
 }
 
+pub fn Directions.matching(is_member: fn(Direction) -> Bool) -> Directions {
+  var set = Directions {}
+  for direction in Direction.all {
+    if is_member(direction) { set.add(direction) }
+  }
+
+  set
+}
+
+pub fn Directions.is_empty(self) -> Bool { @bits == 0 }
 pub fn Directions.has(self, direction: Direction) -> Bool { (@bits & bit_for(direction)) != 0 }
 pub fn Directions.add(edit self, direction: Direction) { @bits |= bit_for(direction) }
 pub fn Directions.remove(edit self, direction: Direction) { @bits &= ~bit_for(direction) }

@@ -12,7 +12,11 @@ pub fn mesh_of(lines: [(Int, Int, Direction, Int)]) -> Mesh {
   drawn
 }
 
+// An open stroke is the same from either end, so it's shown from the left or the top.
 pub fn show(stroke: Stroke) -> Text {
-  points = stroke.vertices.map(point => "{point.x},{point.y}").join(" ")
+  forward = stroke.vertices.map(point => (point.x, point.y))
+  backward = forward.reversed()
+  ordered = if stroke.is_closed or forward <= backward { forward } else { backward }
+  points = ordered.map(((x, y)) => "{x},{y}").join(" ")
   if stroke.is_closed { "{points} closed" } else { points }
 }

@@ -1,6 +1,7 @@
 // The `strokes` command. This is the only module that reads or writes anything.
 import cli
 import io
+import ./drawing { Drawing }
 import ./grid { Grid }
 import ./svg
 
@@ -51,7 +52,7 @@ fn main() -> u8 {
   }
 
   grid = Grid.parse(source.bytes) catch e { return io.report(exit_not_text, "strokes: {e}") }
-  output = svg.render(grid)
+  output = svg.render(grid, Drawing.of(grid))
   io.save_or_print(out, add => add(output)) catch e {
     return io.report(exit_cannot_write, "strokes: {e}")
   }

@@ -1,7 +1,10 @@
 // Writes the picture as an SVG document.
 import markup
+import ./drawing { Drawing }
+import ./geometry { Point }
 import ./grid { Grid }
 import ./labels { Label }
+import ./strokes { Stroke }
 
 // Sizes are in pixels.
 const cell_width = 10
@@ -9,10 +12,13 @@ const cell_height = 20
 const margin = 10
 const baseline = 15  // below the top of a cell
 
-pub fn render(grid: Grid) -> Text {
+pub fn render(grid: Grid, drawing: Drawing) -> Text {
   width = grid.width() * cell_width + 2 * margin
   height = grid.height() * cell_height + 2 * margin
-  layers = [text_layer(labels.gather(grid.characters, _ => true))]
+  layers = [
+    stroke_layer(drawing),
+    text_layer(labels.gather(grid.characters, place => drawing.role(place) == :text)),
+  ]
   document: Html = """
     <svg xmlns="http://www.w3.org/2000/svg" width="{width}" height="{height}" viewBox="{-margin} {-margin} {width} {height}" color="#1f2937">
     <rect class="paper" x="{-margin}" y="{-margin}" width="{width}" height="{height}" fill="#fff"/>
@@ -21,6 +27,20 @@ pub fn render(grid: Grid) -> Text {
 
   document.xml()
 }
+
+fn stroke_layer(drawing: Drawing) -> Html {
+  """
+    <g class="strokes" fill="none" stroke="currentColor" stroke-width="2" stroke-linecap="round" stroke-linejoin="round">
+    {strokes.join(drawing.mesh).map(path_element)}</g>\n
+    """
+}
+
+fn path_element(stroke: Stroke) -> Html {
+  closing = if stroke.is_closed { " Z" } else { "" }
+  "<path d=\"M{stroke.vertices.map(pixel).join(" L")}{closing}\"/>\n"
+}
+
+fn pixel(point: Point) -> Text { "{point.x * cell_width / 2},{point.y * cell_height / 2}" }
 
 // At this size, most fixed-width fonts fill a cell exactly. `textLength` corrects the others.
 fn text_layer(phrases: [Label]) -> Html {

@@ -1,0 +1,97 @@
+// Decides which characters are drawing. It starts with all that the words around them allow, and
+// gives back to the text those that aren't connected to enough.
+import graph
+import ./geometry { Direction, Directions, Place }
+import ./glyphs { Glyph }
+import ./grid { Grid }
+import ./writing
+
+// A character that isn't in `glyphs` is text.
+pub type Figure { pub readonly glyphs: Map<Place, Glyph> }
+
+pub fn Figure.find(grid: Grid) -> Figure {
+  var figure = Figure { glyphs: Map() }
+  for character in grid.characters {
+    if writing.candidate(grid, character.place) is some(glyph) {
+      figure.glyphs[character.place] = glyph
+    }
+  }
+
+  figure.drop_loose_joints(grid)
+  figure.drop_fragments(grid)
+  figure
+}
+
+// The directions of the neighbors that a glyph draws a stroke to.
+pub fn Figure.links(self, place: Place) -> Directions {
+  glyph = @glyph(place)
+  Directions.matching(
+    direction => @glyphs.get(place.step(direction)) is some(other)
+      and glyph.links_to(direction, other)
+  )
+}
+
+pub fn Figure.glyph(self, place: Place) -> Glyph {
+  @glyphs.get(place) else panic("this place is part of the figure")
+}
+
+fn Figure.neighbors(self, place: Place) -> List<Place> {
+  @links(place).list().map(direction => place.step(direction))
+}
+
+// Dropping a joint can loosen its neighbors, so they're looked at again.
+fn Figure.drop_loose_joints(edit self, grid: Grid) {
+  var pending = @glyphs.keys()
+  while pending.pop() is some(place) {
+    if @glyphs.has(place) and @is_loose(grid, place) {
+      pending.extend(@neighbors(place))
+      _ = @glyphs.swap_remove(place)
+    }
+  }
+}
+
+fn Figure.is_loose(self, grid: Grid, place: Place) -> Bool {
+  // The last plus of `C++` may happen to be above a line.
+  needed = if writing.touches_word(grid, place) { 2 } else { 1 }
+  match @glyph(place) {
+    :dash | :bar => false
+    :junction => @links(place).count() < needed
+  }
+}
+
+fn Figure.drop_fragments(edit self, grid: Grid) {
+  var is_kept = Map<Place, Bool>()
+  for place, _ in @glyphs {
+    if is_kept.has(place) { continue }
+    group = graph.reachable([place], member => @neighbors(member)).keys()
+    is_drawing = @is_drawing(grid, group)
+    for member in group { is_kept[member] = is_drawing }
+  }
+
+  @glyphs.retain((place, _) => is_kept.get(place) == true)
+}
+
+// Whether a group of connected glyphs is more than an accident of punctuation.
+fn Figure.is_drawing(self, grid: Grid, group: [Place]) -> Bool {
+  if not group.any(place => @glyph(place).is_line()) { return false }
+  match group {
+    [only] => @connects_labels(grid, only)
+    [first, second] if first.row == second.row => {
+      left = if first.column < second.column { first } else { second }
+      is_short_line(grid.symbol(left), grid.symbol(left.step(:east)))
+        and not group.any(place => writing.touches_word(grid, place))
+    }
+    else => true
+  }
+}
+
+table is_short_line(left: Char, right: Char) -> Bool {
+  '-' | '-' => true
+  _   | _   => false
+}
+
+// A line of one character is drawn if it leads from a label in one row to a label in another.
+fn Figure.connects_labels(self, grid: Grid, place: Place) -> Bool {
+  not writing.is_in_sentence(grid, place)
+    and @glyph(place).ends().list().all(end => end.dy != 0 and not grid.is_blank(place.step(end)))
+}

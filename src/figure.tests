@@ -1,0 +1,50 @@
+// The rows, with a # in place of each character that's drawing.
+fn masked(rows: [Str]) -> List<Text> {
+  source = rows.join("\n")
+  grid = Grid.parse(source)
+  figure = Figure.find(grid)
+  var shown: List<Text> = List.filled(rows.size, "")
+  for character in grid.characters {
+    edit row = shown[character.place.row]
+    row = row.pad_end(character.place.column)
+    row.add(if figure.glyphs.has(character.place) { "#" } else { character.text })
+  }
+
+  shown
+}
+
+// Tries the text by itself, and in a box both with and without padding.
+fn expect_writing(text: Str) {
+  expect masked([text]) == [text]
+  for inside in ["{text}", " {text} "] {
+    border = "+{"-".repeat(inside.char_count())}+"
+    expect masked([border, "|{inside}|", border])[1] == "#{inside}#"
+  }
+}
+
+test "hyphens and signs in prose are writing" {
+  expect_writing(each("well-known", "é-ü", "2027-01-06", "a--b", "--verbose", "-5", "-.5", "pre-"))
+  expect_writing(each("a - b", "C++", "1+2", "a + b", "x = 1", "a == b", "x += 1", "x-=1"))
+}
+
+test "a hyphen between letters is writing even when lines point at it" {
+  expect masked([" |", " |", "a-b", " |", " |"]) == [" #", " #", "a-b", " #", " #"]
+  expect masked(["---a-b---"]) == ["###a-b###"]
+}
+
+test "lines may touch their labels" {
+  expect masked(["A---B"]) == ["A###B"]
+  expect masked(["|-- src"]) == ["### src"]
+  expect masked(["|a|b|", "|c|d|"]) == ["#a#b#", "#c#d#"]
+  expect masked(["+-Title-+", "|       |"]) == ["##Title##", "#       #"]
+}
+
+test "a single bar is drawn between two labels, but not in a sentence" {
+  expect masked(["A", "|", "B"]) == ["A", "#", "B"]
+  expect masked(["above", "a | b", "below"]) == ["above", "a | b", "below"]
+}
+
+test "a plus that's part of a word needs two lines" {
+  expect masked(["C++", "  |", "  |"]) == ["C++", "  #", "  #"]
+  expect masked(["  |", "10+", "  |"]) == ["  #", "10#", "  #"]
+}

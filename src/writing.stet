@@ -1,0 +1,95 @@
+// Tells punctuation from drawing by the words around it.
+import ./geometry { Direction, Place, sides }
+import ./glyphs { Glyph }
+import ./grid { Grid }
+
+// How much punctuation may stand between a character and the word that it's part of, as in
+// `file:///` or `f(x));`.
+const max_punctuation = 3
+
+// The shortest run of dashes that's a line even where it touches a word, as in `A---B`.
+const min_line_length = 3
+
+pub spec fn is_hyphen_in_word(grid: Grid, place: Place) -> Bool {
+  grid.symbol(place) == '-'
+    and grid.is_alphanumeric(place.step(:west))
+    and grid.is_alphanumeric(place.step(:east))
+}
+
+// The glyph that a character may be, or none if it's writing whatever it connects to.
+pub fn candidate(grid: Grid, place: Place) -> Glyph? {
+  claim if is_hyphen_in_word(grid, place) { result is none }
+
+  glyph = try glyphs.for_symbol(grid.symbol(place))
+  is_writing = match glyph {
+    :dash => is_inside_word(grid, place) or is_short_run_in_prose(grid, place)
+    :bar => false  // The walls of a table may touch its words.
+    :junction => is_inside_word(grid, place)
+  }
+
+  if is_writing { none } else { glyph }
+}
+
+fn is_inside_word(grid: Grid, place: Place) -> Bool {
+  grid.is_alphanumeric(place.step(:west)) and grid.is_alphanumeric(place.step(:east))
+}
+
+pub fn touches_word(grid: Grid, place: Place) -> Bool {
+  sides.any(side => touches_word_on(grid, place, side))
+}
+
+fn touches_word_on(grid: Grid, place: Place, side: Direction) -> Bool {
+  for distance in 1..=max_punctuation + 1 {
+    other = place.step(side, distance)
+    if grid.is_alphanumeric(other) { return true }
+    if separates_words(grid.symbol(other)) { return false }
+  }
+
+  false
+}
+
+fn separates_words(symbol: Char) -> Bool { symbol is ' ' | '-' | '=' | '|' }
+
+// Whether a word touches this side of the character, or is one space away.
+fn is_near_word_on(grid: Grid, place: Place, side: Direction) -> Bool {
+  next = place.step(side)
+  touches_word_on(grid, if grid.is_blank(next) { next } else { place }, side)
+}
+
+pub fn is_in_sentence(grid: Grid, place: Place) -> Bool {
+  touches_word(grid, place) or sides.all(side => is_near_word_on(grid, place, side))
+}
+
+// Finds the likes of `-5`, `--verbose` and `a - b`, but not `+-Title-+` or `A-->B`.
+fn is_short_run_in_prose(grid: Grid, place: Place) -> Bool {
+  first = end_of_run(grid, place, :west)
+  last = end_of_run(grid, place, :east)
+  length = last.column - first.column + 1
+  if length >= min_line_length { return false }
+  if is_anchored(grid, first, :west) or is_anchored(grid, last, :east) { return false }
+
+  if length == 1 and sides.all(side => grid.is_blank(place.step(side))) {
+    return sides.any(side => is_near_word_on(grid, place, side))
+  }
+
+  touches_word_on(grid, first, :west) or touches_word_on(grid, last, :east)
+}
+
+// This looks only as far as it takes to tell that a run is a line.
+fn end_of_run(grid: Grid, place: Place, side: Direction) -> Place {
+  var end = place
+  for _ in 1..min_line_length {
+    if grid.symbol(end.step(side)) == grid.symbol(place) { end = end.step(side) }
+  }
+
+  end
+}
+
+// Whether a short run ends at something that belongs to a drawing.
+fn is_anchored(grid: Grid, end: Place, side: Direction) -> Bool {
+  glyph = glyphs.for_symbol(grid.symbol(end.step(side))) else return false
+  match glyph {
+    :bar => false  // A table may hold `|-5|` or `|--verbose|`.
+    else => not touches_word_on(grid, end, side)
+  }
+}
