@@ -1,6 +1,6 @@
 // Draws each glyph of a figure, and records what it was drawn as.
 import ./figure { Figure }
-import ./geometry { Direction, Directions, Place }
+import ./geometry { Direction, Directions, Place, Point }
 import ./glyphs { Glyph }
 import ./grid { Grid }
 import ./mesh { Mesh }
@@ -10,9 +10,20 @@ pub table Role | code: Str {
   text         | "t"
   stroke       | "S"
   junction     | "J"
+  curve        | "C"
 }
 
-pub type Drawing { pub readonly mesh: Mesh = Mesh(), roles: Map<Place, Role> = Map() }
+// How far from a corner its curve starts, in pixels, if there's room.
+pub table Bend | radius: Int {
+  slight       | 4
+  full         | 10
+}
+
+pub type Drawing {
+  pub readonly mesh: Mesh = Mesh(),
+  bends: Map<Point, Bend> = Map(),
+  roles: Map<Place, Role> = Map(),
+}
 
 pub fn Drawing.of(grid: Grid) -> Drawing {
   figure = Figure.find(grid)
@@ -28,6 +39,18 @@ pub fn Drawing.of(grid: Grid) -> Drawing {
 // Whatever wasn't drawn is text, so no character can be left out.
 pub fn Drawing.role(self, place: Place) -> Role { @roles.get(place) else :text }
 
+pub fn Drawing.bend(self, point: Point) -> Bend? {
+  // Rounding never pulls a stroke away from a third one that meets it there.
+  claim if result is not none { @mesh.arms(point).count() == 2 }
+
+  if @mesh.arms(point).is_turn() { @bends.get(point) } else { none }
+}
+
+// Whether there's nothing at this point but a straight line.
+pub fn Drawing.only_passes_through(self, point: Point, heading: Direction) -> Bool {
+  @mesh.arms(point) == Directions.of([heading, heading.opposite()])
+}
+
 fn Drawing.draw(edit self, figure: Figure, place: Place) -> Role {
   glyph = figure.glyph(place)
   links = figure.links(place)
@@ -36,11 +59,16 @@ fn Drawing.draw(edit self, figure: Figure, place: Place) -> Role {
       @draw_arms(place, line_arms(glyph, links))
       :stroke
     }
-    :junction => {
-      @draw_arms(place, links)
-      :junction
-    }
+    :junction => @draw_joint(place, links, :slight)
+    :corner(_) => @draw_joint(place, links, :full)
   }
+}
+
+fn Drawing.draw_joint(edit self, place: Place, arms: Directions, bend: Bend) -> Role {
+  @draw_arms(place, arms)
+  if not arms.is_turn() { return :junction }
+  @bends[place.center()] = bend
+  :curve
 }
 
 // An arm runs from the center of a cell to its edge.

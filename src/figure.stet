@@ -53,9 +53,11 @@ fn Figure.drop_loose_joints(edit self, grid: Grid) {
 fn Figure.is_loose(self, grid: Grid, place: Place) -> Bool {
   // The last plus of `C++` may happen to be above a line.
   needed = if writing.touches_word(grid, place) { 2 } else { 1 }
+  links = @links(place)
   match @glyph(place) {
     :dash | :bar => false
-    :junction => @links(place).count() < needed
+    :junction => links.count() < needed
+    :corner(opening) => links.count() < 2 or not links.list().any(link => link.dy == opening.dy)
   }
 }
 

@@ -48,3 +48,13 @@ test "a plus that's part of a word needs two lines" {
   expect masked(["C++", "  |", "  |"]) == ["C++", "  #", "  #"]
   expect masked(["  |", "10+", "  |"]) == ["  #", "10#", "  #"]
 }
+
+test "periods, commas and quotes in prose are writing" {
+  expect_writing(each("end.", "a, b", "it's", "'-x'", "`ls`", "wait...", "3.14", ". . ."))
+  expect masked(["end.", "   |", "   |"]) == ["end.", "   #", "   #"]
+  expect masked(["--- ...", "...---"]) == ["### ...", "...###"]
+}
+
+test "they're corners where lines turn" {
+  expect masked([",--.", "|  |", "`--'"]) == ["####", "#  #", "####"]
+}

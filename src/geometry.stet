@@ -54,6 +54,11 @@ pub fn Directions.remove(edit self, direction: Direction) { @bits &= ~bit_for(di
 pub fn Directions.count(self) -> Int { Direction.all.count(each => @has(each)) }
 pub fn Directions.list(self) -> List<Direction> { Direction.all.filter(each => @has(each)) }
 
+// Whether these are two directions that don't make a straight line.
+pub fn Directions.is_turn(self) -> Bool {
+  @count() == 2 and not Direction.all.any(each => @has(each) and @has(each.opposite()))
+}
+
 // A cell of the text, counted from 0. It may be outside the text.
 pub data Place { column: Int, row: Int }
 
@@ -67,6 +72,12 @@ pub data Point { x: Int, y: Int }
 
 pub fn Point.step(self, direction: Direction, count: Int = 1) -> Point {
   Point { x: @x + direction.dx * count, y: @y + direction.dy * count }
+}
+
+pub fn Point.direction_to(self, other: Point) -> Direction {
+  dx = (other.x - @x).sign()
+  dy = (other.y - @y).sign()
+  Direction.all.first_where(each => each.dx == dx and each.dy == dy) else panic("the points differ")
 }
 
 pub fn Place.center(self) -> Point { Point { x: 2 * @column + 1, y: 2 * @row + 1 } }

@@ -1,13 +1,19 @@
 // What a character can be in a drawing, and which neighbors it connects to.
 import ./geometry { Direction, Directions }
 
-pub type Glyph = dash | bar | junction
+pub type Glyph =
+  | dash
+  | bar
+  | junction
+  | corner(opening: Direction)  // A period opens to the south, and an apostrophe to the north.
 
 pub table for_symbol(symbol: Char) -> Glyph? {
-  '-' or '=' => :dash
-  '|'        => :bar
-  '+'        => :junction
-  else       => none
+  '-' or '='  => :dash
+  '|'         => :bar
+  '+'         => :junction
+  '.' or ','  => :corner(:south)
+  '\'' or '`' => :corner(:north)
+  else        => none
 }
 
 // Where a line runs to, whatever is around it. The other glyphs are joints, which have no ends of
@@ -16,7 +22,7 @@ pub fn Glyph.ends(self) -> Directions {
   match self {
     :dash => Directions.of([:east, :west])
     :bar => Directions.of([:north, :south])
-    :junction => Directions.of([])
+    :junction | :corner(_) => Directions.of([])
   }
 }
 
@@ -28,7 +34,10 @@ pub fn Glyph.links_to(self, direction: Direction, other: Glyph) -> Bool {
     return @ends().has(direction) or other.ends().has(direction.opposite())
   }
 
-  not direction.is_diagonal()
+  match (self, other) {
+    (:corner(opening), :corner(facing)) => opening == direction and facing == direction.opposite()
+    else => not direction.is_diagonal()
+  }
 }
 
 // A stroke is never drawn toward a neighbor that doesn't draw one back.

@@ -1,14 +1,13 @@
 // Writes the picture as an SVG document.
 import markup
 import ./drawing { Drawing }
-import ./geometry { Point }
 import ./grid { Grid }
 import ./labels { Label }
+import ./outline
+import ./pixels { cell_height, cell_width }
 import ./strokes { Stroke }
 
 // Sizes are in pixels.
-const cell_width = 10
-const cell_height = 20
 const margin = 10
 const baseline = 15  // below the top of a cell
 
@@ -31,16 +30,13 @@ pub fn render(grid: Grid, drawing: Drawing) -> Text {
 fn stroke_layer(drawing: Drawing) -> Html {
   """
     <g class="strokes" fill="none" stroke="currentColor" stroke-width="2" stroke-linecap="round" stroke-linejoin="round">
-    {strokes.join(drawing.mesh).map(path_element)}</g>\n
+    {strokes.join(drawing.mesh).map(stroke => path_element(drawing, stroke))}</g>\n
     """
 }
 
-fn path_element(stroke: Stroke) -> Html {
-  closing = if stroke.is_closed { " Z" } else { "" }
-  "<path d=\"M{stroke.vertices.map(pixel).join(" L")}{closing}\"/>\n"
+fn path_element(drawing: Drawing, stroke: Stroke) -> Html {
+  "<path d=\"{outline.path_data(drawing, stroke)}\"/>\n"
 }
-
-fn pixel(point: Point) -> Text { "{point.x * cell_width / 2},{point.y * cell_height / 2}" }
 
 // At this size, most fixed-width fonts fill a cell exactly. `textLength` corrects the others.
 fn text_layer(phrases: [Label]) -> Html {

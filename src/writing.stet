@@ -24,7 +24,7 @@ pub fn candidate(grid: Grid, place: Place) -> Glyph? {
   is_writing = match glyph {
     :dash => is_inside_word(grid, place) or is_short_run_in_prose(grid, place)
     :bar => false  // The walls of a table may touch its words.
-    :junction => is_inside_word(grid, place)
+    :junction | :corner(_) => is_inside_word(grid, place)
   }
 
   if is_writing { none } else { glyph }
