@@ -52,11 +52,14 @@ pub fn Drawing.only_passes_through(self, point: Point, heading: Direction) -> Bo
 }
 
 fn Drawing.draw(edit self, figure: Figure, place: Place) -> Role {
-  glyph = figure.glyph(place)
   links = figure.links(place)
-  match glyph {
-    :dash | :bar => {
-      @draw_arms(place, line_arms(glyph, links))
+  match figure.glyph(place) {
+    :dash | :bar | :slash | :backslash => {
+      @draw_arms(place, line_arms(figure, place, links))
+      :stroke
+    }
+    :underscore => {
+      @draw_underscore(figure, place)
       :stroke
     }
     :junction => @draw_joint(place, links, :slight)
@@ -78,14 +81,33 @@ fn Drawing.draw_arms(edit self, place: Place, arms: Directions) {
   }
 }
 
-fn line_arms(glyph: Glyph, links: Directions) -> Directions {
-  Directions.matching(
-    arm => links.has(arm) or (glyph.ends().has(arm) and not overshoots(glyph, links, arm))
-  )
+// An underscore stretches along the floor as far as the ends of the lines that touch it.
+fn Drawing.draw_underscore(edit self, figure: Figure, place: Place) {
+  floor = place.center().step(:south)
+  var left = floor.x - 1, right = floor.x + 1
+  for direction in Direction.all {
+    other = figure.glyphs.get(place.step(direction)) else continue
+    end = other.touching_end(direction.opposite(), :underscore) else continue
+    x = place.step(direction).center().step(end).x
+    left = min(left, x)
+    right = max(right, x)
+  }
+
+  @mesh.draw(Point { x: left, y: floor.y }, :east, right - left)
 }
 
-// Whether an end that links to nothing would stick out past a turn. A bar is left whole, since it
-// may be a tick, as in `|---|`.
+fn line_arms(figure: Figure, place: Place, links: Directions) -> Directions {
+  glyph = figure.glyph(place)
+  Directions.matching(arm => {
+    if links.has(arm) { return true }
+    glyph.ends().has(arm)
+      and (not overshoots(glyph, links, arm) or figure.is_touched(place, arm, _ => true))
+  })
+}
+
+// Whether an end that links to nothing would stick out past a turn. A bar is left whole at a square
+// turn, since it may be a tick, as in `|---|`.
 fn overshoots(glyph: Glyph, links: Directions, end: Direction) -> Bool {
-  glyph is :dash and links.has(end.opposite()) and links.count() > 1
+  if glyph is not :bar and links.has(end.opposite()) { return links.count() > 1 }
+  [end.turned(-1), end.turned(1)].any(link => links.has(link) and not links.has(link.opposite()))
 }

@@ -10,9 +10,9 @@ test "a straight run is one segment, whatever it's made of" {
 }
 
 test "a box is one closed stroke" {
-  expect strokes_of(["+--+", "|ab|", "+--+"]) == ["1,1 7,1 7,5 1,5 closed"]
-  expect strokes_of(["----", "|  |", "----"]) == ["1,1 7,1 7,5 1,5 closed"]
-  expect strokes_of(["+-+", "+-+"]) == ["1,1 5,1 5,3 1,3 closed"]
+  expect strokes_of(["+--+", "|ab|", "+--+"]) == ["1,1 1,5 7,5 7,1 closed"]
+  expect strokes_of(["----", "|  |", "----"]) == ["1,1 1,5 7,5 7,1 closed"]
+  expect strokes_of(["+-+", "+-+"]) == ["1,1 1,3 5,3 5,1 closed"]
 }
 
 test "a line that runs into the side of another ends exactly on it" {
@@ -21,3 +21,24 @@ test "a line that runs into the side of another ends exactly on it" {
 }
 
 test "a gap isn't bridged" { expect strokes_of(["--- ---"]) == ["0,1 6,1", "8,1 14,1"] }
+
+test "a diagonal is one segment, and two meet at a corner of their cells" {
+  expect strokes_of([`\`, ` \`, `  \`]) == ["0,0 6,6"]
+  expect strokes_of([`/\`, `\/`]) == ["0,2 2,0 4,2 2,4 closed"]
+}
+
+test "a line bends to meet a diagonal, and nothing sticks out" {
+  expect strokes_of([" /---", "/"]) == ["0,4 3,1 10,1"]
+  expect strokes_of(["  ---", " /", "/"]) == ["0,6 5,1 10,1"]
+  expect strokes_of([" /", "/", "|"]) == ["1,6 1,3 4,0"]
+  expect strokes_of([" /", "|", "|"]) == ["1,6 1,3 4,0"]
+}
+
+test "underscores stretch to the lines that stand on them or hang from them" {
+  expect strokes_of([" __", "|__|"]) == ["1,2 1,4 7,4 7,2 closed"]
+  expect strokes_of([` /\`, `/__\`]) == ["0,4 4,0 8,4 closed"]
+}
+
+test "an apex doesn't run on into a line above it" {
+  expect strokes_of(["----", ` /\`, `/  \`]).sorted() == ["0,1 8,1", "0,6 4,2 8,6"]
+}

@@ -25,18 +25,45 @@ pub fn Figure.find(grid: Grid) -> Figure {
 // The directions of the neighbors that a glyph draws a stroke to.
 pub fn Figure.links(self, place: Place) -> Directions {
   glyph = @glyph(place)
-  Directions.matching(
-    direction => @glyphs.get(place.step(direction)) is some(other)
-      and glyph.links_to(direction, other)
-  )
+  Directions.matching(direction => {
+    other = @glyphs.get(place.step(direction)) else return false
+    if not glyph.links_to(direction, other) { return false }
+    glyph == other
+      or not (@is_apex(place, direction) or @is_apex(place.step(direction), direction.opposite()))
+  })
+}
+
+// The point of `/\` is finished, so it doesn't run on into whatever is above it.
+fn Figure.is_apex(self, place: Place, end: Direction) -> Bool {
+  end.is_diagonal() and @is_touched(place, end, other => other.is_diagonal())
+}
+
+// Whether an end of a line meets a neighbor of some kind at the edge of its cell.
+pub fn Figure.is_touched(self, place: Place, end: Direction, is_kind: fn(Glyph) -> Bool) -> Bool {
+  glyph = @glyph(place)
+  Direction.all.any(direction => {
+    other = @glyphs.get(place.step(direction)) else return false
+    is_kind(other) and glyph.touching_end(direction, other) == end
+  })
 }
 
 pub fn Figure.glyph(self, place: Place) -> Glyph {
   @glyphs.get(place) else panic("this place is part of the figure")
 }
 
+// The glyphs that this one links to or touches.
 fn Figure.neighbors(self, place: Place) -> List<Place> {
-  @links(place).list().map(direction => place.step(direction))
+  glyph = @glyph(place)
+  links = @links(place)
+  Direction.all.filter_map(direction => {
+    next = place.step(direction)
+    other = try @glyphs.get(next)
+    if links.has(direction) or glyph.touching_end(direction, other) is not none {
+      some(next)
+    } else {
+      none
+    }
+  })
 }
 
 // Dropping a joint can loosen its neighbors, so they're looked at again.
@@ -55,7 +82,7 @@ fn Figure.is_loose(self, grid: Grid, place: Place) -> Bool {
   needed = if writing.touches_word(grid, place) { 2 } else { 1 }
   links = @links(place)
   match @glyph(place) {
-    :dash | :bar => false
+    :dash | :bar | :slash | :backslash | :underscore => false
     :junction => links.count() < needed
     :corner(opening) => links.count() < 2 or not links.list().any(link => link.dy == opening.dy)
   }
@@ -89,6 +116,7 @@ fn Figure.is_drawing(self, grid: Grid, group: [Place]) -> Bool {
 
 table is_short_line(left: Char, right: Char) -> Bool {
   '-' | '-' => true
+  '_' | '_' => true
   _   | _   => false
 }
 

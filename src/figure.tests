@@ -58,3 +58,17 @@ test "periods, commas and quotes in prose are writing" {
 test "they're corners where lines turn" {
   expect masked([",--.", "|  |", "`--'"]) == ["####", "#  #", "####"]
 }
+
+test "slashes and underscores in prose are writing" {
+  expect_writing(each("and/or", "a / b", "src/", "/usr", "file:///x", `C:\tmp`, "../..", "+/-"))
+  expect_writing(each("// note", "/* note */", "snake_case", "__init__", "_private", "x, _ = f()"))
+}
+
+test "slashes are the branches of a tree" {
+  expect masked(["  A", ` / \`, "B   C"]) == ["  A", " # #", "B   C"]
+  expect masked(["   /", "no/", " /"]) == ["   #", "no#", " #"]
+}
+
+test "paths that happen to line up are still writing" {
+  expect masked(["docs/", "src/"]) == ["docs/", "src/"]
+}

@@ -1,15 +1,21 @@
 // What a character can be in a drawing, and which neighbors it connects to.
-import ./geometry { Direction, Directions }
+import ./geometry { Direction, Directions, Point }
 
 pub type Glyph =
   | dash
   | bar
+  | slash
+  | backslash
+  | underscore
   | junction
   | corner(opening: Direction)  // A period opens to the south, and an apostrophe to the north.
 
 pub table for_symbol(symbol: Char) -> Glyph? {
   '-' or '='  => :dash
   '|'         => :bar
+  '/'         => :slash
+  '\\'        => :backslash
+  '_'         => :underscore
   '+'         => :junction
   '.' or ','  => :corner(:south)
   '\'' or '`' => :corner(:north)
@@ -20,16 +26,47 @@ pub table for_symbol(symbol: Char) -> Glyph? {
 // their own, and take their shape from their neighbors.
 pub fn Glyph.ends(self) -> Directions {
   match self {
-    :dash => Directions.of([:east, :west])
+    :dash | :underscore => Directions.of([:east, :west])
     :bar => Directions.of([:north, :south])
+    :slash => Directions.of([:north_east, :south_west])
+    :backslash => Directions.of([:north_west, :south_east])
     :junction | :corner(_) => Directions.of([])
   }
 }
 
 pub fn Glyph.is_line(self) -> Bool { not @ends().is_empty() }
 
-// Whether a stroke runs between this glyph and the `other` one, which is next to it in `direction`.
+pub fn Glyph.is_diagonal(self) -> Bool { self is :slash | :backslash }
+
+// Some neighbors meet at the edge of their cells, with no stroke from one center to the other, as
+// in `/\`, `__` and `|_`. This returns the end of this glyph that meets `other` in that way.
+pub fn Glyph.touching_end(self, direction: Direction, other: Glyph) -> Direction? {
+  match (self, other) {
+    (:underscore, :underscore) => if direction.dy == 0 { direction } else { none }
+    (:underscore, _) => other.end_on_underscore(direction.opposite()).map(_ => direction)
+    (_, :underscore) => @end_on_underscore(direction)
+    (:slash, :backslash) | (:backslash, :slash) if not direction.is_diagonal() => if @ends()
+        .has(direction.turned(1)) {
+      direction.turned(1)
+    } else {
+      direction.turned(-1)
+    }
+    else => none
+  }
+}
+
+// An underscore lies on the floor of its cell, so it's level with the feet of the upright lines
+// beside it, and with the heads of those in the row below.
+fn Glyph.end_on_underscore(self, direction: Direction) -> Direction? {
+  if direction.dy > 0 { return none }
+  level = if direction.dy == 0 { 1 } else { -1 }
+  Direction.all.first_where(end => end.dy == level and @ends().has(end))
+}
+
+// Whether a stroke runs from the center of this glyph to that of `other`, which is next to it in
+// `direction`.
 pub fn Glyph.links_to(self, direction: Direction, other: Glyph) -> Bool {
+  if self is :underscore or other is :underscore { return false }
   if @is_line() or other.is_line() {
     return @ends().has(direction) or other.ends().has(direction.opposite())
   }

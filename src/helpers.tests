@@ -12,11 +12,16 @@ pub fn mesh_of(lines: [(Int, Int, Direction, Int)]) -> Mesh {
   drawn
 }
 
-// An open stroke is the same from either end, so it's shown from the left or the top.
+// A stroke is the same in either direction, and a closed one from any start. This picks the first
+// of those orders, by x and then by y.
 pub fn show(stroke: Stroke) -> Text {
-  forward = stroke.vertices.map(point => (point.x, point.y))
-  backward = forward.reversed()
-  ordered = if stroke.is_closed or forward <= backward { forward } else { backward }
-  points = ordered.map(((x, y)) => "{x},{y}").join(" ")
-  if stroke.is_closed { "{points} closed" } else { points }
+  points = stroke.vertices.map(point => (point.x, point.y))
+  var orders = List<List<(Int, Int)>>()
+  for start in 0..(if stroke.is_closed { points.size } else { 1 }) {
+    rotated = points[start..] + points[..start]
+    orders.extend([rotated, rotated.reversed()])
+  }
+
+  shown = orders.sorted()[0].map(((x, y)) => "{x},{y}").join(" ")
+  if stroke.is_closed { "{shown} closed" } else { shown }
 }

@@ -17,7 +17,7 @@ test "a junction doesn't split the line that passes through it" {
 
 test "a loop is closed, and starts at a corner" {
   expect joined([(1, 0, :east, 1), (2, 0, :south, 2), (2, 2, :north_west, 2), (0, 0, :east, 1)])
-    == ["2,0 2,2 0,0 closed"]
+    == ["0,0 2,0 2,2 closed"]
 }
 
 test "the segments are exactly the longest straight runs" (

@@ -22,8 +22,9 @@ pub fn candidate(grid: Grid, place: Place) -> Glyph? {
 
   glyph = try glyphs.for_symbol(grid.symbol(place))
   is_writing = match glyph {
-    :dash => is_inside_word(grid, place) or is_short_run_in_prose(grid, place)
+    :dash | :underscore => is_inside_word(grid, place) or is_short_run_in_prose(grid, place)
     :bar => false  // The walls of a table may touch its words.
+    :slash | :backslash => is_slash_in_prose(grid, place, glyph)
     :junction | :corner(_) => is_inside_word(grid, place)
   }
 
@@ -48,7 +49,7 @@ fn touches_word_on(grid: Grid, place: Place, side: Direction) -> Bool {
   false
 }
 
-fn separates_words(symbol: Char) -> Bool { symbol is ' ' | '-' | '=' | '|' }
+fn separates_words(symbol: Char) -> Bool { symbol is ' ' | '-' | '=' | '_' | '|' }
 
 // Whether a word touches this side of the character, or is one space away.
 fn is_near_word_on(grid: Grid, place: Place, side: Direction) -> Bool {
@@ -72,6 +73,10 @@ fn is_short_run_in_prose(grid: Grid, place: Place) -> Bool {
     return sides.any(side => is_near_word_on(grid, place, side))
   }
 
+  if length == 1 and sides.any(side => not separates_words(grid.symbol(place.step(side)))) {
+    return true
+  }
+
   touches_word_on(grid, first, :west) or touches_word_on(grid, last, :east)
 }
 
@@ -90,6 +95,21 @@ fn is_anchored(grid: Grid, end: Place, side: Direction) -> Bool {
   glyph = glyphs.for_symbol(grid.symbol(end.step(side))) else return false
   match glyph {
     :bar => false  // A table may hold `|-5|` or `|--verbose|`.
-    else => not touches_word_on(grid, end, side)
+    :slash | :backslash => not is_slash_in_prose(grid, end.step(side), glyph)
+    else => grid.symbol(end) != '_' and not touches_word_on(grid, end, side)
   }
+}
+
+// Finds the likes of `and/or`, `a / b`, `../` and `/*`, unless a longer diagonal runs through them.
+fn is_slash_in_prose(grid: Grid, place: Place, glyph: Glyph) -> Bool {
+  symbol = grid.symbol(place)
+  is_continued = glyph.ends()
+    .list()
+    .any(end => grid.symbol(place.step(end)) == symbol and not touches_word(grid, place.step(end)))
+  if is_continued { return false }
+
+  is_in_sentence(grid, place) or sides.any(side => {
+    beside = grid.symbol(place.step(side))
+    beside == symbol or not (separates_words(beside) or beside is '/' | '\\')
+  })
 }
