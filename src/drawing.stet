@@ -1,5 +1,5 @@
 // Draws each glyph of a figure, and records what it was drawn as.
-import ./figure { Figure }
+import ./figure { Figure, shafts }
 import ./geometry { Direction, Directions, Place, Point }
 import ./glyphs { Glyph }
 import ./grid { Grid }
@@ -11,6 +11,8 @@ pub table Role | code: Str {
   stroke       | "S"
   junction     | "J"
   curve        | "C"
+  arrowhead    | "A"
+  dot          | "D"
 }
 
 // How far from a corner its curve starts, in pixels, if there's room.
@@ -19,8 +21,15 @@ pub table Bend | radius: Int {
   full         | 10
 }
 
+// `center` is that of the arrowhead's cell, and `shafts` are the strokes that lead into it.
+pub data Arrowhead { tip: Point, heading: Direction, center: Point, shafts: List<Direction> }
+
+pub data Dot { center: Point, is_hollow: Bool }
+
 pub type Drawing {
   pub readonly mesh: Mesh = Mesh(),
+  pub readonly arrowheads: List<Arrowhead> = [],
+  pub readonly dots: List<Dot> = [],
   bends: Map<Point, Bend> = Map(),
   roles: Map<Place, Role> = Map(),
 }
@@ -64,6 +73,12 @@ fn Drawing.draw(edit self, figure: Figure, place: Place) -> Role {
     }
     :junction => @draw_joint(place, links, :slight)
     :corner(_) => @draw_joint(place, links, :full)
+    :arrowhead(front) => @draw_arrowhead(figure, place, front)
+    :dot | :ring => {
+      @draw_arms(place, links)
+      @dots.push(Dot { center: place.center(), is_hollow: figure.glyph(place) is :ring })
+      :dot
+    }
   }
 }
 
@@ -72,6 +87,33 @@ fn Drawing.draw_joint(edit self, place: Place, arms: Directions, bend: Bend) -> 
   if not arms.is_turn() { return :junction }
   @bends[place.center()] = bend
   :curve
+}
+
+fn Drawing.draw_arrowhead(edit self, figure: Figure, place: Place, front: Direction) -> Role {
+  links = figure.links(place)
+  behind = shafts(front, links)
+
+  // Between two diagonals, it's the point of a diamond.
+  if behind.size == 2 and not links.has(front.opposite()) {
+    return @draw_joint(place, links, :slight)
+  }
+
+  heading = if behind is [only] and not links.has(front) { only.opposite() } else { front }
+  center = place.center()
+  tip = center.step(heading, steps_to_tip(figure, place, front))
+  @draw_arms(place, links)
+  @arrowheads.push(Arrowhead { tip, heading, center, shafts: behind })
+  :arrowhead
+}
+
+// The tip touches the line that the arrow points at. With no such line, it's at the cell's edge.
+fn steps_to_tip(figure: Figure, place: Place, front: Direction) -> Int {
+  links = figure.links(place)
+  if links.has(front.turned(2)) or links.has(front.turned(-2)) { return 0 }
+  if not links.has(front) { return 1 }
+  target = figure.glyph(place.step(front))
+  is_across = target.is_line() and not target.ends().has(front.opposite())
+  if is_across or target is :junction { 2 } else { 1 }
 }
 
 // An arm runs from the center of a cell to its edge.

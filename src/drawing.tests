@@ -42,3 +42,29 @@ test "underscores stretch to the lines that stand on them or hang from them" {
 test "an apex doesn't run on into a line above it" {
   expect strokes_of(["----", ` /\`, `/  \`]).sorted() == ["0,1 8,1", "0,6 4,2 8,6"]
 }
+
+fn arrowheads_of(rows: [Str]) -> List<Text> {
+  drawing_of(rows).arrowheads.map(each => "{each.heading.name} to {each.tip.x},{each.tip.y}")
+}
+
+test "an arrowhead points along its shaft" {
+  expect arrowheads_of(["<->"]) == ["west to 0,1", "east to 6,1"]
+  expect arrowheads_of(["^", "|", "v"]) == ["north to 1,0", "south to 1,6"]
+  expect arrowheads_of([`\`, " v"]) == ["south_east to 4,4"]
+}
+
+test "an arrow touches the line that it points at" {
+  expect arrowheads_of(["-->|"]) == ["east to 7,1"]
+  expect strokes_of(["-->|"]).sorted() == ["0,1 7,1", "7,0 7,2"]
+  expect arrowheads_of(["   |", "---v---"]) == ["south to 7,3"]
+}
+
+test "an arrowhead doesn't break the line that it's on" {
+  expect strokes_of(["-->--"]) == ["0,1 10,1"]
+}
+
+test "the points of a diamond aren't arrowheads" {
+  diamond = ["  ^", ` / \`, "<   >", ` \ /`, "  v"]
+  expect arrowheads_of(diamond).is_empty()
+  expect strokes_of(diamond) == ["1,5 5,1 9,5 5,9 closed"]
+}

@@ -79,13 +79,19 @@ fn Figure.drop_loose_joints(edit self, grid: Grid) {
 
 fn Figure.is_loose(self, grid: Grid, place: Place) -> Bool {
   // The last plus of `C++` may happen to be above a line.
-  needed = if writing.touches_word(grid, place) { 2 } else { 1 }
+  needed = if writing.is_in_sentence(grid, place) { 2 } else { 1 }
   links = @links(place)
   match @glyph(place) {
     :dash | :bar | :slash | :backslash | :underscore => false
-    :junction => links.count() < needed
+    :junction | :dot | :ring => links.count() < needed
+    :arrowhead(front) => shafts(front, links).is_empty()
     :corner(opening) => links.count() < 2 or not links.list().any(link => link.dy == opening.dy)
   }
+}
+
+// The links that come into an arrowhead from behind.
+pub fn shafts(front: Direction, links: Directions) -> List<Direction> {
+  links.list().filter(link => front.eighths_to(link) > 2)
 }
 
 fn Figure.drop_fragments(edit self, grid: Grid) {
@@ -117,6 +123,8 @@ fn Figure.is_drawing(self, grid: Grid, group: [Place]) -> Bool {
 table is_short_line(left: Char, right: Char) -> Bool {
   '-' | '-' => true
   '_' | '_' => true
+  '-' | '>' => true
+  '<' | '-' => true
   _   | _   => false
 }
 

@@ -72,3 +72,24 @@ test "slashes are the branches of a tree" {
 test "paths that happen to line up are still writing" {
   expect masked(["docs/", "src/"]) == ["docs/", "src/"]
 }
+
+test "a v is an arrowhead only by itself, at the end of a line" {
+  expect masked(["|", "v"]) == ["#", "#"]
+  expect masked([" |", " |", "over"]) == [" #", " #", "over"]
+  expect masked(["|", "|", "v2"]) == ["#", "#", "v2"]
+  expect masked(["v", "|", "|"]) == ["v", "#", "#"]
+  expect_writing(each("v", "u v w", "-v"))
+}
+
+test "operators and options are writing" {
+  expect_writing(each("a > b", "a <= b", "x => y", "List<T>", "ptr->next", "x^2", "<br/>", ">>>"))
+  expect_writing(each("<>", "a * b", "*bold*", "-o", "o-o", "a-o"))
+}
+
+test "arrows and graphs are drawn" {
+  expect masked(["A-->B", "", "a -> b", "", "o--o--*"]) == ["A###B", "", "a ## b", "", "#######"]
+}
+
+test "a list's bullets don't join up" {
+  expect masked(["* a", "* b", "+ c", "+ d", "- e"]) == ["* a", "* b", "+ c", "+ d", "- e"]
+}

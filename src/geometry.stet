@@ -27,6 +27,12 @@ pub fn Direction.opposite(self) -> Direction {
   @turned(4)
 }
 
+// The angle between two directions, in eighths of a circle, from 0 to 4.
+pub fn Direction.eighths_to(self, other: Direction) -> Int {
+  clockwise = (Int(other) - Int(self)).floor_mod(8)
+  min(clockwise, 8 - clockwise)
+}
+
 // A set of directions.
 pub type Directions { bits: u8 = 0 }
 

@@ -9,6 +9,9 @@ pub type Glyph =
   | underscore
   | junction
   | corner(opening: Direction)  // A period opens to the south, and an apostrophe to the north.
+  | arrowhead(front: Direction)
+  | dot
+  | ring
 
 pub table for_symbol(symbol: Char) -> Glyph? {
   '-' or '='  => :dash
@@ -19,6 +22,12 @@ pub table for_symbol(symbol: Char) -> Glyph? {
   '+'         => :junction
   '.' or ','  => :corner(:south)
   '\'' or '`' => :corner(:north)
+  '>'         => :arrowhead(:east)
+  '<'         => :arrowhead(:west)
+  '^'         => :arrowhead(:north)
+  'v' or 'V'  => :arrowhead(:south)
+  '*'         => :dot
+  'o'         => :ring
   else        => none
 }
 
@@ -30,12 +39,13 @@ pub fn Glyph.ends(self) -> Directions {
     :bar => Directions.of([:north, :south])
     :slash => Directions.of([:north_east, :south_west])
     :backslash => Directions.of([:north_west, :south_east])
-    :junction | :corner(_) => Directions.of([])
+    :junction | :corner(_) | :arrowhead(_) | :dot | :ring => Directions.of([])
   }
 }
 
 pub fn Glyph.is_line(self) -> Bool { not @ends().is_empty() }
 
+pub fn Glyph.is_round(self) -> Bool { self is :dot | :ring }
 pub fn Glyph.is_diagonal(self) -> Bool { self is :slash | :backslash }
 
 // Some neighbors meet at the edge of their cells, with no stroke from one center to the other, as
@@ -67,13 +77,28 @@ fn Glyph.end_on_underscore(self, direction: Direction) -> Direction? {
 // `direction`.
 pub fn Glyph.links_to(self, direction: Direction, other: Glyph) -> Bool {
   if self is :underscore or other is :underscore { return false }
-  if @is_line() or other.is_line() {
-    return @ends().has(direction) or other.ends().has(direction.opposite())
-  }
+  back = direction.opposite()
+  if @refuses(direction, other) or other.refuses(back, self) { return false }
+  if @is_line() or other.is_line() { return @reaches(direction) or other.reaches(back) }
 
   match (self, other) {
-    (:corner(opening), :corner(facing)) => opening == direction and facing == direction.opposite()
-    else => not direction.is_diagonal()
+    (:corner(opening), :corner(facing)) => opening == direction and facing == back
+    (:arrowhead(_), :arrowhead(_)) => self == other
+    else => not direction.is_diagonal() and not (@is_round() and other.is_round())
+  }
+}
+
+fn Glyph.reaches(self, direction: Direction) -> Bool {
+  @ends().has(direction) or self == :arrowhead(direction)
+}
+
+// Nothing joins an arrowhead beside its tip, and only a line may cross it.
+fn Glyph.refuses(self, direction: Direction, other: Glyph) -> Bool {
+  :arrowhead(front) = self else return false
+  match front.eighths_to(direction) {
+    1 => true
+    2 => not other.is_line()
+    else => false
   }
 }
 

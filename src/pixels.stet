@@ -26,3 +26,11 @@ pub fn Pixel.moved(self, heading: Direction, length: Int) -> Pixel {
   down = if heading.is_diagonal() { across * cell_height / cell_width } else { length }
   Pixel { x: @x + heading.dx * across, y: @y + heading.dy * down }
 }
+
+// The angle clockwise from east, to the nearest degree. Cells aren't square, so diagonals are
+// steep.
+pub fn degrees(heading: Direction) -> F64 {
+  F64(heading.dy * cell_height).atan2(F64(heading.dx * cell_width)).to_degrees().round()
+}
+
+expect [degrees(:east), degrees(:south_east), degrees(:north)] == [0.0, 63.0, -90.0]

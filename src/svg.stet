@@ -1,10 +1,10 @@
 // Writes the picture as an SVG document.
 import markup
-import ./drawing { Drawing }
+import ./drawing { Arrowhead, Dot, Drawing }
 import ./grid { Grid }
 import ./labels { Label }
 import ./outline
-import ./pixels { cell_height, cell_width }
+import ./pixels { Pixel, cell_height, cell_width }
 import ./strokes { Stroke }
 
 // Sizes are in pixels.
@@ -16,6 +16,7 @@ pub fn render(grid: Grid, drawing: Drawing) -> Text {
   height = grid.height() * cell_height + 2 * margin
   layers = [
     stroke_layer(drawing),
+    mark_layer(drawing),
     text_layer(labels.gather(grid.characters, place => drawing.role(place) == :text)),
   ]
   document: Html = """
@@ -36,6 +37,27 @@ fn stroke_layer(drawing: Drawing) -> Html {
 
 fn path_element(drawing: Drawing, stroke: Stroke) -> Html {
   "<path d=\"{outline.path_data(drawing, stroke)}\"/>\n"
+}
+
+fn mark_layer(drawing: Drawing) -> Html {
+  """
+    <g class="marks" fill="currentColor" stroke="currentColor" stroke-width="2" stroke-linejoin="round">
+    {drawing.arrowheads.map(arrowhead_element)}{drawing.dots.map(dot_element)}</g>\n
+    """
+}
+
+fn arrowhead_element(arrowhead: Arrowhead) -> Html {
+  transform = "translate({Pixel.at(arrowhead.tip)}) rotate({pixels.degrees(arrowhead.heading)})"
+  "<polygon points=\"0,0 -8,-3.5 -8,3.5\" transform=\"{transform}\"/>\n"
+}
+
+fn dot_element(dot: Dot) -> Html {
+  center = Pixel.at(dot.center)
+  if dot.is_hollow {
+    "<circle class=\"hollow\" cx=\"{center.x}\" cy=\"{center.y}\" r=\"4\" fill=\"#fff\"/>\n"
+  } else {
+    "<circle cx=\"{center.x}\" cy=\"{center.y}\" r=\"3\"/>\n"
+  }
 }
 
 // At this size, most fixed-width fonts fill a cell exactly. `textLength` corrects the others.

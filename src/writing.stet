@@ -25,7 +25,11 @@ pub fn candidate(grid: Grid, place: Place) -> Glyph? {
     :dash | :underscore => is_inside_word(grid, place) or is_short_run_in_prose(grid, place)
     :bar => false  // The walls of a table may touch its words.
     :slash | :backslash => is_slash_in_prose(grid, place, glyph)
-    :junction | :corner(_) => is_inside_word(grid, place)
+    :junction | :corner(_) | :arrowhead(_) | :dot | :ring => if grid.is_alphanumeric(place) {
+      touches_word(grid, place)
+    } else {
+      is_inside_word(grid, place)
+    }
   }
 
   if is_writing { none } else { glyph }
@@ -95,6 +99,9 @@ fn is_anchored(grid: Grid, end: Place, side: Direction) -> Bool {
   glyph = glyphs.for_symbol(grid.symbol(end.step(side))) else return false
   match glyph {
     :bar => false  // A table may hold `|-5|` or `|--verbose|`.
+    :ring =>       // `o--o` is a graph, but `-o` is an option.
+      grid.symbol(end.step(side, -1)) == '-' and not touches_word(grid, end.step(side))
+    :arrowhead(front) => front == side and grid.symbol(end) != '_'
     :slash | :backslash => not is_slash_in_prose(grid, end.step(side), glyph)
     else => grid.symbol(end) != '_' and not touches_word_on(grid, end, side)
   }
