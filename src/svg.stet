@@ -5,6 +5,7 @@ import ./grid { Grid }
 import ./labels { Label }
 import ./outline
 import ./pixels { Pixel, cell_height, cell_width }
+import ./shapes
 import ./strokes { Stroke }
 
 // Sizes are in pixels.
@@ -15,6 +16,7 @@ pub fn render(grid: Grid, drawing: Drawing) -> Text {
   width = grid.width() * cell_width + 2 * margin
   height = grid.height() * cell_height + 2 * margin
   layers = [
+    shape_layer(drawing),
     stroke_layer(drawing),
     mark_layer(drawing),
     text_layer(labels.gather(grid.characters, place => drawing.role(place) == :text)),
@@ -26,6 +28,14 @@ pub fn render(grid: Grid, drawing: Drawing) -> Text {
     """
 
   document.xml()
+}
+
+// The shade is translucent, so that a shape inside another is darker.
+fn shape_layer(drawing: Drawing) -> Html {
+  """
+    <g class="shapes" fill="#93b8ee" fill-opacity="0.25">
+    {shapes.find(drawing).map(shape => path_element(drawing, shape))}</g>\n
+    """
 }
 
 fn stroke_layer(drawing: Drawing) -> Html {
