@@ -1,7 +1,7 @@
 // Draws each glyph of a figure, and records what it was drawn as.
 import ./figure { Figure, shafts }
 import ./geometry { Direction, Directions, Place, Point }
-import ./glyphs { Glyph }
+import ./glyphs { Bend, Glyph }
 import ./grid { Grid }
 import ./mesh { Mesh }
 
@@ -13,12 +13,6 @@ pub table Role | code: Str {
   curve        | "C"
   arrowhead    | "A"
   dot          | "D"
-}
-
-// How far from a corner its curve starts, in pixels, if there's room.
-pub table Bend | radius: Int {
-  slight       | 4
-  full         | 10
 }
 
 // `center` is that of the arrowhead's cell, and `shafts` are the strokes that lead into it.
@@ -73,6 +67,8 @@ fn Drawing.draw(edit self, figure: Figure, place: Place) -> Role {
     }
     :junction => @draw_joint(place, links, :slight)
     :corner(_) => @draw_joint(place, links, :full)
+    :piece(ends) => @draw_joint(place, links.union(ends), :slight)
+    :elbow(ends, bend) => @draw_joint(place, links.union(ends), bend)
     :arrowhead(front) => @draw_arrowhead(figure, place, front)
     :dot | :ring => {
       @draw_arms(place, links)

@@ -68,3 +68,11 @@ test "the points of a diamond aren't arrowheads" {
   expect arrowheads_of(diamond).is_empty()
   expect strokes_of(diamond) == ["1,5 5,1 9,5 5,9 closed"]
 }
+
+test "box-drawing characters are drawn like their ASCII twins" {
+  plain = strokes_of(["+-+-+", "| | |", "+-+-+", "+-+-+"])
+  expect strokes_of(["┌─┬─┐", "│ │ │", "├─┼─┤", "└─┴─┘"]) == plain
+  expect strokes_of(["╔═╦═╗", "║ ║ ║", "╠═╬═╣", "╚═╩═╝"]) == plain
+  expect strokes_of(["╭-┳━╮", "| ┃ │", "┣━+━┫", "╰─┻─╯"]) == plain
+  expect arrowheads_of(["◄─►"]) == arrowheads_of(["<->"])
+}

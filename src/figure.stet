@@ -2,7 +2,7 @@
 // gives back to the text those that aren't connected to enough.
 import graph
 import ./geometry { Direction, Directions, Place }
-import ./glyphs { Glyph }
+import ./glyphs { Glyph, is_box_drawing }
 import ./grid { Grid }
 import ./writing
 
@@ -82,7 +82,7 @@ fn Figure.is_loose(self, grid: Grid, place: Place) -> Bool {
   needed = if writing.is_in_sentence(grid, place) { 2 } else { 1 }
   links = @links(place)
   match @glyph(place) {
-    :dash | :bar | :slash | :backslash | :underscore => false
+    :dash | :bar | :slash | :backslash | :underscore | :piece(_) | :elbow(_, _) => false
     :junction | :dot | :ring => links.count() < needed
     :arrowhead(front) => shafts(front, links).is_empty()
     :corner(opening) => links.count() < 2 or not links.list().any(link => link.dy == opening.dy)
@@ -108,6 +108,7 @@ fn Figure.drop_fragments(edit self, grid: Grid) {
 
 // Whether a group of connected glyphs is more than an accident of punctuation.
 fn Figure.is_drawing(self, grid: Grid, group: [Place]) -> Bool {
+  if group.any(place => is_box_drawing(grid.symbol(place))) { return true }
   if not group.any(place => @glyph(place).is_line()) { return false }
   match group {
     [only] => @connects_labels(grid, only)

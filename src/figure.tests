@@ -93,3 +93,7 @@ test "arrows and graphs are drawn" {
 test "a list's bullets don't join up" {
   expect masked(["* a", "* b", "+ c", "+ d", "- e"]) == ["* a", "* b", "+ c", "+ d", "- e"]
 }
+
+test "a box-drawing character is drawn even between letters" {
+  expect masked(["a─b│c"]) == ["a#b#c"]
+}

@@ -57,6 +57,11 @@ pub fn Directions.is_empty(self) -> Bool { @bits == 0 }
 pub fn Directions.has(self, direction: Direction) -> Bool { (@bits & bit_for(direction)) != 0 }
 pub fn Directions.add(edit self, direction: Direction) { @bits |= bit_for(direction) }
 pub fn Directions.remove(edit self, direction: Direction) { @bits &= ~bit_for(direction) }
+
+pub fn Directions.union(self, other: Directions) -> Directions {
+  Directions { bits: @bits | other.bits }
+}
+
 pub fn Directions.count(self) -> Int { Direction.all.count(each => @has(each)) }
 pub fn Directions.list(self) -> List<Direction> { Direction.all.filter(each => @has(each)) }
 

@@ -1,6 +1,12 @@
 // What a character can be in a drawing, and which neighbors it connects to.
 import ./geometry { Direction, Directions, Point }
 
+// How far from a corner its curve starts, in pixels, if there's room.
+pub table Bend | radius: Int {
+  slight       | 4
+  full         | 10
+}
+
 pub type Glyph =
   | dash
   | bar
@@ -12,23 +18,59 @@ pub type Glyph =
   | arrowhead(front: Direction)
   | dot
   | ring
+  | piece(ends: Directions)              // a corner or a junction with a fixed shape, such as ┬
+  | elbow(ends: Directions, bend: Bend)  // a curve with a fixed shape, such as ╭
 
-pub table for_symbol(symbol: Char) -> Glyph? {
-  '-' or '='  => :dash
-  '|'         => :bar
-  '/'         => :slash
-  '\\'        => :backslash
-  '_'         => :underscore
-  '+'         => :junction
-  '.' or ','  => :corner(:south)
-  '\'' or '`' => :corner(:north)
-  '>'         => :arrowhead(:east)
-  '<'         => :arrowhead(:west)
-  '^'         => :arrowhead(:north)
-  'v' or 'V'  => :arrowhead(:south)
-  '*'         => :dot
-  'o'         => :ring
-  else        => none
+pub fn for_symbol(symbol: Char) -> Glyph? { for_ordinary(symbol) else for_box_drawing(symbol) }
+
+// These characters are used in writing too.
+table for_ordinary(symbol: Char) -> Glyph? {
+  '-' or '='        => :dash
+  '|'               => :bar
+  '/'               => :slash
+  '\\'              => :backslash
+  '_'               => :underscore
+  '+'               => :junction
+  '.' or ','        => :corner(:south)
+  '\'' or '`'       => :corner(:north)
+  '>' or '►' or '▶' => :arrowhead(:east)
+  '<' or '◄' or '◀' => :arrowhead(:west)
+  '^' or '▲'        => :arrowhead(:north)
+  'v' or 'V' or '▼' => :arrowhead(:south)
+  '*'               => :dot
+  'o'               => :ring
+  else              => none
+}
+
+pub fn is_box_drawing(symbol: Char) -> Bool { for_box_drawing(symbol) is not none }
+
+// These are only ever drawing.
+table for_box_drawing(symbol: Char) -> Glyph? {
+  '─' or '━' or '═'               => :dash
+  '│' or '┃' or '║'               => :bar
+  '\u{2571}'                      => :slash
+  '\u{2572}'                      => :backslash
+  '┌' or '┏' or '╔' or '╒' or '╓' => piece([:east, :south])
+  '┐' or '┓' or '╗' or '╕' or '╖' => piece([:west, :south])
+  '└' or '┗' or '╚' or '╘' or '╙' => piece([:east, :north])
+  '┘' or '┛' or '╝' or '╛' or '╜' => piece([:west, :north])
+  '├' or '┣' or '╠' or '╞' or '╟' => piece([:north, :south, :east])
+  '┤' or '┫' or '╣' or '╡' or '╢' => piece([:north, :south, :west])
+  '┬' or '┳' or '╦' or '╤' or '╥' => piece([:west, :east, :south])
+  '┴' or '┻' or '╩' or '╧' or '╨' => piece([:west, :east, :north])
+  '┼' or '╋' or '╬' or '╪' or '╫' => piece([:west, :east, :north, :south])
+  '\u{2573}'                      => piece([:north_west, :north_east, :south_west, :south_east])
+  '╭'                             => elbow(:east, :south)
+  '╮'                             => elbow(:west, :south)
+  '╰'                             => elbow(:east, :north)
+  '╯'                             => elbow(:west, :north)
+  else                            => none
+}
+
+fn piece(ends: [Direction]) -> Glyph { :piece(Directions.of(ends)) }
+
+pub fn elbow(side: Direction, opening: Direction, bend: Bend = :full) -> Glyph {
+  :elbow(Directions.of([side, opening]), bend)
 }
 
 // Where a line runs to, whatever is around it. The other glyphs are joints, which have no ends of
@@ -39,6 +81,7 @@ pub fn Glyph.ends(self) -> Directions {
     :bar => Directions.of([:north, :south])
     :slash => Directions.of([:north_east, :south_west])
     :backslash => Directions.of([:north_west, :south_east])
+    :piece(ends) | :elbow(ends, _) => ends
     :junction | :corner(_) | :arrowhead(_) | :dot | :ring => Directions.of([])
   }
 }

@@ -1,6 +1,6 @@
 // Tells punctuation from drawing by the words around it.
 import ./geometry { Direction, Place, sides }
-import ./glyphs { Glyph }
+import ./glyphs { Glyph, is_box_drawing }
 import ./grid { Grid }
 
 // How much punctuation may stand between a character and the word that it's part of, as in
@@ -21,9 +21,11 @@ pub fn candidate(grid: Grid, place: Place) -> Glyph? {
   claim if is_hyphen_in_word(grid, place) { result is none }
 
   glyph = try glyphs.for_symbol(grid.symbol(place))
+  if is_box_drawing(grid.symbol(place)) { return glyph }
   is_writing = match glyph {
     :dash | :underscore => is_inside_word(grid, place) or is_short_run_in_prose(grid, place)
     :bar => false  // The walls of a table may touch its words.
+    :piece(_) | :elbow(_, _) => false
     :slash | :backslash => is_slash_in_prose(grid, place, glyph)
     :junction | :corner(_) | :arrowhead(_) | :dot | :ring => if grid.is_alphanumeric(place) {
       touches_word(grid, place)
@@ -53,7 +55,9 @@ fn touches_word_on(grid: Grid, place: Place, side: Direction) -> Bool {
   false
 }
 
-fn separates_words(symbol: Char) -> Bool { symbol is ' ' | '-' | '=' | '_' | '|' }
+fn separates_words(symbol: Char) -> Bool {
+  symbol is ' ' | '-' | '=' | '_' | '|' or is_box_drawing(symbol)
+}
 
 // Whether a word touches this side of the character, or is one space away.
 fn is_near_word_on(grid: Grid, place: Place, side: Direction) -> Bool {
