@@ -68,7 +68,10 @@ fn Drawing.draw(edit self, figure: Figure, place: Place) -> Role {
     :junction => @draw_joint(place, links, :slight)
     :corner(_) => @draw_joint(place, links, :full)
     :piece(ends) => @draw_joint(place, links.union(ends), :slight)
-    :elbow(ends, bend) => @draw_joint(place, links.union(ends), bend)
+    :elbow(ends, bend) => {
+      role = @draw_joint(place, links.union(ends), bend)
+      if bend is :wide { :curve } else { role }
+    }
     :arrowhead(front) => @draw_arrowhead(figure, place, front)
     :dot | :ring => {
       @draw_arms(place, links)

@@ -1,6 +1,7 @@
 // Decides which characters are drawing. It starts with all that the words around them allow, and
 // gives back to the text those that aren't connected to enough.
 import graph
+import ./curves
 import ./geometry { Direction, Directions, Place }
 import ./glyphs { Glyph, is_box_drawing }
 import ./grid { Grid }
@@ -17,6 +18,7 @@ pub fn Figure.find(grid: Grid) -> Figure {
     }
   }
 
+  for place, glyph in curves.find(grid, figure.glyphs) { figure.glyphs[place] = glyph }
   figure.drop_loose_joints(grid)
   figure.drop_fragments(grid)
   figure

@@ -97,3 +97,9 @@ test "a list's bullets don't join up" {
 test "a box-drawing character is drawn even between letters" {
   expect masked(["a─b│c"]) == ["a#b#c"]
 }
+
+test "parentheses are drawn only between two corners" {
+  expect masked([" .--.", "( ok )", " '--'"]) == [" ####", "# ok #", " ####"]
+  expect masked([" .---", "(note)"]) == [" .###", "(note)"]
+  expect_writing(each("f(x)", "( a )"))
+}

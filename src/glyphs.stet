@@ -5,6 +5,7 @@ import ./geometry { Direction, Directions, Point }
 pub table Bend | radius: Int {
   slight       | 4
   full         | 10
+  wide         | 20
 }
 
 pub type Glyph =
@@ -19,7 +20,7 @@ pub type Glyph =
   | dot
   | ring
   | piece(ends: Directions)              // a corner or a junction with a fixed shape, such as ┬
-  | elbow(ends: Directions, bend: Bend)  // a curve with a fixed shape, such as ╭
+  | elbow(ends: Directions, bend: Bend)  // a curve such as ╭, or a part of a wide one
 
 pub fn for_symbol(symbol: Char) -> Glyph? { for_ordinary(symbol) else for_box_drawing(symbol) }
 
@@ -69,8 +70,8 @@ table for_box_drawing(symbol: Char) -> Glyph? {
 
 fn piece(ends: [Direction]) -> Glyph { :piece(Directions.of(ends)) }
 
-pub fn elbow(side: Direction, opening: Direction, bend: Bend = :full) -> Glyph {
-  :elbow(Directions.of([side, opening]), bend)
+pub fn elbow(from: Direction, to: Direction, bend: Bend = :full) -> Glyph {
+  :elbow(Directions.of([from, to]), bend)
 }
 
 // Where a line runs to, whatever is around it. The other glyphs are joints, which have no ends of

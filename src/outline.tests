@@ -23,3 +23,17 @@ test "two curves share a short side" {
 test "a point where three strokes meet isn't rounded" {
   expect paths_of(["--.--", "  |"]) == ["M0,10 L50,10", "M25,10 L25,40"]
 }
+
+test "slashes at the corners of a box are rounded like periods" {
+  expect paths_of([`/--\`, "|  |", `\--/`]) == paths_of([".--.", "|  |", "'--'"])
+}
+
+test "wide curves make a circle" {
+  circle = paths_of([" .-.", each("(   )", "|   |"), " '-'"])
+  expect circle.size == 1 and circle[0].count("A20,20") == 4
+}
+
+test "a curve stops short of a stroke that meets its side" {
+  expect paths_of([" |", " .--", "|", "|"])
+    == ["M15,0 L15,30", "M40,30 L15,30 A10,10 0 0 0 5,40 L5,80"]
+}

@@ -1,0 +1,89 @@
+// Recognizes the curves that are spelled with several characters, and rewrites them as elbows.
+//
+//   /--\     .-.      .--.
+//   |  |    |   |    (    )
+//   \--/     '-'      '--'
+import ./geometry { Direction, Directions, Place, sides }
+import ./glyphs { Glyph, elbow }
+import ./grid { Grid }
+
+// The glyphs that take the place of these candidates, or are added to them.
+pub fn find(grid: Grid, candidates: Map<Place, Glyph>) -> Map<Place, Glyph> {
+  var found = Map<Place, Glyph>(), shoulders = List<Shoulder>()
+  for place, glyph in candidates {
+    for side in sides {
+      if slash_as_corner(candidates, place, glyph, side) is some(corner) { found[place] = corner }
+      if shoulder_beside(grid, candidates, place, side) is some(shoulder) {
+        shoulders.push(shoulder)
+      }
+    }
+  }
+
+  shoulder_places = Set.of(shoulders.map(shoulder => shoulder.place))
+  for shoulder in shoulders {
+    parentheses = shoulder.parentheses(grid, candidates, shoulder_places) else continue
+    for place in parentheses { found[place] = elbow(:north, :south, :wide) }
+    found[shoulder.place.step(shoulder.inward)] = elbow(:west, :east, :wide)
+
+    // Two curves may lead into one bar, as a fork.
+    ends = Directions.of([shoulder.inward, shoulder.opening])
+    shared = found.get(shoulder.place)?.ends() else ends
+    found[shoulder.place] = :elbow(ends.union(shared), :wide)
+  }
+
+  found
+}
+
+// A slash is a corner if it has a line on this `side` and another above or below it, and isn't part
+// of a longer diagonal.
+fn slash_as_corner(
+  candidates: Map<Place, Glyph>,
+  place: Place,
+  glyph: Glyph,
+  side: Direction,
+) -> Glyph? {
+  if not glyph.is_diagonal() { return none }
+  opening = side.turned(if glyph is :slash { 2 } else { -2 })
+  is_corner = candidates.get(place.step(side)) is some(:dash | :junction)
+    and candidates.get(place.step(opening)) is some(:bar | :junction)
+    and not glyph.ends().list().any(end => candidates.get(place.step(end)) == glyph)
+  if is_corner { elbow(side, opening) } else { none }
+}
+
+// The blank cell between a period or an apostrophe and the wall that's diagonally next to it. The
+// stroke turns there, in a wide curve. `inward` leads to the period, and `opening` to the wall.
+type Shoulder { place: Place, inward: Direction, opening: Direction }
+
+fn shoulder_beside(
+  grid: Grid,
+  candidates: Map<Place, Glyph>,
+  corner: Place,
+  side: Direction,
+) -> Shoulder? {
+  some(:corner(opening)) = candidates.get(corner) else return none
+  shoulder = Shoulder { place: corner.step(side), inward: side.opposite(), opening }
+  fits = grid.is_blank(shoulder.place)
+    and candidates.get(corner.step(shoulder.inward)) is some(:dash | :junction)
+    and not candidates.has(corner.step(opening))
+  if fits { shoulder } else { none }
+}
+
+// The parentheses in the wall that starts at this shoulder, or none if there's no wall. They only
+// count if there's a shoulder at the other end too.
+fn Shoulder.parentheses(
+  self,
+  grid: Grid,
+  candidates: Map<Place, Glyph>,
+  shoulders: Set<Place>,
+) -> List<Place>? {
+  parenthesis: Char = if @inward is :east { '(' } else { ')' }
+  start = @place.step(@opening)
+  var places = List<Place>(), at = start
+  while grid.symbol(at) == parenthesis or candidates.get(at) is some(:bar | :junction) {
+    if grid.symbol(at) == parenthesis { places.push(at) }
+    at = at.step(@opening)
+  }
+
+  if at != start and shoulders.has(at) { return places }
+  if candidates.get(start) is some(:bar) { List<Place>() } else { none }
+}
