@@ -11,6 +11,7 @@ import ./grid { Grid }
 pub fn find(grid: Grid, candidates: Map<Place, Glyph>) -> Map<Place, Glyph> {
   var found = Map<Place, Glyph>(), shoulders = List<Shoulder>()
   for place, glyph in candidates {
+    if is_last_branch(grid, candidates, place) { found[place] = elbow(:north, :east) }
     for side in sides {
       if slash_as_corner(candidates, place, glyph, side) is some(corner) { found[place] = corner }
       if shoulder_beside(grid, candidates, place, side) is some(shoulder) {
@@ -32,6 +33,14 @@ pub fn find(grid: Grid, candidates: Map<Place, Glyph>) -> Map<Place, Glyph> {
   }
 
   found
+}
+
+// In a listing of folders, `-- hangs from the name above it.
+fn is_last_branch(grid: Grid, candidates: Map<Place, Glyph>, place: Place) -> Bool {
+  grid.symbol(place) == '`'
+    and not grid.is_blank(place.step(:north))
+    and [1, 2].all(distance => candidates.get(place.step(:east, distance)) is some(:dash))
+    and grid.is_blank(place.step(:east, 3))
 }
 
 // A slash is a corner if it has a line on this `side` and another above or below it, and isn't part

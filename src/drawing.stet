@@ -20,10 +20,14 @@ pub data Arrowhead { tip: Point, heading: Direction, center: Point, shafts: List
 
 pub data Dot { center: Point, is_hollow: Bool }
 
+// A short mark across a line, as on an axis.
+pub data Tick { center: Point, across: Direction }
+
 pub type Drawing {
   pub readonly mesh: Mesh = Mesh(),
   pub readonly arrowheads: List<Arrowhead> = [],
   pub readonly dots: List<Dot> = [],
+  pub readonly ticks: List<Tick> = [],
   bends: Map<Point, Bend> = Map(),
   roles: Map<Place, Role> = Map(),
 }
@@ -65,7 +69,15 @@ fn Drawing.draw(edit self, figure: Figure, place: Place) -> Role {
       @draw_underscore(figure, place)
       :stroke
     }
-    :junction => @draw_joint(place, links, :slight)
+    :junction => {
+      // Where nothing turns or branches, a plus would vanish into its line.
+      if links.count() <= 2 and not links.is_turn() {
+        across: Direction = if links.has(:east) or links.has(:west) { :south } else { :east }
+        @ticks.push(Tick { center: place.center(), across })
+      }
+
+      @draw_joint(place, links, :slight)
+    }
     :corner(_) => @draw_joint(place, links, :full)
     :piece(ends) => @draw_joint(place, links.union(ends), :slight)
     :elbow(ends, bend) => {

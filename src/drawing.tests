@@ -76,3 +76,15 @@ test "box-drawing characters are drawn like their ASCII twins" {
   expect strokes_of(["╭-┳━╮", "| ┃ │", "┣━+━┫", "╰─┻─╯"]) == plain
   expect arrowheads_of(["◄─►"]) == arrowheads_of(["<->"])
 }
+
+test "an arrow reaches the point of a diamond" {
+  expect strokes_of(["    /", "--><", `    \`]).sorted() == ["0,3 7,3", "7,3 10,0", "7,3 10,6"]
+}
+
+test "a plus on a straight line is a tick" {
+  expect drawing_of(["+--+--+", "      |"]).ticks.map(tick => tick.center.x) == [1, 7]
+}
+
+test "the last branch of a listing hangs from its folder" {
+  expect strokes_of(["src", "`-- a"]) == ["1,2 1,3 6,3"]
+}

@@ -127,7 +127,7 @@ pub fn Glyph.links_to(self, direction: Direction, other: Glyph) -> Bool {
 
   match (self, other) {
     (:corner(opening), :corner(facing)) => opening == direction and facing == back
-    (:arrowhead(_), :arrowhead(_)) => self == other
+    (:arrowhead(front), :arrowhead(facing)) => front == direction or facing == back
     else => not direction.is_diagonal() and not (@is_round() and other.is_round())
   }
 }

@@ -1,6 +1,6 @@
 // Writes the picture as an SVG document.
 import markup
-import ./drawing { Arrowhead, Dot, Drawing }
+import ./drawing { Arrowhead, Dot, Drawing, Tick }
 import ./grid { Grid }
 import ./labels { Label }
 import ./outline
@@ -10,6 +10,7 @@ import ./strokes { Stroke }
 
 // Sizes are in pixels.
 const margin = 10
+const tick_reach = 4
 const baseline = 15  // below the top of a cell
 
 pub fn render(grid: Grid, drawing: Drawing) -> Text {
@@ -52,13 +53,13 @@ fn path_element(drawing: Drawing, stroke: Stroke) -> Html {
 fn mark_layer(drawing: Drawing) -> Html {
   """
     <g class="marks" fill="currentColor" stroke="currentColor" stroke-width="2" stroke-linejoin="round">
-    {drawing.arrowheads.map(arrowhead_element)}{drawing.dots.map(dot_element)}</g>\n
+    {drawing.arrowheads.map(arrowhead_element)}{drawing.dots.map(dot_element)}{drawing.ticks.map(tick_element)}</g>\n
     """
 }
 
 fn arrowhead_element(arrowhead: Arrowhead) -> Html {
   transform = "translate({Pixel.at(arrowhead.tip)}) rotate({pixels.degrees(arrowhead.heading)})"
-  "<polygon points=\"0,0 -8,-3.5 -8,3.5\" transform=\"{transform}\"/>\n"
+  "<polygon points=\"-1,0 -10,-3 -10,3\" transform=\"{transform}\"/>\n"
 }
 
 fn dot_element(dot: Dot) -> Html {
@@ -68,6 +69,12 @@ fn dot_element(dot: Dot) -> Html {
   } else {
     "<circle cx=\"{center.x}\" cy=\"{center.y}\" r=\"3\"/>\n"
   }
+}
+
+fn tick_element(tick: Tick) -> Html {
+  from = Pixel.at(tick.center).moved(tick.across, -tick_reach)
+  to = Pixel.at(tick.center).moved(tick.across, tick_reach)
+  "<line x1=\"{from.x}\" y1=\"{from.y}\" x2=\"{to.x}\" y2=\"{to.y}\"/>\n"
 }
 
 // At this size, most fixed-width fonts fill a cell exactly. `textLength` corrects the others.
