@@ -5,14 +5,14 @@ import ./glyphs { Bend, Glyph }
 import ./grid { Grid }
 import ./mesh { Mesh }
 
-// How a character was interpreted, and the letter that stands for that.
-pub table Role | code: Str {
-  text         | "t"
-  stroke       | "S"
-  junction     | "J"
-  curve        | "C"
-  arrowhead    | "A"
-  dot          | "D"
+// How a character was interpreted, with its code in an explanation and its color in an overlay.
+pub table Role | code: Str | color: Str {
+  text         | "t"       | "#4b5563"
+  stroke       | "S"       | "#1d4ed8"
+  junction     | "J"       | "#b45309"
+  curve        | "C"       | "#15803d"
+  arrowhead    | "A"       | "#dc2626"
+  dot          | "D"       | "#a21caf"
 }
 
 // `center` is that of the arrowhead's cell, and `shafts` are the strokes that lead into it.

@@ -4,6 +4,10 @@ import ./grid { Character }
 
 pub data Label { text: Text, place: Place, width: Int }
 
+pub fn of_character(character: Character) -> Label {
+  Label { text: character.text, place: character.place, width: character.width }
+}
+
 // `characters` are all of a grid's, in reading order. A label ends at a character that isn't text,
 // or at a gap of more than one column.
 pub fn gather(characters: [Character], is_text: fn(Place) -> Bool) -> List<Label> {
@@ -17,7 +21,7 @@ pub fn gather(characters: [Character], is_text: fn(Place) -> Bool) -> List<Label
     if follows_text and labels[labels.size - 1].is_continued_by(character) {
       labels[labels.size - 1].add(character)
     } else {
-      labels.push(Label { text: character.text, place: character.place, width: character.width })
+      labels.push(of_character(character))
     }
 
     follows_text = true

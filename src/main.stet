@@ -2,6 +2,7 @@
 import cli
 import io
 import ./drawing { Drawing }
+import ./explanation
 import ./grid { Grid }
 import ./svg
 
@@ -13,7 +14,9 @@ const exit_cannot_write: u8 = 3
 data Options {
   file: cli.FileOrDash?,  // the illustration, or else standard input
   out: cli.FileOrDash?,   // write to this file, and not to standard output
-}
+  overlay: Bool,          // lay the characters over the picture, colored by how they were read
+  explain: Bool,          // write how each character was read as plain text, in place of the SVG
+} where not (overlay and explain), "choose either --overlay or --explain"
 
 Options is cli.Cli { file as "FILE", out as "-o --out FILE" }
 
@@ -39,6 +42,12 @@ fn Source.is_at(self, path: Path?) -> Bool {
     and own.is_same_file(other)
 }
 
+fn render(grid: Grid, options: Options) -> Text {
+  drawing = Drawing.of(grid)
+  if options.explain { return explanation.render(grid, drawing) }
+  if options.overlay { svg.render_overlay(grid, drawing) } else { svg.render(grid, drawing) }
+}
+
 fn main() -> u8 {
   options = cli.read<Options>("strokes") catch e { return cli.report(e) }
   source = read_source(options.file?.path()) catch e {
@@ -52,7 +61,7 @@ fn main() -> u8 {
   }
 
   grid = Grid.parse(source.bytes) catch e { return io.report(exit_not_text, "strokes: {e}") }
-  output = svg.render(grid, Drawing.of(grid))
+  output = render(grid, options)
   io.save_or_print(out, add => add(output)) catch e {
     return io.report(exit_cannot_write, "strokes: {e}")
   }

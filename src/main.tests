@@ -46,3 +46,12 @@ test "markup in a label is escaped" with scenarios {
     expect run_command("", input: "<script>&").stdout.contains(">&lt;script&gt;&amp;</text>")
   })
 }
+
+test "the overlay and the explanation are written only when they're asked for" with scenarios {
+  with_tool(() => {
+    expect not run_command("in").stdout.contains("overlay")
+    expect run_command("in --overlay").stdout.contains("<g class=\"overlay\">")
+    expect run_command("in --explain").stdout.starts_with("1  a --> b\n   t SSA t\n")
+    expect run_command("in --overlay --explain").exit_code == 2
+  })
+}

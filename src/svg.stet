@@ -1,6 +1,7 @@
 // Writes the picture as an SVG document.
 import markup
-import ./drawing { Arrowhead, Dot, Drawing, Tick }
+import ./drawing { Arrowhead, Dot, Drawing, Role, Tick }
+import ./geometry { Place }
 import ./grid { Grid }
 import ./labels { Label }
 import ./outline
@@ -14,21 +15,48 @@ const tick_reach = 4
 const baseline = 15  // below the top of a cell
 
 pub fn render(grid: Grid, drawing: Drawing) -> Text {
-  width = grid.width() * cell_width + 2 * margin
-  height = grid.height() * cell_height + 2 * margin
-  layers = [
-    shape_layer(drawing),
-    stroke_layer(drawing),
-    mark_layer(drawing),
-    text_layer(labels.gather(grid.characters, place => drawing.role(place) == :text)),
-  ]
-  document: Html = """
-    <svg xmlns="http://www.w3.org/2000/svg" width="{width}" height="{height}" viewBox="{-margin} {-margin} {width} {height}" color="#1f2937">
-    <rect class="paper" x="{-margin}" y="{-margin}" width="{width}" height="{height}" fill="#fff"/>
-    {Html.join(layers)}</svg>\n
+  phrases = labels.gather(grid.characters, place => drawing.role(place) == :text)
+  document(grid.width(), grid.height(), "{drawing_layers(drawing)}{text_layer(phrases)}")
+}
+
+// Lays the source over a faded picture, with each character in the color of its role.
+pub fn render_overlay(grid: Grid, drawing: Drawing) -> Text {
+  var tags = grid.characters.map(
+    character => tag(labels.of_character(character), drawing.role(character.place))
+  )
+
+  var legend = Place { column: 0, row: grid.height() + 1 }
+  for role in Role.all {
+    tags.push(tag(Label { text: role.name, place: legend, width: role.name.size }, role))
+    legend = legend.step(:east, role.name.size + 1)
+  }
+
+  body: Html = """
+    <g opacity="0.3">
+    {drawing_layers(drawing)}</g>
+    <g class="overlay">
+    {tags}</g>\n
     """
 
-  document.xml()
+  document(max(grid.width(), legend.column), legend.row + 1, body)
+}
+
+// At this font size, most fixed-width fonts fill a cell exactly. `textLength` corrects the others.
+fn document(columns: Int, rows: Int, body: Html) -> Text {
+  width = columns * cell_width + 2 * margin
+  height = rows * cell_height + 2 * margin
+  whole: Html = """
+    <svg xmlns="http://www.w3.org/2000/svg" width="{width}" height="{height}" viewBox="{-margin} {-margin} {width} {height}"
+      color="#1f2937" font-family="DejaVu Sans Mono, Menlo, Consolas, monospace" font-size="16.6">
+    <rect class="paper" x="{-margin}" y="{-margin}" width="{width}" height="{height}" fill="#fff"/>
+    {body}</svg>\n
+    """
+
+  whole.xml()
+}
+
+fn drawing_layers(drawing: Drawing) -> Html {
+  Html.join([shape_layer(drawing), stroke_layer(drawing), mark_layer(drawing)])
 }
 
 // The shade is translucent, so that a shape inside another is darker.
@@ -77,10 +105,9 @@ fn tick_element(tick: Tick) -> Html {
   "<line x1=\"{from.x}\" y1=\"{from.y}\" x2=\"{to.x}\" y2=\"{to.y}\"/>\n"
 }
 
-// At this size, most fixed-width fonts fill a cell exactly. `textLength` corrects the others.
 fn text_layer(phrases: [Label]) -> Html {
   """
-    <g class="text" fill="currentColor" font-family="DejaVu Sans Mono, Menlo, Consolas, monospace" font-size="16.6">
+    <g class="labels" fill="currentColor">
     {phrases.map(text_element)}</g>\n
     """
 }
@@ -89,4 +116,15 @@ fn text_element(label: Label) -> Html {
   x = label.place.column * cell_width
   y = label.place.row * cell_height + baseline
   "<text x=\"{x}\" y=\"{y}\" textLength=\"{label.width * cell_width}\">{label.text}</text>\n"
+}
+
+// A browser shows the title when the pointer is over the character.
+fn tag(label: Label, role: Role) -> Html {
+  x = label.place.column * cell_width
+  y = label.place.row * cell_height
+  """
+    <g fill="{role.color}"><title>{role.name}</title>
+    <rect x="{x}" y="{y}" width="{label.width * cell_width}" height="{cell_height}" opacity="0.15"/>
+    {text_element(label)}</g>\n
+    """
 }
