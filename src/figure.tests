@@ -103,3 +103,13 @@ test "parentheses are drawn only between two corners" {
   expect masked([" .---", "(note)"]) == [" .###", "(note)"]
   expect_writing(each("f(x)", "( a )"))
 }
+
+test "a line may be interrupted by a label or a mark" {
+  expect masked(["|--log in-->|", "|<--re-try--|"]) == ["###log in####", "####re-try###"]
+  expect masked(["  |", "--v--"]) == ["  #", "#####"]
+  expect_writing("--all --long")
+}
+
+test "commits that follow each other are on one line" {
+  expect masked(["* c", "* b", "|", "* a"]) == ["# c", "# b", "#", "# a"]
+}

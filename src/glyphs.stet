@@ -89,7 +89,6 @@ pub fn Glyph.ends(self) -> Directions {
 
 pub fn Glyph.is_line(self) -> Bool { not @ends().is_empty() }
 
-pub fn Glyph.is_round(self) -> Bool { self is :dot | :ring }
 pub fn Glyph.is_diagonal(self) -> Bool { self is :slash | :backslash }
 
 // Some neighbors meet at the edge of their cells, with no stroke from one center to the other, as
@@ -128,7 +127,7 @@ pub fn Glyph.links_to(self, direction: Direction, other: Glyph) -> Bool {
   match (self, other) {
     (:corner(opening), :corner(facing)) => opening == direction and facing == back
     (:arrowhead(front), :arrowhead(facing)) => front == direction or facing == back
-    else => not direction.is_diagonal() and not (@is_round() and other.is_round())
+    else => not direction.is_diagonal()
   }
 }
 

@@ -100,15 +100,41 @@ fn end_of_run(grid: Grid, place: Place, side: Direction) -> Place {
 
 // Whether a short run ends at something that belongs to a drawing.
 fn is_anchored(grid: Grid, end: Place, side: Direction) -> Bool {
-  glyph = glyphs.for_symbol(grid.symbol(end.step(side))) else return false
+  anchor = end.step(side)
+  glyph = glyphs.for_symbol(grid.symbol(anchor)) else return false
+  if glyph.is_diagonal() { return not is_slash_in_prose(grid, anchor, glyph) }
+  if grid.symbol(end) == '_' { return false }
+
+  // `o--o` is a graph, but `-o` is an option.
+  away = side.opposite()
+  is_double = is_double_hyphen(grid, end, away)
+  if grid.is_alphanumeric(anchor) { return is_double and not touches_word(grid, anchor) }
+
   match glyph {
-    :bar => false  // A table may hold `|-5|` or `|--verbose|`.
-    :ring =>       // `o--o` is a graph, but `-o` is an option.
-      grid.symbol(end.step(side, -1)) == '-' and not touches_word(grid, end.step(side))
-    :arrowhead(front) => front == side and grid.symbol(end) != '_'
-    :slash | :backslash => not is_slash_in_prose(grid, end.step(side), glyph)
-    else => grid.symbol(end) != '_' and not touches_word_on(grid, end, side)
+    // `|--hello-->` is a message, but a table may hold `|-5|` or `|--verbose|`.
+    :bar => is_double and line_resumes(grid, end.step(away, 2), away)
+    :arrowhead(front) => front == side
+    else => not touches_word_on(grid, end, side)
   }
+}
+
+fn is_double_hyphen(grid: Grid, start: Place, heading: Direction) -> Bool {
+  grid.symbol(start) == '-' and grid.symbol(start.step(heading)) == '-'
+}
+
+// Whether the label that starts here has a line at its far end.
+fn line_resumes(grid: Grid, start: Place, heading: Direction) -> Bool {
+  var at = start
+  while not is_double_hyphen(grid, at, heading) {
+    next = at.step(heading)
+    if grid.symbol(at) == '|' or (grid.is_blank(at) and separates_words(grid.symbol(next))) {
+      return false
+    }
+
+    at = next
+  }
+
+  true
 }
 
 // Finds the likes of `and/or`, `a / b`, `../` and `/*`, unless a longer diagonal runs through them.
