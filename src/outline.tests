@@ -11,13 +11,11 @@ test "a plus is rounded slightly, and a period fully" {
 }
 
 test "a curve sweeps the way that the stroke turns" {
-  expect paths_of(["--.", "  '--"])
-    == ["M0,10 L15,10 A10,10 0 0 1 25,20 L25,20 A10,10 0 0 0 35,30 L50,30"]
+  expect paths_of(["--.", "  '--"]) == ["M0,10 L15,10 A10,10 0 0 1 25,20 A10,10 0 0 0 35,30 L50,30"]
 }
 
 test "two curves share a short side" {
-  expect paths_of([".-.", "| |"])
-    == ["M5,40 L5,20 A10,10 0 0 1 15,10 L15,10 A10,10 0 0 1 25,20 L25,40"]
+  expect paths_of([".-.", "| |"]) == ["M5,40 L5,20 A10,10 0 0 1 15,10 A10,10 0 0 1 25,20 L25,40"]
 }
 
 test "a point where three strokes meet isn't rounded" {
