@@ -9,30 +9,27 @@ import ./grid { Grid }
 
 // The glyphs that take the place of these candidates, or are added to them.
 pub fn find(grid: Grid, candidates: Map<Place, Glyph>) -> Map<Place, Glyph> {
-  var found = Map<Place, Glyph>(), shoulders = List<Shoulder>()
+  claim every place, _ in result { may_be_curve(grid, candidates, place) }
+
+  var found = wide_curves(grid, candidates)
   for place, glyph in candidates {
-    if is_last_branch(grid, candidates, place) { found[place] = elbow(:north, :east) }
-    for side in sides {
-      if slash_as_corner(candidates, place, glyph, side) is some(corner) { found[place] = corner }
-      if shoulder_beside(grid, candidates, place, side) is some(shoulder) {
-        shoulders.push(shoulder)
-      }
-    }
-  }
+    invariant every added, _ in found { may_be_curve(grid, candidates, added) }
 
-  shoulder_places = Set.of(shoulders.map(shoulder => shoulder.place))
-  for shoulder in shoulders {
-    parentheses = shoulder.parentheses(grid, candidates, shoulder_places) else continue
-    for place in parentheses { found[place] = elbow(:north, :south, :wide) }
-    found[shoulder.place.step(shoulder.inward)] = elbow(:west, :east, :wide)
-
-    // Two curves may lead into one bar, as a fork.
-    ends = Directions.of([shoulder.inward, shoulder.opening])
-    shared = found.get(shoulder.place)?.ends() else ends
-    found[shoulder.place] = :elbow(ends.union(shared), :wide)
+    if small_curve(grid, candidates, place, glyph) is some(curve) { found[place] = curve }
   }
 
   found
+}
+
+// A curve takes nothing from the text but parentheses.
+pub spec fn may_be_curve(grid: Grid, candidates: Map<Place, Glyph>, place: Place) -> Bool {
+  candidates.has(place) or grid.symbol(place) is ' ' | '(' | ')'
+}
+
+fn small_curve(grid: Grid, candidates: Map<Place, Glyph>, place: Place, glyph: Glyph) -> Glyph? {
+  if is_last_branch(grid, candidates, place) { return elbow(:north, :east) }
+  slash_as_corner(candidates, place, glyph, :east)
+    else slash_as_corner(candidates, place, glyph, :west)
 }
 
 // In a listing of folders, `-- hangs from the name above it.
@@ -63,12 +60,44 @@ fn slash_as_corner(
 // stroke turns there, in a wide curve. `inward` leads to the period, and `opening` to the wall.
 type Shoulder { place: Place, inward: Direction, opening: Direction }
 
+fn wide_curves(grid: Grid, candidates: Map<Place, Glyph>) -> Map<Place, Glyph> {
+  claim every place, _ in result { may_be_curve(grid, candidates, place) }
+
+  var found = Map<Place, Glyph>()
+  for corner, _ in candidates {
+    invariant every added, _ in found { may_be_curve(grid, candidates, added) }
+
+    for side in sides {
+      invariant every added, _ in found { may_be_curve(grid, candidates, added) }
+
+      shoulder = shoulder_beside(grid, candidates, corner, side) else continue
+      parentheses = shoulder.parentheses(grid, candidates) else continue
+      for place in parentheses {
+        invariant every added, _ in found { may_be_curve(grid, candidates, added) }
+
+        found[place] = elbow(:north, :south, :wide)
+      }
+
+      found[corner] = elbow(:west, :east, :wide)
+
+      // Two curves may lead into one bar, as a fork.
+      ends = Directions.of([shoulder.inward, shoulder.opening])
+      shared = found.get(shoulder.place)?.ends() else ends
+      found[shoulder.place] = :elbow(ends.union(shared), :wide)
+    }
+  }
+
+  found
+}
+
 fn shoulder_beside(
   grid: Grid,
   candidates: Map<Place, Glyph>,
   corner: Place,
   side: Direction,
 ) -> Shoulder? {
+  claim if result is some(found) { grid.is_blank(found.place) }
+
   some(:corner(opening)) = candidates.get(corner) else return none
   shoulder = Shoulder { place: corner.step(side), inward: side.opposite(), opening }
   fits = grid.is_blank(shoulder.place)
@@ -79,20 +108,22 @@ fn shoulder_beside(
 
 // The parentheses in the wall that starts at this shoulder, or none if there's no wall. They only
 // count if there's a shoulder at the other end too.
-fn Shoulder.parentheses(
-  self,
-  grid: Grid,
-  candidates: Map<Place, Glyph>,
-  shoulders: Set<Place>,
-) -> List<Place>? {
+fn Shoulder.parentheses(self, grid: Grid, candidates: Map<Place, Glyph>) -> List<Place>? {
+  claim if result is some(found) {
+    every place in found { grid.symbol(place) is '(' | ')' }
+  }
+
   parenthesis: Char = if @inward is :east { '(' } else { ')' }
   start = @place.step(@opening)
   var places = List<Place>(), at = start
   while grid.symbol(at) == parenthesis or candidates.get(at) is some(:bar | :junction) {
+    invariant every place in places { grid.symbol(place) == parenthesis }
+
     if grid.symbol(at) == parenthesis { places.push(at) }
     at = at.step(@opening)
   }
 
-  if at != start and shoulders.has(at) { return places }
+  far_end = shoulder_beside(grid, candidates, at.step(@inward), @inward.opposite())
+  if at != start and far_end?.opening == @opening.opposite() { return places }
   if candidates.get(start) is some(:bar) { List<Place>() } else { none }
 }

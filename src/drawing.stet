@@ -4,6 +4,7 @@ import ./geometry { Direction, Directions, Place, Point }
 import ./glyphs { Bend, Glyph }
 import ./grid { Grid }
 import ./mesh { Mesh }
+import ./writing
 
 // How a character was interpreted, with its code in an explanation and its color in an overlay.
 pub table Role | code: Str | color: Str {
@@ -33,6 +34,11 @@ pub type Drawing {
 }
 
 pub fn Drawing.of(grid: Grid) -> Drawing {
+  // A hyphen between two letters stays text, whatever else is around it.
+  claim every place: Place {
+    if writing.is_hyphen_in_word(grid, place) { result.role(place) == :text }
+  }
+
   figure = Figure.find(grid)
   var drawing = Drawing {}
   for place in figure.glyphs.keys().sorted_by(place => (place.row, place.column)) {
@@ -59,6 +65,9 @@ pub fn Drawing.only_passes_through(self, point: Point, heading: Direction) -> Bo
 }
 
 fn Drawing.draw(edit self, figure: Figure, place: Place) -> Role {
+  // What's drawn is never written as text too.
+  claim result != :text
+
   links = figure.links(place)
   match figure.glyph(place) {
     :dash | :bar | :slash | :backslash => {

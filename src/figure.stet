@@ -11,14 +11,23 @@ import ./writing
 pub type Figure { pub readonly glyphs: Map<Place, Glyph> }
 
 pub fn Figure.find(grid: Grid) -> Figure {
+  claim every place, _ in result.glyphs { not writing.is_hyphen_in_word(grid, place) }
+
   var figure = Figure { glyphs: Map() }
   for character in grid.characters {
+    invariant every kept, _ in figure.glyphs { not writing.is_hyphen_in_word(grid, kept) }
+
     if writing.candidate(grid, character.place) is some(glyph) {
       figure.glyphs[character.place] = glyph
     }
   }
 
-  for place, glyph in curves.find(grid, figure.glyphs) { figure.glyphs[place] = glyph }
+  for place, glyph in curves.find(grid, figure.glyphs) {
+    invariant every kept, _ in figure.glyphs { not writing.is_hyphen_in_word(grid, kept) }
+
+    figure.glyphs[place] = glyph
+  }
+
   figure.drop_loose_joints(grid)
   figure.drop_fragments(grid)
   figure
@@ -70,8 +79,12 @@ fn Figure.neighbors(self, place: Place) -> List<Place> {
 
 // Dropping a joint can loosen its neighbors, so they're looked at again.
 fn Figure.drop_loose_joints(edit self, grid: Grid) {
+  claim every place, _ in @glyphs { (old @glyphs).has(place) }
+
   var pending = @glyphs.keys()
   while pending.pop() is some(place) {
+    invariant every kept, _ in @glyphs { (old @glyphs).has(kept) }
+
     if @glyphs.has(place) and @is_loose(grid, place) {
       pending.extend(@neighbors(place))
       _ = @glyphs.swap_remove(place)
@@ -97,6 +110,8 @@ pub fn shafts(front: Direction, links: Directions) -> List<Direction> {
 }
 
 fn Figure.drop_fragments(edit self, grid: Grid) {
+  claim every place, _ in @glyphs { (old @glyphs).has(place) }
+
   var is_kept = Map<Place, Bool>()
   for place, _ in @glyphs {
     if is_kept.has(place) { continue }

@@ -149,3 +149,8 @@ fn Glyph.refuses(self, direction: Direction, other: Glyph) -> Bool {
 pub proof fn links_are_mutual(first: Glyph, direction: Direction, second: Glyph) {
   claim first.links_to(direction, second) == second.links_to(direction.opposite(), first)
 }
+
+pub proof fn touching_is_mutual(first: Glyph, direction: Direction, second: Glyph) {
+  claim (first.touching_end(direction, second) is none)
+    == (second.touching_end(direction.opposite(), first) is none)
+}
