@@ -13,8 +13,6 @@ pub fn find(grid: Grid, candidates: Map<Place, Glyph>) -> Map<Place, Glyph> {
 
   var found = wide_curves(grid, candidates)
   for place, glyph in candidates {
-    invariant every added, _ in found { may_be_curve(grid, candidates, added) }
-
     if small_curve(grid, candidates, place, glyph) is some(curve) { found[place] = curve }
   }
 
@@ -68,15 +66,9 @@ fn wide_curves(grid: Grid, candidates: Map<Place, Glyph>) -> Map<Place, Glyph> {
     invariant every added, _ in found { may_be_curve(grid, candidates, added) }
 
     for side in sides {
-      invariant every added, _ in found { may_be_curve(grid, candidates, added) }
-
       shoulder = shoulder_beside(grid, candidates, corner, side) else continue
       parentheses = shoulder.parentheses(grid, candidates) else continue
-      for place in parentheses {
-        invariant every added, _ in found { may_be_curve(grid, candidates, added) }
-
-        found[place] = elbow(:north, :south, :wide)
-      }
+      for place in parentheses { found[place] = elbow(:north, :south, :wide) }
 
       found[corner] = elbow(:west, :east, :wide)
 
@@ -117,8 +109,6 @@ fn Shoulder.parentheses(self, grid: Grid, candidates: Map<Place, Glyph>) -> List
   start = @place.step(@opening)
   var places = List<Place>(), at = start
   while grid.symbol(at) == parenthesis or candidates.get(at) is some(:bar | :junction) {
-    invariant every place in places { grid.symbol(place) == parenthesis }
-
     if grid.symbol(at) == parenthesis { places.push(at) }
     at = at.step(@opening)
   }

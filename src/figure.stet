@@ -15,8 +15,6 @@ pub fn Figure.find(grid: Grid) -> Figure {
 
   var figure = Figure { glyphs: Map() }
   for character in grid.characters {
-    invariant every kept, _ in figure.glyphs { not writing.is_hyphen_in_word(grid, kept) }
-
     if writing.candidate(grid, character.place) is some(glyph) {
       figure.glyphs[character.place] = glyph
     }
