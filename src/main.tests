@@ -55,3 +55,12 @@ test "the overlay and the explanation are written only when they're asked for" w
     expect run_command("in --overlay --explain").exit_code == 2
   })
 }
+
+const gallery_text: Str = embed "../examples/gallery.txt"
+const gallery_picture: Str = embed "../examples/gallery.svg"
+
+test "the gallery's picture is up to date" with scenarios {
+  with_tool(() => {
+    expect run_command("", input: gallery_text) == CommandResult { stdout: gallery_picture }
+  })
+}

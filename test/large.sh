@@ -1,0 +1,23 @@
+#!/bin/sh
+# Runs figures of about a million characters through $PROGRAM. They take seconds, unless some part
+# of the work has become quadratic.
+set -eu
+
+repeat() { yes -- "$2" | head -n "$1"; }
+repeat_in_row() { repeat "$1" "$2" | tr -d '\n'; }
+
+# Draws standard input, and checks how many shapes and strokes it has in all.
+expect_paths() {
+  timeout 120 "$PROGRAM" -o out.svg
+  count=$(awk '/^<path/ { count++ } END { print count + 0 }' out.svg)
+  [ "$count" = "$2" ] || { echo "$1: expected $2 paths, but got $count"; exit 1; }
+}
+
+repeat_in_row 1000000 - | expect_paths 'a long line' 1
+grep -qF 'd="M0,10 L10000000,10"' out.svg
+
+repeat 500000 '|' | expect_paths 'a tall line' 1
+repeat_in_row 1000000 '>' | expect_paths 'arrowheads with no shaft' 0
+
+# There's a shape for each cell, and a stroke for the border and for each inner line.
+repeat 1000 "$(repeat_in_row 500 +-)+" | expect_paths 'a table' $((999 * 500 + 1 + 998 + 499))
