@@ -83,7 +83,7 @@
 <polygon points="-1,0 -10,-3 -10,3" transform="translate(405,30) rotate(0)"/>
 <polygon points="-1,0 -10,-3 -10,3" transform="translate(65,50) rotate(-90)"/>
 <polygon points="-1,0 -10,-3 -10,3" transform="translate(255,110) rotate(90)"/>
-<polygon points="-1,0 -10,-3 -10,3" transform="translate(420,130) rotate(0)"/>
+<polygon points="-1,0 -10,-3 -10,3" transform="translate(425,130) rotate(0)"/>
 <polygon points="-1,0 -10,-3 -10,3" transform="translate(555,190) rotate(90)"/>
 <polygon points="-1,0 -10,-3 -10,3" transform="translate(535,210) rotate(0)"/>
 <polygon points="-1,0 -10,-3 -10,3" transform="translate(195,290) rotate(180)"/>

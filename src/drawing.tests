@@ -78,6 +78,7 @@ test "box-drawing characters are drawn like their ASCII twins" {
 }
 
 test "an arrow reaches the point of a diamond" {
+  expect arrowheads_of(["    /", "--><", `    \`]) == ["east to 7,3"]
   expect strokes_of(["    /", "--><", `    \`]).sorted() == ["0,3 7,3", "7,3 10,0", "7,3 10,6"]
 }
 
