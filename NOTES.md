@@ -3,7 +3,7 @@
 ## Open questions
 - **What is the "text overlay"?** It could be a layer of the picture, or a plain text. There is one of each: `--overlay` and `--explain`.
 - **Where is the shared endpoint of a T?** Splitting the bar of the T would break "one segment". So the bar stays whole, and the stem ends exactly on it.
-- **Which corners are rounded?** All of them: a `+` slightly, and a `.` or a `'` fully. A point where three or more strokes meet isn't rounded, since they would no longer meet.
+- **Which corners are rounded?** Those that have a character of their own: a `+` slightly, and a `.` or a `'` fully. `/\` and `|_` stay sharp. A point where three or more strokes meet isn't rounded, since they would no longer meet.
 
 ## Rules that must always hold
 1. Every character that I can see in my figure is in the picture, as drawing or as text, and never as both.
@@ -13,3 +13,13 @@
 5. Only closed shapes are shaded.
 6. The overlay shows what was really done with each character.
 7. Whatever my labels say, the output is a well-formed SVG, and it never replaces my figure's file.
+
+## Other rules that a user would notice
+- Tabs stop every 8 columns, and a wide character takes two. Lines end in LF or CR LF, and any other control character is refused.
+- Digits count as letters, so a date keeps its hyphens. So do `o` and `v`, so `o-o` is text, though `o--o` is drawn.
+- Three or more hyphens or underscores are a line even where they touch a word. One or two that touch a word are text, unless they end at a part of the drawing, as in `+-Title` or `A-->B`.
+- A single `|`, `/` or `\` that touches no other stroke is drawn only if it leads from one character to another, and isn't in a sentence.
+- All strokes have one weight, so `=`, `═` and `━` look like `-`. Dashed lines such as `- - -` and `:` stay text.
+- A gap is never bridged, so a box with a title in its border isn't closed, and isn't shaded.
+- A loop that has an arrow in it isn't shaded. Any other enclosed region is, even between two plain lines that join two boxes.
+- The picture has a white background, and an empty input gives an empty picture.
