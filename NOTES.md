@@ -19,6 +19,7 @@
 - Digits count as letters, so a date keeps its hyphens. So do `o` and `v`, so `o-o` is text, though `o--o` is drawn.
 - Three or more hyphens or underscores are a line even where they touch a word. One or two that touch a word are text, unless they end at a part of the drawing, as in `+-Title` or `A-->B`.
 - A single `|`, `/` or `\` that touches no other stroke is drawn only if it leads from one character to another, and isn't in a sentence.
+- A line meets the drawn character that it points at. A diagonal has two exceptions: it doesn't join an arrowhead beside its tip, and the point of `/\` doesn't run on into what's beyond it, unless that's more of the same diagonal. An underscore meets only the lines that end on its level.
 - All strokes have one weight, so `=`, `═` and `━` look like `-`. Dashed lines such as `- - -` and `:` stay text.
 - A gap is never bridged, so a box with a title in its border isn't closed, and isn't shaded.
 - A loop that has an arrow in it isn't shaded. Any other enclosed region is, even between two plain lines that join two boxes.

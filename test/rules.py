@@ -8,11 +8,11 @@ import os
 import random
 import re
 import subprocess
-from collections import defaultdict
+from collections import Counter, namedtuple
 from xml.etree import ElementTree
 
 CELL_WIDTH, CELL_HEIGHT = 10, 20
-FIGURES = 600
+FIGURES = int(os.environ.get("FIGURES", 1000))
 ALPHABETS = [
     "---|||++  ",
     "---|||..''+   ",
@@ -22,11 +22,30 @@ ALPHABETS = [
     "abvoé----+|. ",
     "──││┌┐└┘├┼╭╯►▼-|+a  ",
     "--||/\\_=+.,'`<>^vV*o()a1&\"    ",
+    "///\\\\\\+*o.'-|<>^v      ",
+    "━═┃║┤┬┴╮╰╔╝╱╲╳◄▲/\\_*     ",
 ]
 
-# Where each line points, as a step in columns and rows. It points the opposite way too.
-AXES = {"-": (1, 0), "=": (1, 0), "─": (1, 0), "_": (1, 0), "|": (0, 1), "│": (0, 1),
-        "/": (1, -1), "\\": (1, 1)}
+EAST, SOUTH, WEST, NORTH = (1, 0), (0, 1), (-1, 0), (0, -1)
+RISING, FALLING = [(1, -1), (-1, 1)], [(1, 1), (-1, -1)]
+DIRECTIONS = [EAST, SOUTH, WEST, NORTH, *RISING, *FALLING]
+
+
+def by_symbol(table):
+    return {symbol: value for symbols, value in table.items() for symbol in symbols}
+
+
+# Where each line runs to from the center of its cell, as a step in columns and rows.
+ENDS = by_symbol({
+    "-=─━═": [EAST, WEST], "|│┃║": [NORTH, SOUTH], "/╱": RISING, "\\╲": FALLING,
+    "┌╭╔": [EAST, SOUTH], "┐╮": [WEST, SOUTH], "└╰": [EAST, NORTH], "┘╯╝": [WEST, NORTH],
+    "├": [NORTH, SOUTH, EAST], "┤": [NORTH, SOUTH, WEST], "┬": [EAST, WEST, SOUTH],
+    "┴": [EAST, WEST, NORTH], "┼": [EAST, WEST, NORTH, SOUTH], "╳": RISING + FALLING,
+})
+FRONTS = by_symbol({">►": EAST, "<◄": WEST, "^▲": NORTH, "vV▼": SOUTH})
+
+# A segment or a curve. `points` follow its ink, and `route` goes by the corner that a curve rounds.
+Piece = namedtuple("Piece", "corner points route")
 
 
 def run(source, *options):
@@ -49,15 +68,20 @@ def pixels_between(start, end):
     return [(start[0] + dx * i // steps, start[1] + dy * i // steps) for i in range(steps + 1)]
 
 
-def curve_between(start, corner, end):
+def segment(start, end):
+    points = pixels_between(start, end)
+    return Piece(None, points, points)
+
+
+def curve(start, corner, end):
     def at(t):
         return tuple((1 - t) ** 2 * a + 2 * t * (1 - t) * b + t * t * c
                      for a, b, c in zip(start, corner, end))
-    return [at(i / 16) for i in range(17)]
+    route = pixels_between(start, corner) + pixels_between(corner, end)[1:]
+    return Piece(corner, [at(i / 16) for i in range(17)], route)
 
 
 def pieces_of(path):
-    """Yields (is_straight, points) for each segment and curve."""
     first = at = None
     for verb, arguments in re.findall(r"([A-Z])([^A-Z]*)", path.get("d")):
         numbers = [int(number) for number in arguments.replace(",", " ").split()]
@@ -65,13 +89,14 @@ def pieces_of(path):
         if verb == "M":
             first = end
         elif verb == "Q":
-            yield False, curve_between(at, numbers[:2], end)
+            yield curve(at, tuple(numbers[:2]), end)
         elif verb == "A":
+            assert numbers[0] == numbers[1] == abs(end[0] - at[0]) == abs(end[1] - at[1])
             starts_level = ((end[0] - at[0]) * (end[1] - at[1]) > 0) == bool(numbers[4])
             corner = (end[0], at[1]) if starts_level else (at[0], end[1])
-            yield False, curve_between(at, corner, end)
+            yield curve(at, corner, end)
         elif verb == "L" or at != end:
-            yield True, pixels_between(at, end)
+            yield segment(at, end)
         at = end
 
 
@@ -82,51 +107,103 @@ def steps_of(points):
 def check_runs_are_whole(pieces):
     """No two segments with the same slope touch or overlap."""
     seen = set()
-    for is_straight, points in pieces:
-        if is_straight:
+    for corner, points, _ in pieces:
+        if corner is None:
             (x0, y0), (x1, y1) = sorted(points[:2])
             marked = {(point, x1 - x0, y1 - y0) for point in points}
             assert not seen & marked, f"a straight run is split at {seen & marked}"
             seen |= marked
 
 
-def group_by_contact(pieces):
-    """Gives two pieces the same number if exactly shared points connect them."""
-    groups, owners = list(range(len(pieces))), {}
-    for index, (is_straight, points) in enumerate(pieces):
-        for point in points if is_straight else (points[0], points[-1]):
-            old, new = groups[index], groups[owners.setdefault(point, index)]
-            if old != new:
-                groups = [new if group == old else group for group in groups]
-    return groups
+def check_curves_leave_nothing_hanging(pieces):
+    """Nothing else touches the part of a corner that a curve cuts off."""
+    visits = Counter(point for piece in pieces for point in piece.route)
+    for corner, _, route in pieces:
+        if corner:
+            assert all(visits[point] == 1 for point in route[1:-1]), f"{corner} is cut too far"
 
 
-def pieces_by_cell(pieces, drawn):
-    """The pieces that pass inside each cell, or for an underscore, along its floor."""
-    found = defaultdict(set)
-    for index, (_, points) in enumerate(pieces):
-        for x, y in points:
+def step(cell, direction, count=1):
+    return cell[0] + direction[0] * count, cell[1] + direction[1] * count
+
+
+def pixel(cell, direction=(0, 0)):
+    """The center of a cell, or the point of its edge that's in this direction."""
+    return ((2 * cell[0] + 1 + direction[0]) * CELL_WIDTH // 2,
+            (2 * cell[1] + 1 + direction[1]) * CELL_HEIGHT // 2)
+
+
+class Routes:
+    """Where the strokes would go if no corner were rounded."""
+
+    def __init__(self, pieces):
+        self.steps = {each for piece in pieces for each in steps_of(piece.route)}
+
+    def join(self, *points):
+        return all(self.steps.issuperset(steps_of(pixels_between(start, end)))
+                   for start, end in zip(points, points[1:]) if start != end)
+
+    def arms(self, cell):
+        return {each for each in DIRECTIONS if self.join(pixel(cell), pixel(cell, each))}
+
+
+def inked_cells(pieces, drawn):
+    """The cells that ink passes inside, or for an underscore, along its floor."""
+    found = set()
+    for piece in pieces:
+        for x, y in piece.points:
             cell = (x // CELL_WIDTH, math.ceil(y / CELL_HEIGHT) - 1)
             if x % CELL_WIDTH and (y % CELL_HEIGHT == 0) == (drawn.get(cell) == "_"):
-                found[cell].add(index)
+                found.add(cell)
     return found
 
 
-def check_strokes(pieces, drawn):
-    check_runs_are_whole(pieces)
-    ink, groups = pieces_by_cell(pieces, drawn), group_by_contact(pieces)
+def meetings(drawn, roles):
+    """Yields, for each two characters that meet in the source, the points of the way between them."""
+    def ends(cell):
+        is_box_corner = drawn.get(cell) in tuple("/\\╱╲") and roles[cell] != "stroke"
+        return [] if is_box_corner else ENDS.get(drawn.get(cell), [])
+
     for cell, symbol in drawn.items():
-        assert ink[cell], f"{cell} is neither text nor drawn"
-        if symbol not in AXES:
-            continue
-        dx, dy = AXES[symbol]
-        for other in (cell[0] + dx, cell[1] + dy), (cell[0] - dx, cell[1] - dy):
-            target = drawn.get(other)
-            runs_into_it = symbol in "-=─|│" and target not in (None, "_")
-            if target == symbol or runs_into_it:
-                shared = {groups[i] for i in ink[cell]} & {groups[i] for i in ink[other]}
-                assert shared, f"{cell} doesn't meet {other}"
-    return ink
+        if symbol == "_":
+            yield pixel(cell, (-1, 1)), pixel(cell, (1, 1))
+        for side in EAST, SOUTH:
+            if symbol in "+*o" and drawn.get(step(cell, side)) in ("+", "*", "o"):
+                yield pixel(cell), pixel(step(cell, side))
+
+        for end in ends(cell):
+            dx, dy = end
+            floor = cell[1] + min(dy, 0)
+            sides = (0, dx) if symbol == "╳" else (-1, 0, 1)  # A cross has an end on each side.
+            for underscore in [(cell[0] + side, floor) for side in sides if dy]:
+                if drawn.get(underscore) == "_":
+                    yield pixel(cell), pixel(cell, end), pixel(underscore, SOUTH)
+
+            is_apex = False
+            for side, mirrored in ((dx, 0), (-dx, dy)), ((0, dy), (dx, -dy)):
+                other = step(cell, side)
+                if dx and dy and mirrored in ends(other) and "╳" not in (symbol, drawn[other]):
+                    is_apex = True
+                    yield pixel(cell), pixel(cell, end), pixel(other)
+
+            # NOTES.md gives the two cases in which a diagonal doesn't meet what it points at.
+            target = step(cell, end)
+            if drawn.get(target, "_") == "_":
+                continue
+            front = FRONTS.get(drawn[target], (0, 0))
+            is_beside_tip = dx and dy and dx * front[0] + dy * front[1] < 0
+            if ends(target) == ends(cell) or not (is_apex or is_beside_tip):
+                yield pixel(cell), pixel(target)
+
+
+def check_strokes(pieces, drawn, written, roles):
+    check_runs_are_whole(pieces)
+    check_curves_leave_nothing_hanging(pieces)
+    inked, routes = inked_cells(pieces, drawn), Routes(pieces)
+    assert inked >= drawn.keys(), f"{drawn.keys() - inked} is neither text nor drawn"
+    assert not inked & written.keys(), "a stroke runs through text"
+    for points in meetings(drawn, roles):
+        assert routes.join(*points), f"there's a break along {points}"
 
 
 def check_overlays(source, visible, written):
@@ -144,9 +221,11 @@ def check_overlays(source, visible, written):
         assert numbered[3:] == source.split("\n")[row].rstrip()
         codes |= {(column, row): code.lower() for column, code in enumerate(below[3:]) if code != " "}
     assert codes == {cell: role[0] for cell, role in roles.items()}
+    return roles
 
 
-def check(rows):
+def check(figure):
+    rows = ["".join(row) for row in figure]
     source = "\n".join(rows)
     svg = ElementTree.fromstring(run(source))
     visible = {(column, row): symbol for row, line in enumerate(rows)
@@ -159,26 +238,43 @@ def check(rows):
         for hyphen in re.finditer(r"(?<=[^\W_])-(?=[^\W_])", line):
             assert (hyphen.start(), row) in written, "a hyphen in a word was drawn"
 
+    roles = check_overlays(source, visible, written)
+    drawn = {cell: visible[cell] for cell in visible if cell not in written}
     pieces = [piece for path in layer(svg, "strokes") for piece in pieces_of(path)]
-    ink = check_strokes(pieces, {cell: visible[cell] for cell in visible if cell not in written})
-    assert not any(ink[cell] for cell in written), "a stroke runs through text"
+    check_strokes(pieces, drawn, written, roles)
 
-    stroked = {step for _, points in pieces for step in steps_of(points)}
+    stroked = {each for piece in pieces for each in steps_of(piece.points)}
     for shape in layer(svg, "shapes"):
         assert shape.get("d").endswith("Z")
-        for _, points in pieces_of(shape):
-            assert stroked.issuperset(steps_of(points)), "a shaded shape has an open side"
+        for piece in pieces_of(shape):
+            assert stroked.issuperset(steps_of(piece.points)), "a shaded shape has an open side"
 
-    check_overlays(source, visible, written)
+
+def fails(rows):
+    try:
+        check(rows)
+    except Exception:
+        return True
+    return False
+
+
+def shrunk(rows):
+    """Blanks out each character that the failure doesn't need."""
+    for row, line in enumerate(rows):
+        for index in range(len(line)):
+            simpler = [*rows[:row], [*rows[row][:index], " ", *rows[row][index + 1:]], *rows[row + 1:]]
+            if fails(simpler):
+                rows = simpler
+    return rows
 
 
 generator = random.Random(1)
 for number in range(FIGURES):
     alphabet = ALPHABETS[number % len(ALPHABETS)]
     width, height = generator.randint(0, 24), generator.randint(0, 9)
-    figure = ["".join(generator.choices(alphabet, k=width)) for _ in range(height)]
-    try:
+    figure = [generator.choices(alphabet, k=width) for _ in range(height)]
+    if fails(figure):
+        figure = shrunk(figure)
+        print("This figure failed:", *map("".join, figure), sep="\n", flush=True)
         check(figure)
-    except Exception:
-        print("This figure failed:", *figure, sep="\n")
-        raise
+        raise AssertionError("it passed the second time")
