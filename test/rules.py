@@ -44,6 +44,15 @@ ENDS = by_symbol({
 })
 FRONTS = by_symbol({">►": EAST, "<◄": WEST, "^▲": NORTH, "vV▼": SOUTH})
 
+# The characters that the overlay may show in each role but text.
+ROLE_SYMBOLS = {
+    "stroke": "-=─━═|│┃║/╱\\╲_",
+    "junction": "+.,'`/╱\\╲┌╭╔┐╮└╰┘╯╝├┤┬┴┼╳" + "".join(FRONTS),
+    "curve": "+.,'`/╱\\╲┌╭╔┐╮└╰┘╯╝()" + "".join(FRONTS),
+    "arrowhead": "".join(FRONTS),
+    "dot": "*o",
+}
+
 # A segment or a curve. `points` follow its ink, and `route` goes by the corner that a curve rounds.
 Piece = namedtuple("Piece", "corner points route")
 
@@ -191,24 +200,99 @@ def meetings(drawn, roles):
             if drawn.get(target, "_") == "_":
                 continue
             front = FRONTS.get(drawn[target], (0, 0))
-            is_beside_tip = dx and dy and dx * front[0] + dy * front[1] < 0
+            is_beside_tip = dx and dy and dot_product(end, front) < 0
             if ends(target) == ends(cell) or not (is_apex or is_beside_tip):
                 yield pixel(cell), pixel(target)
 
 
-def check_strokes(pieces, drawn, written, roles):
+def check_strokes(pieces, drawn, written, roles, routes):
     check_runs_are_whole(pieces)
     check_curves_leave_nothing_hanging(pieces)
-    inked, routes = inked_cells(pieces, drawn), Routes(pieces)
+    inked = inked_cells(pieces, drawn)
     assert inked >= drawn.keys(), f"{drawn.keys() - inked} is neither text nor drawn"
     assert not inked & written.keys(), "a stroke runs through text"
     for points in meetings(drawn, roles):
         assert routes.join(*points), f"there's a break along {points}"
 
 
-def check_overlays(source, visible, written):
-    roles = {}
-    for tag in layer(ElementTree.fromstring(run(source, "--overlay")), "overlay")[:len(visible)]:
+def numbers_in(mark, *attributes):
+    return tuple(int(number) for name in attributes for number in re.findall(r"-?\d+", mark.get(name)))
+
+
+def dot_product(first, second):
+    return first[0] * second[0] + first[1] * second[1]
+
+
+def is_turn(arms):
+    return len(arms) == 2 and step(*arms) != (0, 0)
+
+
+def check_arrowhead(polygon, cell, front, routes):
+    x, y, degrees = numbers_in(polygon, "transform")
+    [heading] = [(dx, dy) for dx, dy in DIRECTIONS
+                 if round(math.degrees(math.atan2(dy * CELL_HEIGHT, dx * CELL_WIDTH))) == degrees]
+    assert dot_product(heading, front) > 0, f"{cell} points the wrong way"
+
+    arms = routes.arms(cell)
+    shafts = [arm for arm in arms if dot_product(arm, front) < 0]
+    assert shafts, f"{cell} has no shaft"
+    follows_shaft = len(shafts) == 1 and front not in arms
+    assert heading == (step((0, 0), shafts[0], -1) if follows_shaft else front), f"{cell} is askew"
+
+    tips = [pixel(cell), pixel(cell, heading)]
+    if routes.join(pixel(cell), pixel(step(cell, heading))):
+        tips.append(pixel(step(cell, heading)))
+    assert (x, y) in tips, f"the tip of {cell} is adrift"
+
+
+def check_marks(marks, drawn, roles, routes):
+    """Each arrowhead, dot and tick in the picture has its own character, in reading order."""
+    def marks_of(name):
+        return [mark for mark in marks if mark.tag.endswith("}" + name)]
+
+    def cells_of(role):
+        return [cell for cell in drawn if roles[cell] == role]
+
+    polygons, circles, lines = map(marks_of, ["polygon", "circle", "line"])
+    assert len(marks) == len(polygons + circles + lines)
+    for polygon, cell in zip(polygons, cells_of("arrowhead"), strict=True):
+        check_arrowhead(polygon, cell, FRONTS[drawn[cell]], routes)
+
+    for circle, cell in zip(circles, cells_of("dot"), strict=True):
+        assert numbers_in(circle, "cx", "cy") == pixel(cell) and int(circle.get("r")) > 0
+        assert (circle.get("class") == "hollow") == (drawn[cell] == "o")
+
+    # Without its tick, a plus where nothing turns or branches couldn't be seen.
+    ticked = [cell for cell in cells_of("junction") if drawn[cell] == "+" and len(routes.arms(cell)) < 3]
+    for line, cell in zip(lines, ticked, strict=True):
+        x1, y1, x2, y2 = numbers_in(line, "x1", "y1", "x2", "y2")
+        assert step((x1, y1), (x2, y2)) == step(pixel(cell), pixel(cell))
+        assert all(dx * (y2 - y1) != dy * (x2 - x1) for dx, dy in routes.arms(cell)), "a tick is hidden"
+
+
+def check_roles(pieces, drawn, roles, routes):
+    """What the overlay calls a curve is rounded in the picture, and nothing else is."""
+    corners = {piece.corner for piece in pieces}
+    for cell, symbol in drawn.items():
+        role, arms = roles[cell], routes.arms(cell)
+        assert symbol in ROLE_SYMBOLS[role], f"{cell} can't be a {role}"
+        if role == "curve" and not is_turn(arms):
+            # It's part of a wide curve, which turns in a blank cell.
+            beside = [step(cell, side) for side in (WEST, EAST)]
+            assert symbol in "()" or symbol in ".,'`" and any(
+                other not in drawn and routes.arms(other) for other in beside), f"{cell} is no curve"
+        else:
+            assert (pixel(cell) in corners) == (role == "curve"), f"{cell} isn't drawn as a {role}"
+        assert not (role == "junction" and is_turn(arms)), f"{cell} only turns"
+
+
+def check_overlays(source, svg, visible, written):
+    roles, overlaid = {}, ElementTree.fromstring(run(source, "--overlay"))
+    for name in "shapes", "strokes", "marks":
+        below, plain = ([(each.tag, each.attrib) for each in layer(whole, name)] for whole in (overlaid, svg))
+        assert below == plain, "the overlay lies over another picture"
+
+    for tag in layer(overlaid, "overlay")[:len(visible)]:
         [(cell, symbol)] = characters_of(tag.find("{*}text"))
         assert visible[cell] == symbol
         roles[cell] = tag.find("{*}title").text
@@ -238,10 +322,13 @@ def check(figure):
         for hyphen in re.finditer(r"(?<=[^\W_])-(?=[^\W_])", line):
             assert (hyphen.start(), row) in written, "a hyphen in a word was drawn"
 
-    roles = check_overlays(source, visible, written)
+    roles = check_overlays(source, svg, visible, written)
     drawn = {cell: visible[cell] for cell in visible if cell not in written}
     pieces = [piece for path in layer(svg, "strokes") for piece in pieces_of(path)]
-    check_strokes(pieces, drawn, written, roles)
+    routes = Routes(pieces)
+    check_strokes(pieces, drawn, written, roles, routes)
+    check_roles(pieces, drawn, roles, routes)
+    check_marks(layer(svg, "marks"), drawn, roles, routes)
 
     stroked = {each for piece in pieces for each in steps_of(piece.points)}
     for shape in layer(svg, "shapes"):
