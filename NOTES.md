@@ -15,7 +15,7 @@
 7. Whatever my labels say, the output is a well-formed SVG, and it never replaces my figure's file.
 
 ## Other rules that a user would notice
-- Tabs stop every 8 columns, and a wide character takes two. Lines end in LF or CR LF, and any other control character is refused.
+- Tabs stop every 8 columns, a wide character takes two, and an accent with no letter under it takes one. Lines end in LF or CR LF, and any other control character is refused.
 - Digits count as letters, so a date keeps its hyphens. So do `o` and `v`, so `o-o` is text, though `o--o` is drawn.
 - Three or more hyphens or underscores are a line even where they touch a word. One or two that touch a word are text, unless they end at a part of the drawing, as in `+-Title` or `A-->B`.
 - A single `|`, `/` or `\` that touches no other stroke is drawn only if it leads from one character to another, and isn't in a sentence.

@@ -4,8 +4,9 @@ import ./geometry { Place }
 
 const tab_width = 8
 
-// What a reader sees as one visible character, such as a letter with its accents.
-pub data Character { text: Str, place: Place, width: Int }
+// What a reader sees as one visible character, such as a letter with its accents. A bare accent has
+// no letter under it, but only a space or nothing at all.
+pub data Character { text: Str, place: Place, width: Int, is_bare_accent: Bool }
 
 // What one column holds. A wide character fills each of its columns.
 type Cell { symbol: Char, is_alphanumeric: Bool }
@@ -57,9 +58,12 @@ fn Grid.add_row(edit self, line: Str) {
     } else if is_invisible(text) {
       cells.grow_by(unicode.display_width(text), blank)
     } else {
-      // An accent with no letter under it has no width, but it can be seen, so it needs a column.
-      width = max(unicode.display_width(text), 1)
-      @characters.push(Character { text, place: Place { column: cells.size, row }, width })
+      // A bare accent may have no width, but it can be seen, so it needs a column.
+      own_width = unicode.display_width(text)
+      width = max(own_width, 1)
+      is_bare_accent = own_width == 0 or text.starts_with(" ")
+      place = Place { column: cells.size, row }
+      @characters.push(Character { text, place, width, is_bare_accent })
       cells.grow_by(width, cell_for(text))
     }
   }

@@ -9,22 +9,23 @@ pub fn of_character(character: Character) -> Label {
 }
 
 // `characters` are all of a grid's, in reading order. A label ends at a character that isn't text,
-// or at a gap of more than one column.
+// or at a gap of more than one column. A bare accent is a label by itself, since a browser would
+// give it no room, and so would shift the rest.
 pub fn gather(characters: [Character], is_text: fn(Place) -> Bool) -> List<Label> {
-  var labels = List<Label>(), follows_text = false
+  var labels = List<Label>(), is_open = false
   for character in characters {
     if not is_text(character.place) {
-      follows_text = false
+      is_open = false
       continue
     }
 
-    if follows_text and labels[labels.size - 1].is_continued_by(character) {
+    if is_open and labels[labels.size - 1].is_continued_by(character) {
       labels[labels.size - 1].add(character)
     } else {
       labels.push(of_character(character))
     }
 
-    follows_text = true
+    is_open = not character.is_bare_accent
   }
 
   labels
@@ -33,7 +34,7 @@ pub fn gather(characters: [Character], is_text: fn(Place) -> Bool) -> List<Label
 fn Label.gap_before(self, next: Character) -> Int { next.place.column - @place.column - @width }
 
 fn Label.is_continued_by(self, next: Character) -> Bool {
-  next.place.row == @place.row and @gap_before(next) <= 1
+  next.place.row == @place.row and @gap_before(next) <= 1 and not next.is_bare_accent
 }
 
 fn Label.add(edit self, next: Character) {

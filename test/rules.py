@@ -8,11 +8,16 @@ import os
 import random
 import re
 import subprocess
+import unicodedata
 from collections import Counter, namedtuple
+from pathlib import Path
 from xml.etree import ElementTree
 
 CELL_WIDTH, CELL_HEIGHT = 10, 20
 FIGURES = int(os.environ.get("FIGURES", 1000))
+TAB_WIDTH = 8
+ACCENTS, ZERO_WIDTH_SPACE = "\u0301\u0308", "\u200b"
+GALLERY = (Path(__file__).resolve().parents[1] / "examples/gallery.txt").read_text("utf-8").splitlines()
 ALPHABETS = [
     "---|||++  ",
     "---|||..''+   ",
@@ -24,6 +29,8 @@ ALPHABETS = [
     "--||/\\_=+.,'`<>^vV*o()a1&\"    ",
     "///\\\\\\+*o.'-|<>^v      ",
     "━═┃║┤┬┴╮╰╔╝╱╲╳◄▲/\\_*     ",
+    "-------ae日本한ßЖ٣7😀、 \t" + ACCENTS,
+    "---|||++/\\>vo.日Ａ😀e  \t\u00a0\u3000" + ACCENTS + ZERO_WIDTH_SPACE,
 ]
 
 EAST, SOUTH, WEST, NORTH = (1, 0), (0, 1), (-1, 0), (0, -1)
@@ -66,9 +73,38 @@ def layer(svg, name):
     return list(svg.find(f".//*[@class='{name}']"))
 
 
+def width_of(character):
+    return 2 if unicodedata.east_asian_width(character[0]) in "WF" else 1
+
+
+def lay_out(line, row, column=0):
+    """The visible characters of a line, each with its accents, by the cell where an editor puts it."""
+    cells = {}
+    for character in re.findall(f"[\t{ZERO_WIDTH_SPACE}]|.[{ACCENTS}]*", line):
+        if character == "\t":
+            column += TAB_WIDTH - column % TAB_WIDTH
+        elif character != ZERO_WIDTH_SPACE:
+            if not character.isspace():
+                cells[column, row] = character
+            column += width_of(character)
+    return cells
+
+
+def by_column(cells):
+    """Repeats a wide character in its second column."""
+    return {step(cell, EAST, offset): character for cell, character in cells.items()
+            for offset in range(width_of(character))}
+
+
 def characters_of(text):
     column, row = int(text.get("x")) // CELL_WIDTH, int(text.get("y")) // CELL_HEIGHT
-    return [((column + i, row), symbol) for i, symbol in enumerate(text.text) if symbol != " "]
+    cells = lay_out(text.text, row, column)
+    assert int(text.get("textLength")) == (max(by_column(cells))[0] + 1 - column) * CELL_WIDTH
+
+    # A browser drops leading and repeated spaces, and gives an accent no room of its own.
+    shifts = text.text[0] in " " + ACCENTS or "  " in text.text
+    assert len(cells) == 1 or not shifts, f"{text.text!r} would leave its columns"
+    return list(cells.items())
 
 
 def pixels_between(start, end):
@@ -299,29 +335,45 @@ def check_overlays(source, svg, visible, written):
     assert roles.keys() == visible.keys()
     assert {cell for cell, role in roles.items() if role == "text"} == written.keys()
 
-    codes, lines = {}, run(source, "--explain").decode().splitlines()[:-2]
+    shown, codes, lines = {}, {}, run(source, "--explain").decode().splitlines()[:-2]
     for numbered, below in zip(lines[::2], lines[1::2]):
         row = int(numbered[0]) - 1
-        assert numbered[3:] == source.split("\n")[row].rstrip()
-        codes |= {(column, row): code.lower() for column, code in enumerate(below[3:]) if code != " "}
-    assert codes == {cell: role[0] for cell, role in roles.items()}
+        shown |= lay_out(numbered[3:], row)
+        codes |= lay_out(below[3:].lower(), row)
+
+    # An accent that has no letter is shown on a space.
+    assert shown == {cell: " " * (symbol[0] in ACCENTS) + symbol for cell, symbol in visible.items()}
+    assert codes == {column: role[0] for cell, role in roles.items()
+                     for column in by_column({cell: visible[cell]})}
     return roles
 
 
+def check_hyphens(visible, written):
+    columns = by_column(visible)
+    for cell, symbol in visible.items():
+        if symbol == "-" and all(columns.get(step(cell, side), " ")[0].isalnum() for side in (WEST, EAST)):
+            assert cell in written, "a hyphen in a word was drawn"
+
+
+def check_frame(svg, visible):
+    left, top, width, height = numbers_in(svg, "viewBox")
+    for cell in by_column(visible):
+        (x0, y0), (x1, y1) = pixel(cell, (-1, -1)), pixel(cell, (1, 1))
+        assert left <= x0 and top <= y0 and x1 <= left + width and y1 <= top + height, f"{cell} is cut off"
+
+
 def check(figure):
-    rows = ["".join(row) for row in figure]
-    source = "\n".join(rows)
+    source = "\n".join(map("".join, figure))
     svg = ElementTree.fromstring(run(source))
-    visible = {(column, row): symbol for row, line in enumerate(rows)
-               for column, symbol in enumerate(line) if symbol != " "}
+    visible = {}
+    for row, line in enumerate(source.splitlines()):
+        visible |= lay_out(line, row)
+
     labels = [pair for text in layer(svg, "labels") for pair in characters_of(text)]
     written = dict(labels)
     assert len(written) == len(labels) and written.items() <= visible.items(), "text was changed"
-
-    for row, line in enumerate(rows):
-        for hyphen in re.finditer(r"(?<=[^\W_])-(?=[^\W_])", line):
-            assert (hyphen.start(), row) in written, "a hyphen in a word was drawn"
-
+    check_hyphens(visible, written)
+    check_frame(svg, visible)
     roles = check_overlays(source, svg, visible, written)
     drawn = {cell: visible[cell] for cell in visible if cell not in written}
     pieces = [piece for path in layer(svg, "strokes") for piece in pieces_of(path)]
@@ -355,13 +407,25 @@ def shrunk(rows):
     return rows
 
 
+def noise(generator, alphabet):
+    width, height = generator.randint(0, 24), generator.randint(0, 9)
+    return [generator.choices(alphabet, k=width) for _ in range(height)]
+
+
+def damaged_gallery(generator, alphabet):
+    """Noise seldom spells a circle or a diamond, so this mistypes a part of a real figure."""
+    top, left = generator.randrange(len(GALLERY) - 8), generator.randrange(45)
+    return [[generator.choice(alphabet) if generator.random() < 0.05 else symbol
+             for symbol in line[left:left + 24]] for line in GALLERY[top:top + 9]]
+
+
 generator = random.Random(1)
 for number in range(FIGURES):
-    alphabet = ALPHABETS[number % len(ALPHABETS)]
-    width, height = generator.randint(0, 24), generator.randint(0, 9)
-    figure = [generator.choices(alphabet, k=width) for _ in range(height)]
+    make = damaged_gallery if generator.random() < 0.2 else noise
+    figure = make(generator, ALPHABETS[number % len(ALPHABETS)])
+    figure = [row + generator.choice([[], ["\r"]]) for row in figure]  # LF or CR LF
     if fails(figure):
         figure = shrunk(figure)
-        print("This figure failed:", *map("".join, figure), sep="\n", flush=True)
+        print("This figure failed:", *(repr("".join(row)) for row in figure), sep="\n", flush=True)
         check(figure)
         raise AssertionError("it passed the second time")
