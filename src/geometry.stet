@@ -39,6 +39,8 @@ pub type Directions { bits: u8 = 0 }
 fn bit_for(direction: Direction) -> u8 { u8(1) << Int(direction) }
 
 pub fn Directions.of(directions: [Direction]) -> Directions {
+  claim every each: Direction { result.has(each) == directions.has(each) }
+
   var set = Directions {}
   for direction in directions { set.add(direction) }
   set
@@ -55,8 +57,18 @@ pub fn Directions.matching(is_member: fn(Direction) -> Bool) -> Directions {
 
 pub fn Directions.is_empty(self) -> Bool { @bits == 0 }
 pub fn Directions.has(self, direction: Direction) -> Bool { (@bits & bit_for(direction)) != 0 }
-pub fn Directions.add(edit self, direction: Direction) { @bits |= bit_for(direction) }
-pub fn Directions.remove(edit self, direction: Direction) { @bits &= ~bit_for(direction) }
+
+pub fn Directions.add(edit self, direction: Direction) {
+  claim every each: Direction { @has(each) == ((old self).has(each) or each == direction) }
+
+  @bits |= bit_for(direction)
+}
+
+pub fn Directions.remove(edit self, direction: Direction) {
+  claim every each: Direction { @has(each) == ((old self).has(each) and each != direction) }
+
+  @bits &= ~bit_for(direction)
+}
 
 pub fn Directions.union(self, other: Directions) -> Directions {
   Directions { bits: @bits | other.bits }

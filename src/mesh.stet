@@ -2,21 +2,119 @@
 import ./geometry { Direction, Directions, Point }
 
 pub type Mesh { pub readonly points: Map<Point, Directions> }
+  claim is_two_way(@points)
 
-pub fn Mesh.new() -> Mesh { Mesh { points: Map() } }
+// One step from a point, for claims to talk about. Unlike a Point's, its numbers can't overflow.
+pub spec data Edge { x: Int, y: Int, heading: Direction }
+
+pub spec fn edge_from(point: Point, heading: Direction) -> Edge {
+  Edge { x: point.x, y: point.y, heading }
+}
+
+// The edge that goes straight on from this one.
+pub spec fn Edge.next(self) -> Edge {
+  Edge { x: @x + @heading.dx, y: @y + @heading.dy, heading: @heading }
+}
+
+// The same edge, from its other end.
+pub spec fn Edge.reversed(self) -> Edge { Edge { ..@next(), heading: @heading.opposite() } }
+
+pub spec fn Edge.is_same(self, other: Edge) -> Bool { self == other or self == other.reversed() }
+
+pub spec fn Mesh.has(self, edge: Edge) -> Bool { is_recorded(@points, edge) }
+
+spec fn is_recorded(points: Map<Point, Directions>, edge: Edge) -> Bool {
+  Int.min_value() <= edge.x <= Int.max_value()
+    and Int.min_value() <= edge.y <= Int.max_value()
+    and points.get(Point { x: edge.x, y: edge.y }) is some(arms)
+    and arms.has(edge.heading)
+}
+
+spec fn is_two_way(points: Map<Point, Directions>) -> Bool {
+  opaque
+  every edge: Edge {
+    is_recorded(points, edge) == is_recorded(points, edge.reversed())
+  }
+}
+
+pub proof fn edges_are_two_way(mesh: Mesh, edge: Edge) {
+  claim mesh.has(edge) == mesh.has(edge.reversed())
+}
+
+proof fn reversing_twice(edge: Edge) { claim edge.reversed().reversed() == edge }
+
+pub fn Mesh.new() -> Mesh {
+  claim every edge: Edge { not result.has(edge) }
+
+  Mesh { points: Map() }
+}
 
 // The directions in which strokes leave a point.
-pub fn Mesh.arms(self, point: Point) -> Directions { @points.get(point) else Directions.of([]) }
+pub fn Mesh.arms(self, point: Point) -> Directions {
+  claim every arm: Direction { result.has(arm) == @has(edge_from(point, arm)) }
+
+  @points.get(point) else Directions.of([])
+}
 
 // Drawing over an existing stroke changes nothing.
 pub fn Mesh.draw(edit self, from: Point, heading: Direction, steps: Int = 1) {
-  for step in 0..steps {
-    @points.get_or_insert(from.step(heading, step), Directions.of([])).add(heading)
-    @points.get_or_insert(from.step(heading, step + 1), Directions.of([])).add(heading.opposite())
+  for step in 0..steps { @draw_edge(from.step(heading, step), heading) }
+}
+
+fn Mesh.draw_edge(edit self, from: Point, heading: Direction) {
+  claim every edge: Edge {
+    @has(edge) == ((old self).has(edge) or edge.is_same(edge_from(from, heading)))
+  }
+
+  spec drawn = edge_from(from, heading)
+  record(edit @points, from, heading)
+  record(edit @points, from.step(heading), heading.opposite())
+  prove every edge: Edge {
+    is_recorded(@points, edge) == ((old self).has(edge) or edge.is_same(drawn))
+  }
+
+  prove every edge: Edge {
+    is_recorded(@points, edge) == is_recorded(@points, edge.reversed())
+  } by {
+    edges_are_two_way(old self, edge)
+    reversing_twice(edge)
+    reversing_twice(drawn)
   }
 }
 
 pub fn Mesh.erase(edit self, from: Point, heading: Direction) {
-  if edit @points.get(from) is some(arms) { arms.remove(heading) }
-  if edit @points.get(from.step(heading)) is some(arms) { arms.remove(heading.opposite()) }
+  claim every edge: Edge {
+    @has(edge) == ((old self).has(edge) and not edge.is_same(edge_from(from, heading)))
+  }
+
+  spec erased = edge_from(from, heading)
+  forget(edit @points, from, heading)
+  forget(edit @points, from.step(heading), heading.opposite())
+  prove every edge: Edge {
+    is_recorded(@points, edge) == ((old self).has(edge) and not edge.is_same(erased))
+  }
+
+  prove every edge: Edge {
+    is_recorded(@points, edge) == is_recorded(@points, edge.reversed())
+  } by {
+    edges_are_two_way(old self, edge)
+    reversing_twice(edge)
+    reversing_twice(erased)
+  }
+}
+
+fn record(edit points: Map<Point, Directions>, point: Point, arm: Direction) {
+  claim every edge: Edge {
+    is_recorded(points, edge) == (is_recorded(old points, edge) or edge == edge_from(point, arm))
+  }
+
+  points.get_or_insert(point, Directions.of([])).add(arm)
+}
+
+fn forget(edit points: Map<Point, Directions>, point: Point, arm: Direction) {
+  claim every edge: Edge {
+    is_recorded(points, edge) == (is_recorded(old points, edge) and edge != edge_from(point, arm))
+  }
+
+  if edit points.get(point) is some(arms) { arms.remove(arm) }
 }
