@@ -21,6 +21,21 @@ pub spec fn Edge.reversed(self) -> Edge { Edge { ..@next(), heading: @heading.op
 
 pub spec fn Edge.is_same(self, other: Edge) -> Bool { self == other or self == other.reversed() }
 
+// Whether going straight on from the start of this edge reaches a point, in one step or more.
+pub spec fn Edge.leads_to(self, point: Point) -> Bool {
+  opaque
+  across = point.x - @x
+  down = point.y - @y
+  across.sign() == @heading.dx
+    and down.sign() == @heading.dy
+    and (across == 0 or down == 0 or across == down or across == -down)
+}
+
+pub spec fn Edge.lies_between(self, one: Point, other: Point) -> Bool {
+  (@leads_to(one) and @reversed().leads_to(other))
+    or (@leads_to(other) and @reversed().leads_to(one))
+}
+
 pub spec fn Mesh.has(self, edge: Edge) -> Bool { is_recorded(@points, edge) }
 
 spec fn is_recorded(points: Map<Point, Directions>, edge: Edge) -> Bool {
@@ -40,8 +55,6 @@ spec fn is_two_way(points: Map<Point, Directions>) -> Bool {
 pub proof fn edges_are_two_way(mesh: Mesh, edge: Edge) {
   claim mesh.has(edge) == mesh.has(edge.reversed())
 }
-
-proof fn reversing_twice(edge: Edge) { claim edge.reversed().reversed() == edge }
 
 pub fn Mesh.new() -> Mesh {
   claim every edge: Edge { not result.has(edge) }
@@ -66,20 +79,8 @@ fn Mesh.draw_edge(edit self, from: Point, heading: Direction) {
     @has(edge) == ((old self).has(edge) or edge.is_same(edge_from(from, heading)))
   }
 
-  spec drawn = edge_from(from, heading)
   record(edit @points, from, heading)
   record(edit @points, from.step(heading), heading.opposite())
-  prove every edge: Edge {
-    is_recorded(@points, edge) == ((old self).has(edge) or edge.is_same(drawn))
-  }
-
-  prove every edge: Edge {
-    is_recorded(@points, edge) == is_recorded(@points, edge.reversed())
-  } by {
-    edges_are_two_way(old self, edge)
-    reversing_twice(edge)
-    reversing_twice(drawn)
-  }
 }
 
 pub fn Mesh.erase(edit self, from: Point, heading: Direction) {
@@ -87,19 +88,11 @@ pub fn Mesh.erase(edit self, from: Point, heading: Direction) {
     @has(edge) == ((old self).has(edge) and not edge.is_same(edge_from(from, heading)))
   }
 
-  spec erased = edge_from(from, heading)
   forget(edit @points, from, heading)
   forget(edit @points, from.step(heading), heading.opposite())
-  prove every edge: Edge {
-    is_recorded(@points, edge) == ((old self).has(edge) and not edge.is_same(erased))
-  }
 
   prove every edge: Edge {
     is_recorded(@points, edge) == is_recorded(@points, edge.reversed())
-  } by {
-    edges_are_two_way(old self, edge)
-    reversing_twice(edge)
-    reversing_twice(erased)
   }
 }
 
