@@ -16,10 +16,23 @@ const blank = Cell { symbol: ' ', is_alphanumeric: false }
 // Stands for a character of several code points, which is never part of a drawing.
 const compound_symbol: Char = '\u{fffd}'
 
-pub type Grid {
-  pub readonly characters: List<Character> = [],  // in reading order
-  rows: List<List<Cell>> = [],
+pub type Grid { pub readonly characters: List<Character> = [], rows: List<List<Cell>> = [] }
+  claim is_in_reading_order(@characters)
+  claim every character in @characters { character.place.row < @rows.size }
+
+// No two characters share a column of a row.
+pub spec fn is_in_reading_order(characters: [Character]) -> Bool {
+  (every character in characters { character.width >= 1 }) and every later in 0..characters.size {
+    every earlier in 0..later { characters[earlier].is_before(characters[later]) }
+  }
 }
+
+pub spec fn Character.is_before(self, other: Character) -> Bool {
+  @place.row < other.place.row or (@place.row == other.place.row and @end() <= other.place.column)
+}
+
+// The column after this character.
+pub spec fn Character.end(self) -> Int { @place.column + @width }
 
 pub type Unreadable = not_utf8(line: Int) | control_character(line: Int, code: Int)
 
@@ -53,6 +66,11 @@ fn Grid.add_row(edit self, line: Str) {
 
   var cells = List<Cell>()
   for text in unicode.graphemes(line) {
+    invariant is_in_reading_order(@characters)
+    invariant every placed in @characters {
+      placed.place.row < row or (placed.place.row == row and placed.end() <= cells.size)
+    }
+
     if text == "\t" {
       cells.grow_by(tab_width - cells.size % tab_width, blank)
     } else if is_invisible(text) {

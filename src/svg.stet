@@ -15,6 +15,14 @@ const tick_reach = 4
 const baseline = 15  // below the top of a cell
 
 pub fn render(grid: Grid, drawing: Drawing) -> Text {
+  // What's written is every character that wasn't drawn, and no other.
+  claim text_layer called
+  claim before text_layer(written) {
+    labels.characters_in(written)
+        == grid.characters.filter(each => drawing.role(each.place) == :text)
+      and every label in written { label.is_faithful() }
+  }
+
   phrases = labels.gather(grid.characters, place => drawing.role(place) == :text)
   document(grid.width(), grid.height(), "{drawing_layers(drawing)}{text_layer(phrases)}")
 }
