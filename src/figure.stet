@@ -1,6 +1,7 @@
 // Decides which characters are drawing. It starts with all that the words around them allow, and
 // gives back to the text those that aren't connected to enough.
-import graph
+part proofs/figure
+
 import ./curves
 import ./geometry { Direction, Directions, Place }
 import ./glyphs { Glyph, is_box_drawing }
@@ -12,6 +13,9 @@ pub type Figure { pub readonly glyphs: Map<Place, Glyph> }
 
 pub fn Figure.find(grid: Grid) -> Figure {
   claim every place, _ in result.glyphs { not writing.is_hyphen_in_word(grid, place) }
+
+  // A joint is drawn only as its links, so one with none would vanish.
+  claim joints_are_linked(result.glyphs)
 
   var figure = Figure { glyphs: Map() }
   for character in grid.characters {
@@ -33,6 +37,10 @@ pub fn Figure.find(grid: Grid) -> Figure {
 
 // The directions of the neighbors that a glyph draws a stroke to.
 pub fn Figure.links(self, place: Place) -> Directions {
+  claim every direction: Direction {
+    result.has(direction) == is_linked(@glyphs, place, direction)
+  }
+
   glyph = @glyph(place)
   Directions.matching(direction => {
     other = @glyphs.get(place.step(direction)) else return false
@@ -44,6 +52,8 @@ pub fn Figure.links(self, place: Place) -> Directions {
 
 // The point of `/\` is finished, so it doesn't run on into whatever is above it.
 fn Figure.is_apex(self, place: Place, end: Direction) -> Bool {
+  claim result == ends_at_apex(@glyphs, place, end)
+
   end.is_diagonal() and @is_touched(place, end, other => other.is_diagonal())
 }
 
@@ -62,6 +72,12 @@ pub fn Figure.glyph(self, place: Place) -> Glyph {
 
 // The glyphs that this one links to or touches.
 fn Figure.neighbors(self, place: Place) -> List<Place> {
+  claim every direction: Direction {
+    if is_linked(@glyphs, place, direction) {
+      place.can_step(direction) and result.has(place.step(direction))
+    }
+  }
+
   glyph = @glyph(place)
   links = @links(place)
   Direction.all.filter_map(direction => {
@@ -78,19 +94,27 @@ fn Figure.neighbors(self, place: Place) -> List<Place> {
 // Dropping a joint can loosen its neighbors, so they're looked at again.
 fn Figure.drop_loose_joints(edit self, grid: Grid) {
   claim every place, _ in @glyphs { (old @glyphs).has(place) }
+  claim joints_are_linked(@glyphs)
 
   var pending = @glyphs.keys()
   while pending.pop() is some(place) {
     invariant every kept, _ in @glyphs { (old @glyphs).has(kept) }
+    invariant every kept, _ in @glyphs { pending.has(kept) or is_attached(@glyphs, kept) }
 
     if @glyphs.has(place) and @is_loose(grid, place) {
+      spec before = @glyphs
       pending.extend(@neighbors(place))
       _ = @glyphs.swap_remove(place)
+      prove every kept, _ in @glyphs { pending.has(kept) or is_attached(@glyphs, kept) } by {
+        only_neighbors_come_loose(before, @glyphs, place, pending, kept)
+      }
     }
   }
 }
 
 fn Figure.is_loose(self, grid: Grid, place: Place) -> Bool {
+  claim result or is_attached(@glyphs, place)
+
   // The last plus of `C++` may happen to be above a line.
   needed = if writing.is_in_sentence(grid, place) { 2 } else { 1 }
   links = @links(place)
@@ -108,17 +132,60 @@ pub fn shafts(front: Direction, links: Directions) -> List<Direction> {
 }
 
 fn Figure.drop_fragments(edit self, grid: Grid) {
+  proved require joints_are_linked(@glyphs)
   claim every place, _ in @glyphs { (old @glyphs).has(place) }
+  claim joints_are_linked(@glyphs)
 
   var is_kept = Map<Place, Bool>()
   for place, _ in @glyphs {
+    invariant links_agree(@glyphs, is_kept)
+
     if is_kept.has(place) { continue }
-    group = graph.reachable([place], member => @neighbors(member)).keys()
+    group = @group_of(place)
     is_drawing = @is_drawing(grid, group)
-    for member in group { is_kept[member] = is_drawing }
+    spec before = is_kept
+    for index, member in group {
+      invariant every other: Place {
+        is_kept.get(other)
+          == if group[..index].has(other) { some(is_drawing) } else { before.get(other) }
+      }
+
+      is_kept[member] = is_drawing
+    }
+
+    proof whole_groups_agree(@glyphs, before, is_kept, group, is_drawing)
   }
 
   @glyphs.retain((place, _) => is_kept.get(place) == true)
+  prove every place, _ in @glyphs { is_attached(@glyphs, place) } by {
+    kept_stay_attached(old @glyphs, @glyphs, is_kept, place)
+  }
+}
+
+// All the glyphs that this one is connected to, by any route.
+fn Figure.group_of(self, place: Place) -> List<Place> {
+  claim is_closed_group(@glyphs, result)
+
+  var reached = Set.of([place]), pending: List<Place> = [place]
+  while pending.pop() is some(member) {
+    invariant every seen in reached { pending.has(seen) or links_stay_in(@glyphs, seen, reached) }
+
+    spec before = reached
+    spec waiting = pending
+    neighbors = @neighbors(member)
+    for index, next in neighbors {
+      invariant every seen in before { reached.has(seen) }
+      invariant every seen in waiting { pending.has(seen) }
+      invariant every seen in reached { before.has(seen) or pending.has(seen) }
+      invariant every seen in neighbors[..index] { reached.has(seen) }
+
+      if reached.add(next) { pending.push(next) }
+    }
+
+    prove links_stay_in(@glyphs, member, reached)
+  }
+
+  reached.keys()
 }
 
 // Whether a group of connected glyphs is more than an accident of punctuation.
@@ -148,4 +215,36 @@ table is_short_line(left: Char, right: Char) -> Bool {
 fn Figure.connects_labels(self, grid: Grid, place: Place) -> Bool {
   not writing.is_in_sentence(grid, place)
     and @glyph(place).ends().list().all(end => end.dy != 0 and not grid.is_blank(place.step(end)))
+}
+
+pub spec fn joints_are_linked(present: Map<Place, Glyph>) -> Bool {
+  every place, _ in present { is_attached(present, place) }
+}
+
+pub spec fn is_attached(present: Map<Place, Glyph>, place: Place) -> Bool {
+  (present.get(place) is some(glyph) and glyph.is_line())
+    or any direction: Direction { is_linked(present, place, direction) }
+}
+
+// What `links` works out.
+pub spec fn is_linked(present: Map<Place, Glyph>, place: Place, direction: Direction) -> Bool {
+  opaque
+  place.can_step(direction)
+    and present.get(place) is some(glyph)
+    and present.get(place.step(direction)) is some(other)
+    and glyph.links_to(direction, other)
+    and (glyph == other
+      or not (ends_at_apex(present, place, direction)
+        or ends_at_apex(present, place.step(direction), direction.opposite())))
+}
+
+spec fn ends_at_apex(present: Map<Place, Glyph>, place: Place, end: Direction) -> Bool {
+  opaque
+  end.is_diagonal() and any side: Direction {
+    place.can_step(side)
+      and present.get(place) is some(glyph)
+      and present.get(place.step(side)) is some(other)
+      and other.is_diagonal()
+      and glyph.touching_end(side, other) == end
+  }
 }

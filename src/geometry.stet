@@ -89,6 +89,12 @@ pub fn Place.step(self, direction: Direction, count: Int = 1) -> Place {
   Place { column: @column + direction.dx * count, row: @row + direction.dy * count }
 }
 
+// Whether `step` wouldn't overflow. Claims are about every place, however far from the text.
+pub spec fn Place.can_step(self, direction: Direction) -> Bool {
+  Int.min_value() <= @column + direction.dx <= Int.max_value()
+    and Int.min_value() <= @row + direction.dy <= Int.max_value()
+}
+
 // A position in the drawing, in half cells. So a cell's center has odd coordinates, and its corners
 // have even ones. Strokes only ever end at these points, which is why they meet exactly.
 pub data Point { x: Int, y: Int }

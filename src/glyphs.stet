@@ -8,6 +8,8 @@ pub table Bend | radius: Int {
   wide         | 20
 }
 
+pub type Ends = Directions where not it.is_empty()
+
 pub type Glyph =
   | dash
   | bar
@@ -19,8 +21,8 @@ pub type Glyph =
   | arrowhead(front: Direction)
   | dot
   | ring
-  | piece(ends: Directions)              // a corner or a junction with a fixed shape, such as ┬
-  | elbow(ends: Directions, bend: Bend)  // a curve such as ╭, or a part of a wide one
+  | piece(ends: Ends)              // a corner or a junction with a fixed shape, such as ┬
+  | elbow(ends: Ends, bend: Bend)  // a curve such as ╭, or a part of a wide one
 
 pub fn for_symbol(symbol: Char) -> Glyph? { for_ordinary(symbol) else for_box_drawing(symbol) }
 
