@@ -1,9 +1,9 @@
 // Draws each glyph of a figure, and records what it was drawn as.
-import ./figure { Figure, shafts }
+import ./figure { Figure, is_attached, is_linked, shafts }
 import ./geometry { Direction, Directions, Place, Point }
 import ./glyphs { Bend, Glyph }
 import ./grid { Grid }
-import ./mesh { Mesh }
+import ./mesh { Edge, Mesh }
 import ./writing
 
 // How a character was interpreted, with its code in an explanation and its color in an overlay.
@@ -39,9 +39,29 @@ pub fn Drawing.of(grid: Grid) -> Drawing {
     if writing.is_hyphen_in_word(grid, place) { result.role(place) == :text }
   }
 
+  // A character that isn't text leaves ink, and no stroke passes through one that is.
+  claim every place: Place { result.role(place) == :text or result.has_ink(place) }
+  claim every place: Place {
+    if result.role(place) == :text { result.is_clear(place) }
+  }
+
+  // Two characters that link are joined by a stroke from one's center to the other's.
+  claim if Figure.find(grid) returns found {
+    every place: Place { result.has_links(found, place) }
+  }
+
   figure = Figure.find(grid)
+  places = figure.glyphs.keys().sorted_by(place => (place.row, place.column))
+  prove every place: Place { places.has(place) == figure.glyphs.has(place) }
   var drawing = Drawing {}
-  for place in figure.glyphs.keys().sorted_by(place => (place.row, place.column)) {
+  for index, place in places {
+    invariant every other: Place { drawing.roles.has(other) == places[..index].has(other) }
+    invariant every done, role in drawing.roles {
+      role != :text and drawing.has_ink(done) and drawing.has_links(figure, done)
+    }
+
+    invariant every other: Place { drawing.roles.has(other) or drawing.is_clear(other) }
+
     role = drawing.draw(figure, place)
     drawing.roles[place] = role
   }
@@ -65,8 +85,12 @@ pub fn Drawing.only_passes_through(self, point: Point, heading: Direction) -> Bo
 }
 
 fn Drawing.draw(edit self, figure: Figure, place: Place) -> Role {
+  proved require is_attached(figure.glyphs, place)
+
   // What's drawn is never written as text too.
   claim result != :text
+  claim @has_ink(place), @has_links(figure, place), adds_only_to(old @mesh, @mesh, place)
+  claim identical(@roles, old @roles)
 
   links = figure.links(place)
   match figure.glyph(place) {
@@ -145,16 +169,34 @@ fn steps_to_tip(figure: Figure, place: Place, front: Direction) -> Int {
 
 // An arm runs from the center of a cell to its edge.
 fn Drawing.draw_arms(edit self, place: Place, arms: Directions) {
-  for arm in Direction.all {
-    if arms.has(arm) { @mesh.draw(place.center(), arm) }
+  claim every arm: Direction {
+    if arms.has(arm) { @mesh.has(arm_of(place, arm)) }
+  }
+
+  claim adds_only_to(old @mesh, @mesh, place)
+  claim identical(self, Drawing { ..old self, mesh: @mesh })
+
+  for index, arm in Direction.all {
+    invariant every done: Direction {
+      if Int(done) < index and arms.has(done) { @mesh.has(arm_of(place, done)) }
+    }
+
+    invariant adds_only_to(old @mesh, @mesh, place)
+
+    if arms.has(arm) { @mesh.draw_edge(place.center(), arm) }
   }
 }
 
 // An underscore stretches along the floor as far as the ends of the lines that touch it.
 fn Drawing.draw_underscore(edit self, figure: Figure, place: Place) {
+  claim @has_floor(place), adds_only_to(old @mesh, @mesh, place)
+  claim identical(self, Drawing { ..old self, mesh: @mesh })
+
   floor = place.center().step(:south)
   var left = floor.x - 1, right = floor.x + 1
   for direction in Direction.all {
+    invariant left < floor.x < right
+
     other = figure.glyphs.get(place.step(direction)) else continue
     end = other.touching_end(direction.opposite(), :underscore) else continue
     x = place.step(direction).center().step(end).x
@@ -162,10 +204,21 @@ fn Drawing.draw_underscore(edit self, figure: Figure, place: Place) {
     right = max(right, x)
   }
 
-  @mesh.draw(Point { x: left, y: floor.y }, :east, right - left)
+  start = Point { x: left, y: floor.y }
+  @mesh.draw(start, :east, right - left)
+  spec finish = Point { x: right, y: floor.y }
+  prove start.step(:east, right - left) == finish
+  prove Edge { x: floor.x, y: floor.y, heading: :east }.lies_between(start, finish)
+  prove Edge { x: floor.x, y: floor.y, heading: :west }.lies_between(start, finish)
 }
 
 fn line_arms(figure: Figure, place: Place, links: Directions) -> Directions {
+  claim every arm: Direction {
+    if links.has(arm) { result.has(arm) }
+  }
+
+  claim if figure.glyphs.get(place) is some(line) and line.is_line() { not result.is_empty() }
+
   glyph = figure.glyph(place)
   Directions.matching(arm => {
     if links.has(arm) { return true }
@@ -179,4 +232,40 @@ fn line_arms(figure: Figure, place: Place, links: Directions) -> Directions {
 fn overshoots(glyph: Glyph, links: Directions, end: Direction) -> Bool {
   if glyph is not :bar and links.has(end.opposite()) { return links.count() > 1 }
   [end.turned(-1), end.turned(1)].any(link => links.has(link) and not links.has(link.opposite()))
+}
+
+// Whether a stroke leaves the center of this cell, or runs along its floor as an underscore does.
+pub spec fn Drawing.has_ink(self, place: Place) -> Bool {
+  @has_floor(place) or any arm: Direction { @mesh.has(arm_of(place, arm)) }
+}
+
+spec fn Drawing.has_floor(self, place: Place) -> Bool {
+  middle = Edge { x: 2 * place.column + 1, y: 2 * place.row + 2, heading: :east }
+  @mesh.has(middle) and @mesh.has(Edge { ..middle, heading: :west })
+}
+
+pub spec fn Drawing.is_clear(self, place: Place) -> Bool {
+  every edge: Edge { not (@mesh.has(edge) and edge.is_inside(place)) }
+}
+
+pub spec fn Drawing.has_links(self, figure: Figure, place: Place) -> Bool {
+  every link: Direction {
+    if is_linked(figure.glyphs, place, link) { @mesh.has(arm_of(place, link)) }
+  }
+}
+
+spec fn arm_of(place: Place, heading: Direction) -> Edge {
+  Edge { x: 2 * place.column + 1, y: 2 * place.row + 1, heading }
+}
+
+// Nothing was erased, and nothing was drawn inside any other cell.
+spec fn adds_only_to(before: Mesh, after: Mesh, place: Place) -> Bool {
+  (every edge: Edge {
+    if before.has(edge) { after.has(edge) }
+  })
+    and every edge: Edge {
+      every other: Place {
+        if after.has(edge) and edge.is_inside(other) { before.has(edge) or other == place }
+      }
+    }
 }

@@ -226,6 +226,22 @@ pub spec fn is_attached(present: Map<Place, Glyph>, place: Place) -> Bool {
     or any direction: Direction { is_linked(present, place, direction) }
 }
 
+// A level or upright line links to whatever it points at, and a diagonal to more of itself.
+// Underscores lie on the floor, and so link to nothing.
+pub proof fn lines_run_into_things(
+  present: Map<Place, Glyph>,
+  place: Place,
+  end: Direction,
+  line: Glyph,
+  target: Glyph,
+) {
+  require place.can_step(end)
+    and present.get(place) == line
+    and present.get(place.step(end)) == target
+  require line.ends().has(end), line is not :underscore, target is not :underscore
+  claim if not end.is_diagonal() or target == line { is_linked(present, place, end) }
+}
+
 // What `links` works out.
 pub spec fn is_linked(present: Map<Place, Glyph>, place: Place, direction: Direction) -> Bool {
   opaque

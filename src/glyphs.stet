@@ -9,6 +9,7 @@ pub table Bend | radius: Int {
 }
 
 pub type Ends = Directions where not it.is_empty()
+pub type Front = Direction where not it.is_diagonal()
 
 pub type Glyph =
   | dash
@@ -18,7 +19,7 @@ pub type Glyph =
   | underscore
   | junction
   | corner(opening: Direction)  // A period opens to the south, and an apostrophe to the north.
-  | arrowhead(front: Direction)
+  | arrowhead(front: Front)
   | dot
   | ring
   | piece(ends: Ends)              // a corner or a junction with a fixed shape, such as ┬
@@ -134,7 +135,7 @@ pub fn Glyph.links_to(self, direction: Direction, other: Glyph) -> Bool {
 }
 
 fn Glyph.reaches(self, direction: Direction) -> Bool {
-  @ends().has(direction) or self == :arrowhead(direction)
+  @ends().has(direction) or (self is :arrowhead(front) and front == direction)
 }
 
 // Nothing joins an arrowhead beside its tip, and only a line may cross it.

@@ -1,5 +1,5 @@
 // The strokes of a drawing, as a graph. Each edge is one step long, and is recorded at both ends.
-import ./geometry { Direction, Directions, Point }
+import ./geometry { Direction, Directions, Place, Point }
 
 pub type Mesh { pub readonly points: Map<Point, Directions> }
   claim is_two_way(@points)
@@ -36,6 +36,12 @@ pub spec fn Edge.lies_between(self, one: Point, other: Point) -> Bool {
     or (@leads_to(other) and @reversed().leads_to(one))
 }
 
+// Whether the middle of this edge is inside a cell, and not on its border.
+pub spec fn Edge.is_inside(self, place: Place) -> Bool {
+  4 * place.column < @x + @next().x < 4 * place.column + 4
+    and 4 * place.row < @y + @next().y < 4 * place.row + 4
+}
+
 pub spec fn Mesh.has(self, edge: Edge) -> Bool { is_recorded(@points, edge) }
 
 spec fn is_recorded(points: Map<Point, Directions>, edge: Edge) -> Bool {
@@ -56,6 +62,17 @@ pub proof fn edges_are_two_way(mesh: Mesh, edge: Edge) {
   claim mesh.has(edge) == mesh.has(edge.reversed())
 }
 
+pub spec fn one_if(condition: Bool) -> Int {
+  if condition { 1 } else { 0 }
+}
+
+pub proof fn segment_grows(corner: Point, from: Point, heading: Direction, to: Point, edge: Edge) {
+  require from == corner or edge_from(corner, heading).leads_to(from)
+  require edge_from(to, heading) == edge_from(from, heading).next()
+  claim one_if(edge.lies_between(corner, to))
+    == one_if(edge.lies_between(corner, from)) + one_if(edge.is_same(edge_from(from, heading)))
+}
+
 pub fn Mesh.new() -> Mesh {
   claim every edge: Edge { not result.has(edge) }
 
@@ -70,11 +87,33 @@ pub fn Mesh.arms(self, point: Point) -> Directions {
 }
 
 // Drawing over an existing stroke changes nothing.
-pub fn Mesh.draw(edit self, from: Point, heading: Direction, steps: Int = 1) {
-  for step in 0..steps { @draw_edge(from.step(heading, step), heading) }
+pub fn Mesh.draw(edit self, from: Point, heading: Direction, steps: Int) {
+  require steps >= 0
+  claim every edge: Edge {
+    @has(edge) == ((old self).has(edge) or edge.lies_between(from, from.step(heading, steps)))
+  }
+
+  var at = from
+  for step in 0..steps {
+    invariant at.x == from.x + heading.dx * step and at.y == from.y + heading.dy * step
+    invariant at == from or edge_from(from, heading).leads_to(at)
+    invariant every edge: Edge {
+      @has(edge) == ((old self).has(edge) or edge.lies_between(from, at))
+    }
+
+    @draw_edge(at, heading)
+    next = at.step(heading)
+    prove every edge: Edge {
+      @has(edge) == ((old self).has(edge) or edge.lies_between(from, next))
+    } by {
+      segment_grows(from, at, heading, next, edge)
+    }
+
+    at = next
+  }
 }
 
-fn Mesh.draw_edge(edit self, from: Point, heading: Direction) {
+pub fn Mesh.draw_edge(edit self, from: Point, heading: Direction) {
   claim every edge: Edge {
     @has(edge) == ((old self).has(edge) or edge.is_same(edge_from(from, heading)))
   }

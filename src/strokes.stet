@@ -2,7 +2,7 @@
 part proofs/strokes
 
 import ./geometry { Direction, Directions, Point }
-import ./mesh { Edge, Mesh, edge_from, edges_are_two_way }
+import ./mesh { Edge, Mesh, edge_from, edges_are_two_way, one_if, segment_grows }
 
 // `vertices` are only the ends and the turns. A closed stroke goes on from the last to the first.
 pub data Stroke { vertices: List<Point>, is_closed: Bool }
@@ -168,10 +168,6 @@ pub spec fn passes(path: [Point], edge: Edge) -> Int {
   if path.size < 2 { return 0 }
   last = path.size - 1
   passes(path[..last], edge) + one_if(edge.lies_between(path[last - 1], path[last]))
-}
-
-pub spec fn one_if(condition: Bool) -> Int {
-  if condition { 1 } else { 0 }
 }
 
 pub spec fn has_whole_runs(mesh: Mesh, path: [Point]) -> Bool {

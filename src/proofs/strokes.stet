@@ -126,13 +126,6 @@ proof fn begin_stroke(mesh: Mesh, undrawn: Mesh, start: Point, heading: Directio
   claim is_accounted_for(undrawn, undrawn, [start], start, start), has_whole_runs(mesh, [start])
 }
 
-proof fn segment_grows(corner: Point, from: Point, heading: Direction, to: Point, edge: Edge) {
-  require from == corner or edge_from(corner, heading).leads_to(from)
-  require edge_from(to, heading) == edge_from(from, heading).next()
-  claim one_if(edge.lies_between(corner, to))
-    == one_if(edge.lies_between(corner, from)) + one_if(edge.is_same(edge_from(from, heading)))
-}
-
 proof fn one_step_further(
   at_start: Mesh,
   before: Mesh,
