@@ -3,7 +3,7 @@ import ./figure { Figure, is_attached, is_linked, shafts }
 import ./geometry { Direction, Directions, Place, Point }
 import ./glyphs { Bend, Glyph }
 import ./grid { Grid }
-import ./mesh { Edge, Mesh }
+import ./mesh { Edge, Mesh, one_if }
 import ./writing
 
 // How a character was interpreted, with its code in an explanation and its color in an overlay.
@@ -50,9 +50,13 @@ pub fn Drawing.of(grid: Grid) -> Drawing {
     every place: Place { result.has_links(found, place) }
   }
 
+  // A character is called an arrowhead or a dot exactly when it has that mark.
+  claim every place: Place { result.has_marks_of(result.role(place), place) }
+
   figure = Figure.find(grid)
   places = figure.glyphs.keys().sorted_by(place => (place.row, place.column))
   prove every place: Place { places.has(place) == figure.glyphs.has(place) }
+  prove every later in 0..places.size { not places[..later].has(places[later]) }
   var drawing = Drawing {}
   for index, place in places {
     invariant every other: Place { drawing.roles.has(other) == places[..index].has(other) }
@@ -61,6 +65,7 @@ pub fn Drawing.of(grid: Grid) -> Drawing {
     }
 
     invariant every other: Place { drawing.roles.has(other) or drawing.is_clear(other) }
+    invariant every other: Place { drawing.has_marks_of(drawing.role(other), other) }
 
     role = drawing.draw(figure, place)
     drawing.roles[place] = role
@@ -91,6 +96,11 @@ fn Drawing.draw(edit self, figure: Figure, place: Place) -> Role {
   claim result != :text
   claim @has_ink(place), @has_links(figure, place), adds_only_to(old @mesh, @mesh, place)
   claim identical(@roles, old @roles)
+  claim every other: Place {
+    @arrowheads_at(other)
+        == (old self).arrowheads_at(other) + one_if(other == place and result == :arrowhead)
+      and @dots_at(other) == (old self).dots_at(other) + one_if(other == place and result == :dot)
+  }
 
   links = figure.links(place)
   match figure.glyph(place) {
@@ -252,6 +262,22 @@ pub spec fn Drawing.has_links(self, figure: Figure, place: Place) -> Bool {
   every link: Direction {
     if is_linked(figure.glyphs, place, link) { @mesh.has(arm_of(place, link)) }
   }
+}
+
+pub spec fn Drawing.has_marks_of(self, role: Role, place: Place) -> Bool {
+  @arrowheads_at(place) == one_if(role == :arrowhead) and @dots_at(place) == one_if(role == :dot)
+}
+
+spec fn Drawing.arrowheads_at(self, place: Place) -> Int {
+  @arrowheads.count(arrowhead => is_center_of(place, arrowhead.center))
+}
+
+spec fn Drawing.dots_at(self, place: Place) -> Int {
+  @dots.count(dot => is_center_of(place, dot.center))
+}
+
+spec fn is_center_of(place: Place, point: Point) -> Bool {
+  point.x == 2 * place.column + 1 and point.y == 2 * place.row + 1
 }
 
 spec fn arm_of(place: Place, heading: Direction) -> Edge {
