@@ -3,7 +3,7 @@ import ./figure { Figure, is_attached, is_linked, shafts }
 import ./geometry { Direction, Directions, Place, Point }
 import ./glyphs { Bend, Glyph }
 import ./grid { Grid }
-import ./mesh { Edge, Mesh, one_if }
+import ./mesh { Edge, Mesh, edge_from, one_if }
 import ./writing
 
 // How a character was interpreted, with its code in an explanation and its color in an overlay.
@@ -86,6 +86,10 @@ pub fn Drawing.bend(self, point: Point) -> Bend? {
 
 // Whether there's nothing at this point but a straight line.
 pub fn Drawing.only_passes_through(self, point: Point, heading: Direction) -> Bool {
+  claim result == every arm: Direction {
+    @mesh.has(edge_from(point, arm)) == (arm == heading or arm == heading.opposite())
+  }
+
   @mesh.arms(point) == Directions.of([heading, heading.opposite()])
 }
 
