@@ -91,7 +91,14 @@ fn Grid.add_row(edit self, line: Str) {
 
 // These have no place in a grid, and XML forbids most of them.
 fn is_unprintable(symbol: Char) -> Bool {
+  claim result or is_allowed_in_xml(Int(symbol))
+
   symbol != '\t' and Int(symbol) is 0..=0x1f | 0x7f..=0x9f | 0xfffe | 0xffff
+}
+
+// The Char production of XML 1.0.
+spec fn is_allowed_in_xml(code: Int) -> Bool {
+  code is 0x9 | 0xa | 0xd | 0x20..=0xd7ff | 0xe000..=0xfffd | 0x10000..=0x10ffff
 }
 
 fn is_invisible(text: Str) -> Bool {

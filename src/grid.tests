@@ -32,3 +32,9 @@ test "input that isn't plain text is refused, with its line" {
   expect Grid.parse("\u{1b}[1m") fails :control_character(1, 0x1b)
   expect Grid.parse("a\rb") fails :control_character(1, 0x0d)
 }
+
+test "every character that XML forbids is refused" {
+  code = each(0x00, 0x08, 0x0b, 0x0c, 0x0e, 0x1f, 0xfffe, 0xffff)
+  symbol = Char.of(u32(code)) else panic("these are all characters")
+  expect Grid.parse("a{symbol}b") fails :control_character(1, code)
+}

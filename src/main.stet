@@ -24,6 +24,8 @@ Options is cli.Cli { file as "FILE", out as "-o --out FILE" }
 type Source { bytes: List<u8>, file: io.Stat? }
 
 fn read_source(path: Path?) -> Source {
+  claim never uses files except [files.read]
+
   if path is some(named) {
     return Source { bytes: io.reader(named).read_all(), file: io.stat(named) }
   }
@@ -36,6 +38,8 @@ fn read_source(path: Path?) -> Source {
 }
 
 fn Source.is_at(self, path: Path?) -> Bool {
+  claim never uses files except [files.read]
+
   path is some(named)
     and @file is some(own)
     and io.stat(named) is some(other)
@@ -49,6 +53,10 @@ fn render(grid: Grid, options: Options) -> Text {
 }
 
 fn main() -> u8 {
+  // Nothing is written but the output, and only to a path that was found not to be the input.
+  claim before io.save_or_print(path, _) { Source.is_at(_, path) returned false }
+  claim never uses files except [read_source, Source.is_at, io.save_or_print]
+
   options = cli.read<Options>("strokes") catch e { return cli.report(e) }
   source = read_source(options.file?.path()) catch e {
     return io.report(exit_cannot_read, "strokes: {e}")
