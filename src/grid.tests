@@ -38,3 +38,9 @@ test "every character that XML forbids is refused" {
   symbol = Char.of(u32(code)) else panic("these are all characters")
   expect Grid.parse("a{symbol}b") fails :control_character(1, code)
 }
+
+test "letters and digits of any script are alphanumeric, with or without accents" {
+  first = Place { column: 0, row: 0 }
+  expect Grid.parse(each("ß", "Ж", "한", "٣", "e\u{301}", "v\u{308}\u{301}")).is_alphanumeric(first)
+  expect not Grid.parse(each("_", "、", "😀", "-\u{301}", " \u{301}")).is_alphanumeric(first)
+}
