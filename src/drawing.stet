@@ -195,8 +195,6 @@ fn Drawing.draw_arms(edit self, place: Place, arms: Directions) {
       if Int(done) < index and arms.has(done) { @mesh.has(arm_of(place, done)) }
     }
 
-    invariant adds_only_to(old @mesh, @mesh, place)
-
     if arms.has(arm) { @mesh.draw_edge(place.center(), arm) }
   }
 }

@@ -66,7 +66,6 @@ fn Grid.add_row(edit self, line: Str) {
 
   var cells = List<Cell>()
   for text in unicode.graphemes(line) {
-    invariant is_in_reading_order(@characters)
     invariant every placed in @characters {
       placed.place.row < row or (placed.place.row == row and placed.end() <= cells.size)
     }

@@ -96,10 +96,6 @@ pub fn Mesh.draw(edit self, from: Point, heading: Direction, steps: Int) {
   var at = from
   for step in 0..steps {
     invariant at.x == from.x + heading.dx * step and at.y == from.y + heading.dy * step
-    invariant at == from or edge_from(from, heading).leads_to(at)
-    invariant every edge: Edge {
-      @has(edge) == ((old self).has(edge) or edge.lies_between(from, at))
-    }
 
     @draw_edge(at, heading)
     next = at.step(heading)
@@ -129,10 +125,6 @@ pub fn Mesh.erase(edit self, from: Point, heading: Direction) {
 
   forget(edit @points, from, heading)
   forget(edit @points, from.step(heading), heading.opposite())
-
-  prove every edge: Edge {
-    is_recorded(@points, edge) == is_recorded(@points, edge.reversed())
-  }
 }
 
 fn record(edit points: Map<Point, Directions>, point: Point, arm: Direction) {

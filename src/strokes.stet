@@ -107,9 +107,15 @@ fn follow(mesh: Mesh, edit undrawn: Mesh, start: Point, first_heading: Direction
   proof begin_stroke(mesh, undrawn, start, first_heading)
   loop {
     invariant vertices.size > 0 and vertices[0] == start and vertices[vertices.size - 1] == corner
+
+    // Each finished segment is a whole run.
     invariant has_whole_runs(mesh, vertices)
-    invariant at == corner or edge_from(corner, heading).leads_to(at)
+
+    // The one that's underway began where its run does, and has gone straight.
     invariant not mesh.has(edge_from(corner, heading.opposite()))
+      and (at == corner or edge_from(corner, heading).leads_to(at))
+
+    // The next edge hasn't been drawn.
     invariant undrawn.has(edge_from(at, heading))
     invariant if undrawn.has(first) { edge_from(at, heading) == first }
 

@@ -6,10 +6,6 @@ pub proof fn links_go_both_ways(present: Map<Place, Glyph>, place: Place, direct
   require is_linked(present, place, direction)
   claim place.can_step(direction) and present.has(place) and present.has(place.step(direction))
   claim is_linked(present, place.step(direction), direction.opposite())
-
-  if present.get(place) is some(glyph) and present.get(place.step(direction)) is some(other) {
-    glyphs.links_are_mutual(glyph, direction, other)
-  }
 }
 
 spec fn is_subset(fewer: Map<Place, Glyph>, more: Map<Place, Glyph>) -> Bool {
@@ -27,7 +23,6 @@ proof fn link_survives(
   claim is_linked(after, place, direction)
 
   no_new_apex(before, after, place, direction)
-  no_new_apex(before, after, place.step(direction), direction.opposite())
 }
 
 proof fn no_new_apex(
@@ -133,7 +128,6 @@ proof fn kept_stay_attached(
   prove every direction: Direction {
     if is_linked(before, kept, direction) { is_linked(after, kept, direction) }
   } by {
-    links_go_both_ways(before, kept, direction)
     link_survives(before, after, kept, direction)
   }
 }
