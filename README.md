@@ -40,15 +40,28 @@ Where they're part of writing they stay text, as in `well-known`, `--verbose`, `
 
 ## What's proved and what's tested
 
-Proved, for every input:
-- A hyphen between two letters or digits is classed as text, whatever else is around it. Laying the text out in columns, and telling which characters are letters, are only tested.
-- The rule for which kinds of neighbors connect gives the same answer from either side, and strokes that two neighboring cells draw toward each other end at the same point.
-- The rule that steers the pen never stops or turns it in the middle of a straight run.
-- Only a point where exactly two strokes meet is chosen for rounding.
+These are proved for every input on which the program finishes. Each says where its proof stops, and what lies beyond is only tested.
+
+- **Text is written once, in its place.** The picture's labels hold each character that wasn't drawn exactly once, in its row and its column, and no other character. This starts from the characters as they were laid out, and stops before the labels are written as SVG.
+- **Drawing or text, never both.** A character that isn't text has a stroke from the center of its cell or along its floor. No stroke passes through the cell of one that is. This is about the strokes before their corners are rounded, and leaves out arrowheads, dots and ticks.
+- **A hyphen between two letters or digits is text,** whatever else is around it. This takes the columns, and which characters are letters, as given.
+- **An unbroken straight run is one segment.** Joining the short edges into strokes draws each exactly once, adds none, and never ends a segment where its line goes on. This stops at each stroke's list of corners.
+- **Lines meet what they run into.** A drawn level or upright line is joined, center to center, to the drawn character that it points at, and a diagonal to more of the same diagonal. Whenever one character is linked to another, both draw their half, and the halves end at the same point. Underscores, the point of `/\`, and which other characters a diagonal links to are left out.
+- **Rounding parts no strokes.** Only a point where exactly two strokes meet is rounded. A curve ends on the lines that it's given, no further than the next point where another stroke meets them, and at most halfway to the next curve. This stops at the pixels where the curve starts and ends.
+- **Arrowheads and dots are what the overlay says.** A character has one such mark if that's its role, and none otherwise. This stops at the list of marks, and doesn't say where an arrow points.
+- **The input is checked for before anything is saved.** No file is written but the output, and only after the test of whether it's the input has said no. That test itself isn't proved.
+- **The test for unprintable characters** covers all those that XML forbids.
 
 Only tested:
-- What the finished SVG holds. test/rules.py checks, on random figures, that it's well formed, that every visible character is either drawn or written, that hyphens in words are written, that no straight run is split, that a line shares a point with what it runs into, that every shaded shape is closed, and that both overlays agree with the picture.
-- That every closed shape is found, that other punctuation is told from drawing, and that `-o` never replaces the input.
-- Size. There's no limit but memory. A million characters take up to about 4 seconds and 500 MB.
+- Which characters are taken for drawing, apart from hyphens in words. A program that wrote everything as text would meet the claims above, so this rests on the examples in src/*.tests and on the gallery.
+- Laying the text out in columns, and telling which characters are letters.
+- That every closed shape is found, that only closed ones are shaded, and that `-o` never replaces the input.
+- What the finished SVG holds. test/rules.py, which needs Python 3.10, checks it on 1,000 random figures, or as many as `FIGURES` says. Some are mistyped parts of the gallery, and they have wide characters, accents, tabs and CR LF. It checks that:
+  - the SVG is well formed, and every visible character is either drawn or written in its column;
+  - hyphens in words are written, and no straight run is split;
+  - characters that meet are joined right there, diagonals and underscores included, and no curve cuts off such a point;
+  - each arrowhead, dot, tick and curve matches its character and its role in both overlays;
+  - every shaded shape is closed.
+- That the program finishes, and at what size. There's no limit but memory. A million characters take up to about 4 seconds and 500 MB.
 
 Indexes and arithmetic that the compiler couldn't prove safe are checked at run time.
