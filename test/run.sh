@@ -29,6 +29,9 @@ expect_exit 2 "$PROGRAM" in -o alias
 expect_exit 2 "$PROGRAM" -o in < in
 expect_text in 'a --> b'
 
+printf 'Title\na --> b\n' > titled
+{ read -r title; expect_exit 2 "$PROGRAM" -o titled; } < titled
+
 printf '\377' > binary
 expect_exit 1 "$PROGRAM" binary
 expect_text err "line 1 isn't UTF-8"
