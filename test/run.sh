@@ -24,13 +24,33 @@ expect_exit 0 "$PROGRAM" < in
 expect_text out '</svg>'
 diff saved.svg out
 
-ln -s in alias
-expect_exit 2 "$PROGRAM" in -o alias
-expect_exit 2 "$PROGRAM" -o in < in
-expect_text in 'a --> b'
+by_name() { "$PROGRAM" figure "$@"; }
+by_link() { "$PROGRAM" soft "$@"; }
+by_device() { "$PROGRAM" /dev/stdin "$@" < figure; }
+redirected() { "$PROGRAM" "$@" < figure; }
+writable() { "$PROGRAM" - "$@" <> figure; }
+partly_read() { { read -r title; "$PROGRAM" "$@"; } < figure; }
 
-printf 'Title\na --> b\n' > titled
-{ read -r title; expect_exit 2 "$PROGRAM" -o titled; } < titled
+# However the figure comes in, no name for it is written to, and any other file is.
+printf 'Title\na --> b\n' | tee original > figure
+ln -s figure soft
+ln figure hard
+for way in by_name by_link by_device redirected writable partly_read; do
+  for name in figure ./figure "$PWD/figure" soft hard; do
+    expect_exit 2 "$way" -o "$name"
+    diff original "$name"
+  done
+
+  cp original other
+  expect_exit 0 "$way" -o other
+  expect_text other '</svg>'
+done
+
+cat in | expect_exit 0 "$PROGRAM" -o other
+diff saved.svg other
+
+# A device, such as a terminal, may be both read and written.
+expect_exit 0 "$PROGRAM" -o /dev/null < /dev/null
 
 printf '\377' > binary
 expect_exit 1 "$PROGRAM" binary
