@@ -20,7 +20,8 @@ data Options {
 
 Options is cli.Cli { file as "FILE", out as "-o --out FILE" }
 
-// `file` identifies where the bytes came from. It's none for a pipe.
+// `file` identifies where the bytes came from. It's none if standard input can only be read in
+// order, as when it's a pipe, or a file that's partly read already.
 type Source { bytes: List<u8>, file: io.Stat? }
 
 fn read_source(path: Path?) -> Source {
@@ -40,10 +41,10 @@ fn read_source(path: Path?) -> Source {
 fn Source.is_at(self, path: Path?) -> Bool {
   claim never uses files except [files.read]
 
-  path is some(named)
-    and @file is some(own)
-    and io.stat(named) is some(other)
-    and own.is_same_file(other)
+  named = path else return false
+  other = io.stat(named) else return false
+  if @file is some(own) { return own.is_same_file(other) }
+  other.kind is :file and io.is_same_file("/dev/stdin", named)
 }
 
 fn render(grid: Grid, options: Options) -> Text {
