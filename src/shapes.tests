@@ -11,6 +11,10 @@ test "a box is a shape, unless it has a gap" {
   expect shapes_of(["+- -+", "|   |", "+---+"]).is_empty()
 }
 
+test "a gap beside a wide curve is a gap too" {
+  expect shapes_of([".--- .--.", "|   |    |", "'--- '--'"]) == ["9,1 9,5 19,5 19,1 closed"]
+}
+
 test "each cell of a table is a shape" {
   expect shapes_of(["+-+-+", "+-+-+"]) == ["1,1 1,3 5,3 5,1 closed", "5,1 5,3 9,3 9,1 closed"]
 }
