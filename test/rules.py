@@ -50,6 +50,7 @@ ENDS = by_symbol({
     "┴": [EAST, WEST, NORTH], "┼": [EAST, WEST, NORTH, SOUTH], "╳": RISING + FALLING,
 })
 FRONTS = by_symbol({">►": EAST, "<◄": WEST, "^▲": NORTH, "vV▼": SOUTH})
+OPENINGS = by_symbol({".,": SOUTH, "'`": NORTH})
 
 # The characters that the overlay may show in each role but text.
 ROLE_SYMBOLS = {
@@ -197,7 +198,7 @@ def inked_cells(pieces, drawn):
     found = set()
     for piece in pieces:
         for x, y in piece.points:
-            cell = (x // CELL_WIDTH, math.ceil(y / CELL_HEIGHT) - 1)
+            cell = (int(x // CELL_WIDTH), math.ceil(y / CELL_HEIGHT) - 1)
             if x % CELL_WIDTH and (y % CELL_HEIGHT == 0) == (drawn.get(cell) == "_"):
                 found.add(cell)
     return found
@@ -241,12 +242,24 @@ def meetings(drawn, roles):
                 yield pixel(cell), pixel(target)
 
 
+def check_blank(cell, drawn, routes):
+    """All that crosses a blank cell is the curve from a period or an apostrophe to its wall."""
+    arms, allowed = routes.arms(cell), set()
+    for side in arms & {WEST, EAST}:
+        opening = OPENINGS.get(drawn.get(step(cell, side)))
+        if opening and step(cell, opening) in drawn:
+            allowed |= {side, opening}
+    assert allowed and arms == allowed, f"the gap at {cell} is bridged"
+
+
 def check_strokes(pieces, drawn, written, roles, routes):
     check_runs_are_whole(pieces)
     check_curves_leave_nothing_hanging(pieces)
     inked = inked_cells(pieces, drawn)
     assert inked >= drawn.keys(), f"{drawn.keys() - inked} is neither text nor drawn"
     assert not inked & written.keys(), "a stroke runs through text"
+    for cell in inked - drawn.keys():
+        check_blank(cell, drawn, routes)
     for points in meetings(drawn, roles):
         assert routes.join(*points), f"there's a break along {points}"
 
