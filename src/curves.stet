@@ -75,7 +75,7 @@ fn wide_curves(grid: Grid, candidates: Map<Place, Glyph>) -> Map<Place, Glyph> {
       // Two curves may lead into one bar, as a fork.
       ends = Directions.of([shoulder.inward, shoulder.opening])
       shared = found.get(shoulder.place)?.ends() else ends
-      found[shoulder.place] = :elbow(ends.union(shared), :wide)
+      found[shoulder.place] = :shoulder(ends.union(shared))
     }
   }
 

@@ -131,6 +131,7 @@ fn Drawing.draw(edit self, figure: Figure, place: Place) -> Role {
       role = @draw_joint(place, links.union(ends), bend)
       if bend is :wide { :curve } else { role }
     }
+    :shoulder(ends) => @draw_joint(place, ends, :wide)
     :arrowhead(front) => @draw_arrowhead(figure, place, front)
     :dot | :ring => {
       @draw_arms(place, links)

@@ -119,7 +119,8 @@ fn Figure.is_loose(self, grid: Grid, place: Place) -> Bool {
   needed = if writing.is_in_sentence(grid, place) { 2 } else { 1 }
   links = @links(place)
   match @glyph(place) {
-    :dash | :bar | :slash | :backslash | :underscore | :piece(_) | :elbow(_, _) => false
+    :dash | :bar | :slash | :backslash | :underscore | :piece(_) | :elbow(_, _) | :shoulder(_) =>
+      false
     :junction | :dot | :ring => links.count() < needed
     :arrowhead(front) => shafts(front, links).is_empty()
     :corner(opening) => links.count() < 2 or not links.list().any(link => link.dy == opening.dy)
@@ -227,7 +228,7 @@ pub spec fn is_attached(present: Map<Place, Glyph>, place: Place) -> Bool {
 }
 
 // A level or upright line links to whatever it points at, and a diagonal to more of itself.
-// Underscores lie on the floor, and so link to nothing.
+// Underscores lie on the floor, and so link to nothing. A shoulder is blank, and so is no target.
 pub proof fn lines_run_into_things(
   present: Map<Place, Glyph>,
   place: Place,
@@ -238,7 +239,7 @@ pub proof fn lines_run_into_things(
   require place.can_step(end)
     and present.get(place) == line
     and present.get(place.step(end)) == target
-  require line.ends().has(end), line is not :underscore, target is not :underscore
+  require line.ends().has(end), line is not :underscore, target is not :underscore | :shoulder(_)
   claim if not end.is_diagonal() or target == line { is_linked(present, place, end) }
 }
 

@@ -24,6 +24,7 @@ pub type Glyph =
   | ring
   | piece(ends: Ends)              // a corner or a junction with a fixed shape, such as ┬
   | elbow(ends: Ends, bend: Bend)  // a curve such as ╭, or a part of a wide one
+  | shoulder(ends: Ends)           // the blank cell where a wide curve turns
 
 pub fn for_symbol(symbol: Char) -> Glyph? { for_ordinary(symbol) else for_box_drawing(symbol) }
 
@@ -85,7 +86,7 @@ pub fn Glyph.ends(self) -> Directions {
     :bar => Directions.of([:north, :south])
     :slash => Directions.of([:north_east, :south_west])
     :backslash => Directions.of([:north_west, :south_east])
-    :piece(ends) | :elbow(ends, _) => ends
+    :piece(ends) | :elbow(ends, _) | :shoulder(ends) => ends
     :junction | :corner(_) | :arrowhead(_) | :dot | :ring => Directions.of([])
   }
 }
@@ -114,7 +115,7 @@ pub fn Glyph.touching_end(self, direction: Direction, other: Glyph) -> Direction
 // An underscore lies on the floor of its cell, so it's level with the feet of the upright lines
 // beside it, and with the heads of those in the row below.
 fn Glyph.end_on_underscore(self, direction: Direction) -> Direction? {
-  if direction.dy > 0 { return none }
+  if direction.dy > 0 or self is :shoulder(_) { return none }
   level = if direction.dy == 0 { 1 } else { -1 }
   Direction.all.first_where(end => end.dy == level and @ends().has(end))
 }
@@ -138,8 +139,10 @@ fn Glyph.reaches(self, direction: Direction) -> Bool {
   @ends().has(direction) or (self is :arrowhead(front) and front == direction)
 }
 
-// Nothing joins an arrowhead beside its tip, and only a line may cross it.
+// Nothing joins an arrowhead beside its tip, and only a line may cross it. A shoulder is a gap to
+// all but its own curve.
 fn Glyph.refuses(self, direction: Direction, other: Glyph) -> Bool {
+  if self is :shoulder(ends) { return not ends.has(direction) }
   :arrowhead(front) = self else return false
   match front.eighths_to(direction) {
     1 => true

@@ -25,7 +25,7 @@ pub fn candidate(grid: Grid, place: Place) -> Glyph? {
   is_writing = match glyph {
     :dash | :underscore => is_inside_word(grid, place) or is_short_run_in_prose(grid, place)
     :bar => false  // The walls of a table may touch its words.
-    :piece(_) | :elbow(_, _) => false
+    :piece(_) | :elbow(_, _) | :shoulder(_) => false
     :slash | :backslash => is_slash_in_prose(grid, place, glyph)
     :junction | :corner(_) | :arrowhead(_) | :dot | :ring => if grid.is_alphanumeric(place) {
       touches_word(grid, place)
