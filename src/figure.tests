@@ -81,6 +81,13 @@ test "a v is an arrowhead only by itself, at the end of a line" {
   expect_writing(each("v", "u v w", "-v"))
 }
 
+test "a line that points at a word takes no letter from it" {
+  expect masked(["     |", "     |", "RISC-V"])[2] == "RISC-V"
+
+  word = each("V_in", "v=1", "o-ring", "o-o")
+  expect masked(["|", "|", word])[2] == word
+}
+
 test "operators and options are writing" {
   expect_writing(each("a > b", "a <= b", "x => y", "List<T>", "ptr->next", "x^2", "<br/>", ">>>"))
   expect_writing(each("<>", "a * b", "*bold*", "-o", "o-o", "a-o"))
