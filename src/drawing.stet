@@ -34,9 +34,9 @@ pub type Drawing {
 }
 
 pub fn Drawing.of(grid: Grid) -> Drawing {
-  // A hyphen between two letters stays text, whatever else is around it.
+  // A word's hyphens and letters stay text, whatever else is around them.
   claim every place: Place {
-    if writing.is_hyphen_in_word(grid, place) { result.role(place) == :text }
+    if writing.is_part_of_word(grid, place) { result.role(place) == :text }
   }
 
   // A character that isn't text leaves ink, and no stroke passes through one that is.

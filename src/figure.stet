@@ -12,7 +12,7 @@ import ./writing
 pub type Figure { pub readonly glyphs: Map<Place, Glyph> }
 
 pub fn Figure.find(grid: Grid) -> Figure {
-  claim every place, _ in result.glyphs { not writing.is_hyphen_in_word(grid, place) }
+  claim every place, _ in result.glyphs { not writing.is_part_of_word(grid, place) }
 
   // A joint is drawn only as its links, so one with none would vanish.
   claim joints_are_linked(result.glyphs)
@@ -25,7 +25,7 @@ pub fn Figure.find(grid: Grid) -> Figure {
   }
 
   for place, glyph in curves.find(grid, figure.glyphs) {
-    invariant every kept, _ in figure.glyphs { not writing.is_hyphen_in_word(grid, kept) }
+    invariant every kept, _ in figure.glyphs { not writing.is_part_of_word(grid, kept) }
 
     figure.glyphs[place] = glyph
   }

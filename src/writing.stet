@@ -10,7 +10,22 @@ const max_punctuation = 3
 // The shortest run of dashes that's a line even where it touches a word, as in `A---B`.
 const min_line_length = 3
 
-pub spec fn is_hyphen_in_word(grid: Grid, place: Place) -> Bool {
+pub spec fn is_part_of_word(grid: Grid, place: Place) -> Bool {
+  is_hyphen_in_word(grid, place)
+    or is_letter_joined(grid, place, :west)
+    or is_letter_joined(grid, place, :east)
+}
+
+// A letter that could be drawn, with more of its word on this side, as in `over` or `V_in`.
+spec fn is_letter_joined(grid: Grid, place: Place, side: Direction) -> Bool {
+  grid.symbol(place) is 'v' | 'V' | 'o'
+    and grid.is_alphanumeric(place)
+    and (grid.is_alphanumeric(place.step(side))
+      or (grid.symbol(place.step(side)) is '-' | '_' | '='
+        and grid.is_alphanumeric(place.step(side, 2))))
+}
+
+spec fn is_hyphen_in_word(grid: Grid, place: Place) -> Bool {
   grid.symbol(place) == '-'
     and grid.is_alphanumeric(place.step(:west))
     and grid.is_alphanumeric(place.step(:east))
@@ -18,7 +33,7 @@ pub spec fn is_hyphen_in_word(grid: Grid, place: Place) -> Bool {
 
 // The glyph that a character may be, or none if it's writing whatever it connects to.
 pub fn candidate(grid: Grid, place: Place) -> Glyph? {
-  claim if is_hyphen_in_word(grid, place) { result is none }
+  claim if is_part_of_word(grid, place) { result is none }
 
   glyph = try glyphs.for_symbol(grid.symbol(place))
   if is_box_drawing(grid.symbol(place)) { return glyph }
