@@ -43,7 +43,7 @@ pub fn candidate(grid: Grid, place: Place) -> Glyph? {
     :piece(_) | :elbow(_, _) | :shoulder(_) => false
     :slash | :backslash => is_slash_in_prose(grid, place, glyph)
     :junction | :corner(_) | :arrowhead(_) | :dot | :ring => if grid.is_alphanumeric(place) {
-      touches_word(grid, place)
+      touches_word(grid, place) or sides.any(side => joins_words(grid, place.step(side)))
     } else {
       is_inside_word(grid, place)
     }
@@ -54,6 +54,11 @@ pub fn candidate(grid: Grid, place: Place) -> Glyph? {
 
 fn is_inside_word(grid: Grid, place: Place) -> Bool {
   grid.is_alphanumeric(place.step(:west)) and grid.is_alphanumeric(place.step(:east))
+}
+
+// Finds the likes of `RISC-V` and `V_in`.
+fn joins_words(grid: Grid, place: Place) -> Bool {
+  grid.symbol(place) is '-' | '_' | '=' and is_inside_word(grid, place)
 }
 
 pub fn touches_word(grid: Grid, place: Place) -> Bool {
