@@ -111,6 +111,10 @@ test "parentheses are drawn only between two corners" {
   expect_writing(each("f(x)", "( a )"))
 }
 
+test "a label's period doesn't open its pill" {
+  expect masked([" .---.", "(done.)", " '---'"]) == [" #####", "#done.#", " #####"]
+}
+
 test "a line may be interrupted by a label or a mark" {
   expect masked(["|--log in-->|", "|<--re-try--|"]) == ["###log in####", "####re-try###"]
   expect masked(["  |", "--v--"]) == ["  #", "#####"]
