@@ -115,6 +115,30 @@ test "a label's period doesn't open its pill" {
   expect masked([" .---.", "(done.)", " '---'"]) == [" #####", "#done.#", " #####"]
 }
 
+const punctuation: [Str; 11] = ["", ".", ",", "'", "`", "+", "*", "<", ">", "^", "/"]
+
+test "every kind of frame stays whole around a word with any punctuation" {
+  label = "{each(punctuation)}word{each(punctuation)}"
+  long = "-".repeat(label.size)
+  short = "-".repeat(label.size - 2)
+  rows = each(
+    ["+{long}+", "|{label}|", "+{long}+"],
+    [".{long}.", "|{label}|", "'{long}'"],
+    ["/{long}\\", "|{label}|", "\\{long}/"],
+    ["┌{long}┐", "│{label}│", "└{long}┘"],
+    [" .{short}.", "({label})", " '{short}'"],
+    [" .{short}.", "|{label}|", " '{short}'"],
+  )
+
+  border = "#".repeat(rows[0].trim().char_count()).pad_start(rows[0].char_count())
+  expect masked([rows[0], rows[1], rows[2]]) == [border, "#{label}#", border]
+}
+
+test "a circle stays whole around a label that has no word" {
+  label = each("...", "o o", "+ +", " -v")
+  expect masked([" .-.", "({label})", " '-'"]) == [" ###", "#{label}#", " ###"]
+}
+
 test "a line may be interrupted by a label or a mark" {
   expect masked(["|--log in-->|", "|<--re-try--|"]) == ["###log in####", "####re-try###"]
   expect masked(["  |", "--v--"]) == ["  #", "#####"]
