@@ -6,6 +6,7 @@
 import ./geometry { Direction, Directions, Place, sides }
 import ./glyphs { Glyph, elbow }
 import ./grid { Grid }
+import ./writing
 
 // The glyphs that take the place of these candidates, or are added to them.
 pub fn find(grid: Grid, candidates: Map<Place, Glyph>) -> Map<Place, Glyph> {
@@ -94,8 +95,17 @@ fn shoulder_beside(
   shoulder = Shoulder { place: corner.step(side), inward: side.opposite(), opening }
   fits = grid.is_blank(shoulder.place)
     and candidates.get(corner.step(shoulder.inward)) is some(:dash | :junction)
-    and not candidates.has(corner.step(opening))
+    and not shoulder.is_bypassed(grid, candidates)
   if fits { shoulder } else { none }
+}
+
+// Whether the corner turns in its own column, into what's inside the wall. It doesn't if that's the
+// punctuation of a label, as in `(done.)`.
+fn Shoulder.is_bypassed(self, grid: Grid, candidates: Map<Place, Glyph>) -> Bool {
+  wall = @place.step(@opening)
+  inside = wall.step(@inward)
+  glyph = candidates.get(inside) else return false
+  glyph.is_line() or not (grid.symbol(wall) is '(' | ')' or writing.touches_word(grid, inside))
 }
 
 // The parentheses in the wall that starts at this shoulder, or none if there's no wall. They only
