@@ -74,6 +74,7 @@ test "box-drawing characters are drawn like their ASCII twins" {
   expect strokes_of(["┌─┬─┐", "│ │ │", "├─┼─┤", "└─┴─┘"]) == plain
   expect strokes_of(["╔═╦═╗", "║ ║ ║", "╠═╬═╣", "╚═╩═╝"]) == plain
   expect strokes_of(["╭-┳━╮", "| ┃ │", "┣━+━┫", "╰─┻─╯"]) == plain
+  expect strokes_of(["┏━┳━┓", "┃ ┃ ┃", "┡━╇━┩", "└─┴─┘"]) == plain
   expect arrowheads_of(["◄─►"]) == arrowheads_of(["<->"])
 }
 
