@@ -18,6 +18,7 @@ FIGURES = int(os.environ.get("FIGURES", 1000))
 TAB_WIDTH = 8
 ACCENTS, ZERO_WIDTH_SPACE = "\u0301\u0308", "\u200b"
 GALLERY = (Path(__file__).resolve().parents[1] / "examples/gallery.txt").read_text("utf-8").splitlines()
+BOX_DRAWING = "".join(each for each in map(chr, range(0x2500, 0x2580)) if "DASH" not in unicodedata.name(each))
 ALPHABETS = [
     "---|||++  ",
     "---|||..''+   ",
@@ -31,6 +32,7 @@ ALPHABETS = [
     "━═┃║┤┬┴╮╰╔╝╱╲╳◄▲/\\_*     ",
     "-------ae日本한ßЖ٣7😀、 \t" + ACCENTS,
     "---|||++/\\>vo.日Ａ😀e  \t\u00a0\u3000" + ACCENTS + ZERO_WIDTH_SPACE,
+    BOX_DRAWING + "-|+/_>a     " * 10,
 ]
 
 EAST, SOUTH, WEST, NORTH = (1, 0), (0, 1), (-1, 0), (0, -1)
@@ -42,21 +44,28 @@ def by_symbol(table):
     return {symbol: value for symbols, value in table.items() for symbol in symbols}
 
 
+def named_ends(symbol):
+    """Reads them from a name such as BOX DRAWINGS DOWN LIGHT AND HORIZONTAL HEAVY."""
+    ends = {"UP": [NORTH], "DOWN": [SOUTH], "LEFT": [WEST], "RIGHT": [EAST],
+            "VERTICAL": [NORTH, SOUTH], "HORIZONTAL": [EAST, WEST]}
+    return [end for word in unicodedata.name(symbol).split() for end in ends.get(word, [])]
+
+
 # Where each line runs to from the center of its cell, as a step in columns and rows.
-ENDS = by_symbol({
-    "-=─━═": [EAST, WEST], "|│┃║": [NORTH, SOUTH], "/╱": RISING, "\\╲": FALLING,
-    "┌╭╔": [EAST, SOUTH], "┐╮": [WEST, SOUTH], "└╰": [EAST, NORTH], "┘╯╝": [WEST, NORTH],
-    "├": [NORTH, SOUTH, EAST], "┤": [NORTH, SOUTH, WEST], "┬": [EAST, WEST, SOUTH],
-    "┴": [EAST, WEST, NORTH], "┼": [EAST, WEST, NORTH, SOUTH], "╳": RISING + FALLING,
+ENDS = {symbol: named_ends(symbol) for symbol in BOX_DRAWING} | by_symbol({
+    "-=": [EAST, WEST], "|": [NORTH, SOUTH], "/╱": RISING, "\\╲": FALLING, "╳": RISING + FALLING,
 })
 FRONTS = by_symbol({">►": EAST, "<◄": WEST, "^▲": NORTH, "vV▼": SOUTH})
 OPENINGS = by_symbol({".,": SOUTH, "'`": NORTH})
 
+STRAIGHTS = "─━═╼╾│┃║╽╿"
+PIECES = "".join(each for each in BOX_DRAWING if each not in STRAIGHTS)
+
 # The characters that the overlay may show in each role but text.
 ROLE_SYMBOLS = {
-    "stroke": "-=─━═|│┃║/╱\\╲_",
-    "junction": "+.,'`/╱\\╲┌╭╔┐╮└╰┘╯╝├┤┬┴┼╳" + "".join(FRONTS),
-    "curve": "+.,'`/╱\\╲┌╭╔┐╮└╰┘╯╝()" + "".join(FRONTS),
+    "stroke": "-=|/╱\\╲_" + STRAIGHTS,
+    "junction": "+.,'`/\\" + PIECES + "".join(FRONTS),
+    "curve": "+.,'`/\\()" + "".join(each for each in PIECES if len(ENDS[each]) <= 2) + "".join(FRONTS),
     "arrowhead": "".join(FRONTS),
     "dot": "*o",
 }
@@ -386,6 +395,7 @@ def check(figure):
     written = dict(labels)
     assert len(written) == len(labels) and written.items() <= visible.items(), "text was changed"
     check_hyphens(visible, written)
+    assert not set(written.values()) & set(BOX_DRAWING), "a box-drawing character was written"
     check_frame(svg, visible)
     roles = check_overlays(source, svg, visible, written)
     drawn = {cell: visible[cell] for cell in visible if cell not in written}
@@ -400,6 +410,14 @@ def check(figure):
         assert shape.get("d").endswith("Z")
         for piece in pieces_of(shape):
             assert stroked.issuperset(steps_of(piece.points)), "a shaded shape has an open side"
+
+
+def check_box_drawing():
+    """By itself, each has just the arms that Unicode names."""
+    svg = ElementTree.fromstring(run(" ".join(BOX_DRAWING)))
+    routes = Routes([piece for path in layer(svg, "strokes") for piece in pieces_of(path)])
+    wrong = [each for index, each in enumerate(BOX_DRAWING) if routes.arms((2 * index, 0)) != set(ENDS[each])]
+    assert not wrong, f"{len(wrong)} aren't drawn as they look: {''.join(wrong)}"
 
 
 def fails(rows):
@@ -432,6 +450,7 @@ def damaged_gallery(generator, alphabet):
              for symbol in line[left:left + 24]] for line in GALLERY[top:top + 9]]
 
 
+check_box_drawing()
 generator = random.Random(1)
 for number in range(FIGURES):
     make = damaged_gallery if generator.random() < 0.2 else noise
