@@ -49,21 +49,25 @@ table for_ordinary(symbol: Char) -> Glyph? {
 
 pub fn is_box_drawing(symbol: Char) -> Bool { for_box_drawing(symbol) is not none }
 
-// These are only ever drawing.
+// These are only ever drawing. A range holds one shape in each mix of weights.
 table for_box_drawing(symbol: Char) -> Glyph? {
-  '─' or '━' or '═'               => :dash
-  '│' or '┃' or '║'               => :bar
+  '─' or '━' or '═' or '╼' or '╾' => :dash
+  '│' or '┃' or '║' or '╽' or '╿' => :bar
   '\u{2571}'                      => :slash
   '\u{2572}'                      => :backslash
-  '┌' or '┏' or '╔' or '╒' or '╓' => piece([:east, :south])
-  '┐' or '┓' or '╗' or '╕' or '╖' => piece([:west, :south])
-  '└' or '┗' or '╚' or '╘' or '╙' => piece([:east, :north])
-  '┘' or '┛' or '╝' or '╛' or '╜' => piece([:west, :north])
-  '├' or '┣' or '╠' or '╞' or '╟' => piece([:north, :south, :east])
-  '┤' or '┫' or '╣' or '╡' or '╢' => piece([:north, :south, :west])
-  '┬' or '┳' or '╦' or '╤' or '╥' => piece([:west, :east, :south])
-  '┴' or '┻' or '╩' or '╧' or '╨' => piece([:west, :east, :north])
-  '┼' or '╋' or '╬' or '╪' or '╫' => piece([:west, :east, :north, :south])
+  '┌'..='┏' or '╒'..='╔'          => piece([:east, :south])
+  '┐'..='┓' or '╕'..='╗'          => piece([:west, :south])
+  '└'..='┗' or '╘'..='╚'          => piece([:east, :north])
+  '┘'..='┛' or '╛'..='╝'          => piece([:west, :north])
+  '├'..='┣' or '╞'..='╠'          => piece([:north, :south, :east])
+  '┤'..='┫' or '╡'..='╣'          => piece([:north, :south, :west])
+  '┬'..='┳' or '╤'..='╦'          => piece([:west, :east, :south])
+  '┴'..='┻' or '╧'..='╩'          => piece([:west, :east, :north])
+  '┼'..='╋' or '╪'..='╬'          => piece([:west, :east, :north, :south])
+  '╴' or '╸'                      => piece([:west])
+  '╵' or '╹'                      => piece([:north])
+  '╶' or '╺'                      => piece([:east])
+  '╷' or '╻'                      => piece([:south])
   '\u{2573}'                      => piece([:north_west, :north_east, :south_west, :south_east])
   '╭'                             => elbow(:east, :south)
   '╮'                             => elbow(:west, :south)
