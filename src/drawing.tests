@@ -78,6 +78,11 @@ test "box-drawing characters are drawn like their ASCII twins" {
   expect arrowheads_of(["◄─►"]) == arrowheads_of(["<->"])
 }
 
+test "a character that can't be seen doesn't break a line or an arrow" {
+  expect strokes_of(["--\u{200d}--"]) == ["0,1 8,1"]
+  expect arrowheads_of(["──▶\u{fe0e}"]) == ["east to 6,1"]
+}
+
 test "an arrow reaches the point of a diamond" {
   expect arrowheads_of(["    /", "--><", `    \`]) == ["east to 7,3"]
   expect strokes_of(["    /", "--><", `    \`]).sorted() == ["0,3 7,3", "7,3 10,0", "7,3 10,6"]
