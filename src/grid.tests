@@ -16,6 +16,23 @@ test "what can't be seen isn't a character" {
   expect layout("a\u{a0}b\u{200b}c") == "a@0,0 b@2,0 c@3,0"
 }
 
+test "nothing that's invisible and has no width changes a cell" {
+  symbol: Char = each('-', '|', 'v', '┼', '▶', ' ')
+  for code in 0..0xe1000 {
+    hidden = Char.of(u32(code)) else continue
+    if not unicode.is_default_ignorable(hidden) { continue }
+    source = "{hidden}{symbol}{hidden}"
+    if unicode.display_width(source) == 1 {
+      expect Grid.parse(source).symbol(Place { column: 0, row: 0 }) == symbol
+    }
+  }
+}
+
+test "an accent or an emoji's selector makes another character" {
+  grid = Grid.parse(each("v\u{301}", "-\u{200d}\u{301}", "▶\u{fe0f}"))
+  expect grid.symbol(Place { column: 0, row: 0 }) == compound_symbol
+}
+
 test "both columns of a wide letter are alphanumeric" {
   grid = Grid.parse("日-")
   expect grid.is_alphanumeric(Place { column: each(0, 1), row: 0 })
