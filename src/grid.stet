@@ -13,7 +13,7 @@ type Cell { symbol: Char, is_alphanumeric: Bool }
 
 const blank = Cell { symbol: ' ', is_alphanumeric: false }
 
-// Stands for a character of several code points, which is never part of a drawing.
+// Stands for a character that other code points visibly change, which is never part of a drawing.
 const compound_symbol: Char = '\u{fffd}'
 
 pub type Grid { pub readonly characters: List<Character> = [], rows: List<List<Cell>> = [] }
@@ -106,8 +106,10 @@ fn is_invisible(text: Str) -> Bool {
 
 fn cell_for(text: Str) -> Cell {
   first = text.chars.first() else panic("a grapheme is never empty")
+  rest = text[first.utf8_size()..]
+  is_plain = rest.is_empty() or (is_invisible(rest) and unicode.display_width(text) == 1)
   Cell {
-    symbol: if text.size == first.utf8_size() { first } else { compound_symbol },
+    symbol: if is_plain { first } else { compound_symbol },
     is_alphanumeric: text.chars.any(each => unicode.is_letter(each) or unicode.is_digit(each)),
   }
 }
