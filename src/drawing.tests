@@ -61,6 +61,8 @@ test "an arrow touches the line that it points at" {
 
 test "an arrowhead doesn't break the line that it's on" {
   expect strokes_of(["-->--"]) == ["0,1 10,1"]
+  expect strokes_of([`\`, " v", `  \`, `   \`]) == ["0,0 8,8"]
+  expect strokes_of(["  /", " ^", "/"]) == ["0,6 6,0"]
 }
 
 test "the points of a diamond aren't arrowheads" {
