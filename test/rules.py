@@ -213,7 +213,7 @@ def inked_cells(pieces, drawn):
     return found
 
 
-def meetings(drawn, roles):
+def meetings(drawn, roles, routes):
     """Yields, for each two characters that meet in the source, the points of the way between them."""
     def ends(cell):
         is_box_corner = drawn.get(cell) in tuple("/\\╱╲") and roles[cell] != "stroke"
@@ -246,7 +246,7 @@ def meetings(drawn, roles):
             if drawn.get(target, "_") == "_":
                 continue
             front = FRONTS.get(drawn[target], (0, 0))
-            is_beside_tip = dx and dy and dot_product(end, front) < 0
+            is_beside_tip = dx and dy and dot_product(end, front) < 0 and end not in routes.arms(target)
             if ends(target) == ends(cell) or not (is_apex or is_beside_tip):
                 yield pixel(cell), pixel(target)
 
@@ -269,7 +269,7 @@ def check_strokes(pieces, drawn, written, roles, routes):
     assert not inked & written.keys(), "a stroke runs through text"
     for cell in inked - drawn.keys():
         check_blank(cell, drawn, routes)
-    for points in meetings(drawn, roles):
+    for points in meetings(drawn, roles, routes):
         assert routes.join(*points), f"there's a break along {points}"
 
 
