@@ -1,5 +1,5 @@
 // Draws each glyph of a figure, and records what it was drawn as.
-import ./figure { Figure, is_attached, is_linked, shafts }
+import ./figure { Figure, is_attached, is_joined, shafts }
 import ./geometry { Direction, Directions, Place, Point }
 import ./glyphs { Bend, Glyph }
 import ./grid { Grid }
@@ -131,7 +131,7 @@ fn Drawing.draw(edit self, figure: Figure, place: Place) -> Role {
       role = @draw_joint(place, links.union(ends), bend)
       if bend is :wide { :curve } else { role }
     }
-    :shoulder(ends) => @draw_joint(place, ends, :wide)
+    :shoulder(ends) => @draw_joint(place, links.union(ends), :wide)
     :arrowhead(front) => @draw_arrowhead(figure, place, front)
     :dot | :ring => {
       @draw_arms(place, links)
@@ -263,7 +263,7 @@ pub spec fn Drawing.is_clear(self, place: Place) -> Bool {
 
 pub spec fn Drawing.has_links(self, figure: Figure, place: Place) -> Bool {
   every link: Direction {
-    if is_linked(figure.glyphs, place, link) { @mesh.has(arm_of(place, link)) }
+    if is_joined(figure.glyphs, place, link) { @mesh.has(arm_of(place, link)) }
   }
 }
 

@@ -38,16 +38,39 @@ pub fn Figure.find(grid: Grid) -> Figure {
 // The directions of the neighbors that a glyph draws a stroke to.
 pub fn Figure.links(self, place: Place) -> Directions {
   claim every direction: Direction {
-    result.has(direction) == is_linked(@glyphs, place, direction)
+    result.has(direction) == is_joined(@glyphs, place, direction)
   }
 
-  glyph = @glyph(place)
   Directions.matching(direction => {
-    other = @glyphs.get(place.step(direction)) else return false
-    if not glyph.links_to(direction, other) { return false }
-    glyph == other
-      or not (@is_apex(place, direction) or @is_apex(place.step(direction), direction.opposite()))
+    next = place.step(direction)
+    @glyphs.has(next)
+      and (@has_link(place, direction)
+        or @runs_on(place, direction)
+        or @runs_on(next, direction.opposite()))
   })
+}
+
+fn Figure.has_link(self, place: Place, direction: Direction) -> Bool {
+  claim result == is_linked(@glyphs, place, direction)
+
+  glyph = @glyph(place)
+  other = @glyphs.get(place.step(direction)) else return false
+  if not glyph.links_to(direction, other) { return false }
+  glyph == other
+    or not (@is_apex(place, direction) or @is_apex(place.step(direction), direction.opposite()))
+}
+
+// A diagonal that comes into an arrowhead goes on past its tip, if there's more of it.
+fn Figure.runs_on(self, place: Place, heading: Direction) -> Bool {
+  claim result == passes_arrowhead(@glyphs, place, heading)
+
+  next = place.step(heading)
+  back = heading.opposite()
+  heading.is_diagonal()
+    and @glyph(place) is :arrowhead(_)
+    and @has_link(place, back)
+    and @glyph(next).ends().has(back)
+    and not @is_apex(next, back)
 }
 
 // The point of `/\` is finished, so it doesn't run on into whatever is above it.
@@ -244,6 +267,25 @@ pub proof fn lines_run_into_things(
 }
 
 // What `links` works out.
+pub spec fn is_joined(present: Map<Place, Glyph>, place: Place, direction: Direction) -> Bool {
+  is_linked(present, place, direction)
+    or passes_arrowhead(present, place, direction)
+    or (place.can_step(direction)
+      and passes_arrowhead(present, place.step(direction), direction.opposite()))
+}
+
+spec fn passes_arrowhead(present: Map<Place, Glyph>, place: Place, heading: Direction) -> Bool {
+  opaque
+  heading.is_diagonal()
+    and place.can_step(heading)
+    and present.get(place) is some(:arrowhead(_))
+    and is_linked(present, place, heading.opposite())
+    and present.get(place.step(heading)) is some(next)
+    and next.ends().has(heading.opposite())
+    and not ends_at_apex(present, place.step(heading), heading.opposite())
+}
+
+// A link that lasts for as long as its two glyphs do.
 pub spec fn is_linked(present: Map<Place, Glyph>, place: Place, direction: Direction) -> Bool {
   opaque
   place.can_step(direction)
