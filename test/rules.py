@@ -384,6 +384,19 @@ def check_frame(svg, visible):
         assert left <= x0 and top <= y0 and x1 <= left + width and y1 <= top + height, f"{cell} is cut off"
 
 
+def count_loops(routes):
+    """How many steps join two points that the steps before them had already connected."""
+    groups, loops = {}, 0
+    for ends in routes.steps:
+        smaller, larger = sorted((groups.setdefault(point, [point]) for point in ends), key=len)
+        if smaller is larger:
+            loops += 1
+        else:
+            larger += smaller
+            groups |= dict.fromkeys(smaller, larger)
+    return loops
+
+
 def check(figure):
     source = "\n".join(map("".join, figure))
     svg = ElementTree.fromstring(run(source))
@@ -404,6 +417,9 @@ def check(figure):
     check_strokes(pieces, drawn, written, roles, routes)
     check_roles(pieces, drawn, roles, routes)
     check_marks(layer(svg, "marks"), drawn, roles, routes)
+
+    if "arrowhead" not in roles.values():
+        assert len(layer(svg, "shapes")) == count_loops(routes), "a closed shape isn't shaded once"
 
     stroked = {each for piece in pieces for each in steps_of(piece.points)}
     for shape in layer(svg, "shapes"):
