@@ -34,9 +34,9 @@ A page that includes the SVG inline can restyle its classes: `paper`, `shapes`, 
 | `(` `)` between such corners | the sides of a circle or a pill |
 | `<` `>` `^` `v` `V` `◄` `►` `▲` `▼` | arrowheads, or the points of a diamond |
 | `*` `o` | solid and hollow dots on a line |
-| `─` `│` `┌` `┼` `╭` and the like | what they look like |
+| `─` `│` `┌` `┼` `╭` and every other solid box-drawing character | what they look like |
 
-Where they're part of writing they stay text, as in `well-known`, `--verbose`, `and/or` and `C++`. If one is misread, a space on the side where it was joined usually parts it from the drawing.
+Where they're part of writing they stay text, as in `well-known`, `RISC-V`, `--verbose`, `and/or` and `C++`. If one is misread, a space on the side where it was joined usually parts it from the drawing.
 
 ## What's proved and what's tested
 
@@ -44,9 +44,9 @@ These are proved for every input on which the program finishes. Each says where 
 
 - **Text is written once, in its place.** The picture's labels hold each character that wasn't drawn exactly once, in its row and its column, and no other character. This starts from the characters as they were laid out, and stops before the labels are written as SVG.
 - **Drawing or text, never both.** A character that isn't text has a stroke from the center of its cell or along its floor. No stroke passes through the cell of one that is. This is about the strokes before their corners are rounded, and leaves out arrowheads, dots and ticks.
-- **A hyphen between two letters or digits is text,** whatever else is around it. This takes the columns, and which characters are letters, as given.
+- **A hyphen between two letters or digits is text,** whatever else is around it. So is a `v`, `V` or `o` that's next to a letter or a digit, or has just one `-`, `_` or `=` between them. This takes the columns, and which characters are letters, as given.
 - **An unbroken straight run is one segment.** Joining the short edges into strokes draws each exactly once, adds none, and never ends a segment where its line goes on. This stops at each stroke's list of corners.
-- **Lines meet what they run into.** A drawn level or upright line is joined, center to center, to the drawn character that it points at, and a diagonal to more of the same diagonal. Whenever one character is linked to another, both draw their half, and the halves end at the same point. Underscores, the point of `/\`, and which other characters a diagonal links to are left out.
+- **Lines meet what they run into.** A drawn level or upright line is joined, center to center, to the drawn character that it points at, and a diagonal to more of the same diagonal. Whenever one character is linked to another, both draw their half, and the halves end at the same point. Underscores, the point of `/\`, and which other characters a diagonal links to are left out. Nothing here rules out a link that shouldn't be there.
 - **Rounding parts no strokes.** Only a point where exactly two strokes meet is rounded. A curve ends on the lines that it's given, no further than the next point where another stroke meets them, and at most halfway to the next curve. This stops at the pixels where the curve starts and ends.
 - **Arrowheads and dots are what the overlay says.** A character has one such mark if that's its role, and none otherwise. This stops at the list of marks, and doesn't say where an arrow points.
 - **The input is checked for before anything is saved.** No file is written but the output, and only after the test of whether it's the input has said no. That test itself isn't proved.
@@ -60,8 +60,9 @@ Only tested:
   - the SVG is well formed, and every visible character is either drawn or written in its column;
   - hyphens in words are written, and no straight run is split;
   - characters that meet are joined right there, diagonals and underscores included, and no curve cuts off such a point;
+  - no stroke crosses a blank cell but a wide curve, and each solid box-drawing character is drawn with the arms that Unicode names;
   - each arrowhead, dot, tick and curve matches its character and its role in both overlays;
-  - every shaded shape is closed.
-- That the program finishes, and at what size. There's no limit but memory. A million characters take up to about 4 seconds and 500 MB.
+  - every shaded shape is closed, and a figure with no arrowhead has as many as its strokes enclose.
+- That the program finishes, and at what size. There's no limit but memory. A million characters take up to about 6 seconds and 550 MB, or 1 GB with `--overlay`.
 
 Indexes and arithmetic that the compiler couldn't prove safe are checked at run time.
