@@ -11,3 +11,56 @@ test "each character has its code below it" {
     t text, S stroke, J junction, C curve, A arrowhead, D dot\n
     """
 }
+
+// `expected` quotes each row of its figure, so this takes the figure from there.
+fn expect_explained(expected: Str) {
+  lines = expected.lines()
+  gutter = "{lines.size / 2}  ".size
+  grid = Grid.parse(lines.chunks(2).map(pair => pair[0][gutter..]).join("\n"))
+  expect render(grid, Drawing.of(grid)).cut_text("\n\n").0 == expected
+}
+
+test "a label's slash doesn't cut its box" {
+  expect_explained(`
+    1  ┌────────┐  +---------+  +------+
+       CSSSSSSSSC  CSSSSSSSSSC  CSSSSSSC
+    2  │ / root │  | GET /   |  | cd \ |
+       S t tttt S  S ttt t   S  S tt t S
+    3  └────────┘  | Host: a |  +------+
+       CSSSSSSSSC  S ttttt t S  CSSSSSSC
+    4              +---------+
+                   CSSSSSSSSSC
+    `)
+}
+
+test "a label's slash doesn't grow out of an arrow, a junction or a pill" {
+  expect_explained(`
+    1  |  GET /   |  +-------+       .-----.
+       S  ttt t   S  CSSSSSSSC       CSSSSSC
+    2  |--------->|  | GET / +--->  ( GET / )
+       SSSSSSSSSSAS  S ttt t JSSSA  C ttt t C
+    3  |          |  +----+--+       '-----'
+       S          S  CSSSSJSSC       CSSSSSC
+    4                     |
+                          S
+    `)
+}
+
+test "a slash beside a label is drawn between two corners or dots, or with no wall" {
+  expect_explained(`
+    1  |    +-------+  |     +-----+     ---o---o---
+       S    CSSSSSSSC  S     CSSSSSC     SSSDSSSDSSS
+    2  |   / input /   |     | ok? |   |       / merge
+       S   S ttttt S   S     S ttt S   S       S ttttt
+    3  |  +-------+    |     +-----+   | -----o-----
+       S  CSSSSSSSC    S     CSSSSSC   S SSSSSDSSSSS
+    4                     yes /   \ no
+                          ttt S   S tt
+    5                      +---+ +---+
+                           CSSSC CSSSC
+    6                      | a | | b |
+                           S t S S t S
+    7                      +---+ +---+
+                           CSSSC CSSSC
+    `)
+}

@@ -56,6 +56,29 @@ test "the overlay and the explanation are written only when they're asked for" w
   })
 }
 
+test "a box that says GET / is one box with one label" with scenarios {
+  with_tool(() => {
+    expect run_command("", input: "+-------+\n| GET / |\n+-------+\n").stdout == `
+      <svg xmlns="http://www.w3.org/2000/svg" width="110" height="80" viewBox="-10 -10 110 80"
+        color="#1f2937" font-family="DejaVu Sans Mono, Menlo, Consolas, monospace" font-size="16.6">
+      <rect class="paper" x="-10" y="-10" width="110" height="80" fill="#fff"/>
+      <g class="shapes" fill="#93b8ee" fill-opacity="0.25">
+      <path d="M5,14 A4,4 0 0 1 9,10 L81,10 A4,4 0 0 1 85,14 L85,46 A4,4 0 0 1 81,50 L9,50 A4,4 0 0 1 5,46 Z"/>
+      </g>
+      <g class="strokes" fill="none" stroke="currentColor" stroke-width="2" stroke-linecap="round" stroke-linejoin="round">
+      <path d="M5,14 A4,4 0 0 1 9,10 L81,10 A4,4 0 0 1 85,14 L85,46 A4,4 0 0 1 81,50 L9,50 A4,4 0 0 1 5,46 Z"/>
+      </g>
+      <g class="marks" fill="currentColor" stroke="currentColor" stroke-width="2" stroke-linejoin="round">
+      </g>
+      <g class="labels" fill="currentColor">
+      <text x="20" y="35" textLength="50">GET /</text>
+      </g>
+      </svg>
+
+      `
+  })
+}
+
 const gallery_text: Str = embed "../examples/gallery.txt"
 const gallery_picture: Str = embed "../examples/gallery.svg"
 
