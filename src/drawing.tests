@@ -1,3 +1,4 @@
+import unicode
 import ./helpers { show }
 import ./strokes
 
@@ -96,4 +97,26 @@ test "a plus on a straight line is a tick" {
 
 test "the last branch of a listing hangs from its folder" {
   expect strokes_of(["src", "`-- a"]) == ["1,2 1,3 6,3"]
+}
+
+test "a label's slash changes nothing in the drawing, in any frame" {
+  label = each("GET #", "# 1", "日 #  ", "   # é", " o # ", " cd # (up) ", " a # + b ")
+  slash = each("/", `\`)
+  blank = " ".repeat(unicode.display_width(label))
+  long = "-".repeat(blank.size)
+  short = long[2..]
+  rows = each(
+    ["+{long}+", "|{label}|", "+{long}+"],
+    [".{long}.", "|{label}|", "'{long}'"],
+    ["/{long}\\", "|{label}|", "\\{long}/"],
+    ["┌{long}┐", "│{label}│", "└{long}┘"],
+    [" .{short}.", "({label})", " '{short}'"],
+    ["+{long}+", "+{label}+", "+{long}+"],
+    [" {long.replace("-", "_")}", "|{label}|", "|{long.replace("-", "_")}|"],
+    ["|{blank}|", "|{label}|", "|<{short}>|"],
+    ["┆{blank}┆", "┆{label}┆", "┆<{short}>┆"],
+  )
+
+  plain = rows.join("\n")
+  expect drawing_of([plain.replace("#", slash)]) == drawing_of([plain])
 }

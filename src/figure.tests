@@ -148,3 +148,29 @@ test "a line may be interrupted by a label or a mark" {
 test "commits that follow each other are on one line" {
   expect masked(["* c", "* b", "|", "* a"]) == ["# c", "# b", "#", "# a"]
 }
+
+test "a slash between a word and a wall is drawn if it meets another diagonal" {
+  expect masked(["a / |", each(" /", " \u{2571}", ` \`, `  \`, " ╳")])[0] == "a # |"
+  expect masked([` \`, "a / |"])[1] == "a # |"
+  expect masked(["a /  |", "---/"])[0] == "a /  |"
+  expect masked(["---", "a / |", `C:\tmp`])[1] == "a / |"
+}
+
+test "a slash between a word and a wall is drawn from one corner or dot to another" {
+  top = each("+", ".", "*", "o", "┌", "╭")
+  bottom = each("+", "'", "*", "o", "└", "╰")
+  expect masked(["    {top}--", "|  / a", "  {bottom}--"])[1] == "|  # a"
+  expect masked(["    {top}--", "|  / a", "  ---"])[1] == "|  / a"
+  expect masked(["    ---", "|  / a", "  {bottom}--"])[1] == "|  / a"
+  expect masked(["|   +--", "|  / a", "| <", `|  \`])[1] == "#  # a"
+}
+
+test "another label's punctuation isn't a corner" {
+  expect masked(["|   one.", "| GET / |", "| two."])[1] == "# GET / |"
+  expect masked([each("|   one.", "|    C++"), "| GET / |", "| ---+"])[1] == "# GET / |"
+}
+
+test "a slash is drawn unless it has both a word one space away and a wall" {
+  inside = each("|   /   |", "|a  /   |", "| ? /   |", "| a / : |", "| a /")
+  expect masked(["+-------+", inside, "+-------+"])[1][4] == '#'
+}

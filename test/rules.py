@@ -14,7 +14,7 @@ from pathlib import Path
 from xml.etree import ElementTree
 
 CELL_WIDTH, CELL_HEIGHT = 10, 20
-FIGURES = int(os.environ.get("FIGURES", 1000))
+FIGURES = int(os.environ.get("FIGURES", 1100))
 TAB_WIDTH = 8
 ACCENTS, ZERO_WIDTH_SPACE = "\u0301\u0308", "\u200b"
 GALLERY = (Path(__file__).resolve().parents[1] / "examples/gallery.txt").read_text("utf-8").splitlines()
@@ -33,6 +33,7 @@ ALPHABETS = [
     "-------ae日本한ßЖ٣7😀、 \t" + ACCENTS,
     "---|||++/\\>vo.日Ａ😀e  \t\u00a0\u3000" + ACCENTS + ZERO_WIDTH_SPACE,
     BOX_DRAWING + "-|+/_>a     " * 10,
+    "//\\aaa1||---+.o(│       ",
 ]
 
 EAST, SOUTH, WEST, NORTH = (1, 0), (0, 1), (-1, 0), (0, -1)
@@ -377,6 +378,33 @@ def check_hyphens(visible, written):
             assert cell in written, "a hyphen in a word was drawn"
 
 
+def check_label_slashes(visible, drawn, roles):
+    """A slash between a word and a wall is only drawn to another diagonal, or between two corners."""
+    columns = by_column(visible)
+
+    def is_in_label(cell, side):
+        beyond = [step(cell, side, -count) for count in range(1, max(columns)[0] + 1)]
+        wall = next((visible[each] for each in beyond if each in visible), " ")
+        return (step(cell, side) not in columns and columns.get(step(cell, side, 2), " ")[0].isalnum()
+                and (wall in tuple("|+()") or unicodedata.name(wall[-1]).startswith("BOX DRAWINGS")))
+
+    def is_diagonal(cell):
+        return drawn.get(cell) == "╳" or (drawn.get(cell) in tuple("/\\╱╲") and roles[cell] == "stroke")
+
+    def meets_diagonal(cell, direction):
+        other = step(cell, direction)
+        if not is_diagonal(other):
+            return False
+        if 0 in direction:
+            return ENDS[drawn[other]] != ENDS[drawn[cell]]
+        return direction in ENDS[drawn[cell]] + ENDS[drawn[other]]
+
+    for cell, symbol in drawn.items():
+        if symbol in "/\\" and (is_in_label(cell, WEST) or is_in_label(cell, EAST)):
+            is_side = all(roles.get(step(cell, end)) in ("junction", "curve", "dot") for end in ENDS[symbol])
+            assert is_side or any(meets_diagonal(cell, each) for each in DIRECTIONS), "a label's slash was drawn"
+
+
 def check_frame(svg, visible):
     left, top, width, height = numbers_in(svg, "viewBox")
     for cell in by_column(visible):
@@ -412,6 +440,7 @@ def check(figure):
     check_frame(svg, visible)
     roles = check_overlays(source, svg, visible, written)
     drawn = {cell: visible[cell] for cell in visible if cell not in written}
+    check_label_slashes(visible, drawn, roles)
     pieces = [piece for path in layer(svg, "strokes") for piece in pieces_of(path)]
     routes = Routes(pieces)
     check_strokes(pieces, drawn, written, roles, routes)
