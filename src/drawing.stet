@@ -150,7 +150,7 @@ fn Drawing.draw_joint(edit self, place: Place, arms: Directions, bend: Bend) -> 
 
 fn Drawing.draw_arrowhead(edit self, figure: Figure, place: Place, front: Direction) -> Role {
   links = figure.links(place)
-  if is_diamond_point(figure, place) { return @draw_joint(place, links, :slight) }
+  if figure.is_between_diagonals(place) { return @draw_joint(place, links, :slight) }
 
   behind = shafts(front, links)
   heading = if behind is [only] and not links.has(front) { only.opposite() } else { front }
@@ -161,13 +161,6 @@ fn Drawing.draw_arrowhead(edit self, figure: Figure, place: Place, front: Direct
   :arrowhead
 }
 
-// An arrowhead between two diagonals is the point of a diamond.
-fn is_diamond_point(figure: Figure, place: Place) -> Bool {
-  :arrowhead(front) = figure.glyph(place) else return false
-  behind = shafts(front, figure.links(place))
-  behind.size == 2 and behind.all(shaft => shaft.is_diagonal())
-}
-
 // The tip touches the line that the arrow points at. With no such line, it's at the cell's edge.
 fn steps_to_tip(figure: Figure, place: Place, front: Direction) -> Int {
   links = figure.links(place)
@@ -175,7 +168,7 @@ fn steps_to_tip(figure: Figure, place: Place, front: Direction) -> Int {
   if not links.has(front) { return 1 }
   target = figure.glyph(place.step(front))
   is_across = target.is_line() and not target.ends().has(front.opposite())
-  if is_across or target is :junction or is_diamond_point(figure, place.step(front)) {
+  if is_across or target is :junction or figure.is_between_diagonals(place.step(front)) {
     2
   } else {
     1

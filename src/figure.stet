@@ -17,13 +17,31 @@ pub fn Figure.find(grid: Grid) -> Figure {
   // A joint is drawn only as its links, so one with none would vanish.
   claim joints_are_linked(result.glyphs)
 
-  var figure = Figure { glyphs: Map() }
+  var candidates = Map<Place, Glyph>()
   for character in grid.characters {
     if writing.candidate(grid, character.place) is some(glyph) {
-      figure.glyphs[character.place] = glyph
+      candidates[character.place] = glyph
     }
   }
 
+  // Only a finished figure shows what a slash meets. A label's slash may have kept a curve from
+  // forming, so the figure is then made again without it.
+  doubtful = candidates.keys().filter(place => writing.is_slash_between_word_and_wall(grid, place))
+  if doubtful.is_empty() { return Figure.of(grid, candidates) }
+  draft = Figure.of(grid, candidates)
+  for place in doubtful {
+    if not draft.needs_slash(place) { _ = candidates.swap_remove(place) }
+  }
+
+  Figure.of(grid, candidates)
+}
+
+fn Figure.of(grid: Grid, take candidates: Map<Place, Glyph>) -> Figure {
+  proved require every place, _ in candidates { not writing.is_part_of_word(grid, place) }
+  claim every place, _ in result.glyphs { not writing.is_part_of_word(grid, place) }
+  claim joints_are_linked(result.glyphs)
+
+  var figure = Figure { glyphs: candidates }
   for place, glyph in curves.find(grid, figure.glyphs) {
     invariant every kept, _ in figure.glyphs { not writing.is_part_of_word(grid, kept) }
 
@@ -33,6 +51,29 @@ pub fn Figure.find(grid: Grid) -> Figure {
   figure.drop_loose_joints(grid)
   figure.drop_fragments(grid)
   figure
+}
+
+// Whether a slash meets another diagonal, or runs from one corner or dot to another.
+fn Figure.needs_slash(self, place: Place) -> Bool {
+  glyph = @glyphs.get(place) else return false
+  @neighbors(place).any(next => @glyph(next).ends().list().any(end => end.is_diagonal()))
+    or glyph.ends().list().all(end => @is_corner_or_dot(place.step(end)))
+}
+
+fn Figure.is_corner_or_dot(self, place: Place) -> Bool {
+  glyph = @glyphs.get(place) else return false
+  match glyph {
+    :junction | :corner(_) | :piece(_) | :elbow(_, _) | :dot | :ring => true
+    :arrowhead(_) => @is_between_diagonals(place)
+    :dash | :bar | :slash | :backslash | :underscore | :shoulder(_) => false
+  }
+}
+
+// Whether two diagonals, and nothing else, lead into an arrowhead, as at the point of a diamond.
+pub fn Figure.is_between_diagonals(self, place: Place) -> Bool {
+  :arrowhead(front) = @glyph(place) else return false
+  behind = shafts(front, @links(place))
+  behind.size == 2 and behind.all(shaft => shaft.is_diagonal())
 }
 
 // The directions of the neighbors that a glyph draws a stroke to.

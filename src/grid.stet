@@ -1,6 +1,6 @@
 // Lays a text out in rows and columns, as an editor with a fixed-width font shows it.
 import unicode
-import ./geometry { Place }
+import ./geometry { Direction, Place }
 
 const tab_width = 8
 
@@ -123,6 +123,20 @@ fn Grid.cell(self, place: Place) -> Cell {
 pub fn Grid.symbol(self, place: Place) -> Char { @cell(place).symbol }
 pub fn Grid.is_blank(self, place: Place) -> Bool { @symbol(place) == ' ' }
 pub fn Grid.is_alphanumeric(self, place: Place) -> Bool { @cell(place).is_alphanumeric }
+
+// The first visible character on this side of a place, in its row.
+pub fn Grid.next_symbol(self, place: Place, side: Direction) -> Char? {
+  require side.dy == 0
+
+  cells = try @rows.get(place.row)
+  var at = place.step(side)
+  while cells.get(at.column) is some(cell) {
+    if cell != blank { return cell.symbol }
+    at = at.step(side)
+  }
+
+  none
+}
 
 // The number of columns up to the last visible character.
 pub fn Grid.width(self) -> Int {

@@ -170,3 +170,16 @@ fn is_slash_in_prose(grid: Grid, place: Place, glyph: Glyph) -> Bool {
     beside == symbol or not (separates_words(beside) or beside is '/' | '\\')
   })
 }
+
+// Finds the likes of `| GET / |`.
+pub fn is_slash_between_word_and_wall(grid: Grid, place: Place) -> Bool {
+  grid.symbol(place) is '/' | '\\' and sides.any(side => {
+    grid.is_blank(place.step(side))
+      and grid.is_alphanumeric(place.step(side, 2))
+      and grid.next_symbol(place, side.opposite()) is some(next)
+      and is_wall(next)
+  })
+}
+
+// The range is all of Unicode's box-drawing characters, since a dashed wall bounds a label too.
+fn is_wall(symbol: Char) -> Bool { symbol is '|' | '+' | '(' | ')' | '─'..='╿' }

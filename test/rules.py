@@ -378,7 +378,7 @@ def check_hyphens(visible, written):
             assert cell in written, "a hyphen in a word was drawn"
 
 
-def check_label_slashes(visible, drawn, roles):
+def check_label_slashes(visible, drawn, roles, routes):
     """A slash between a word and a wall is only drawn to another diagonal, or between two corners."""
     columns = by_column(visible)
 
@@ -401,7 +401,8 @@ def check_label_slashes(visible, drawn, roles):
 
     for cell, symbol in drawn.items():
         if symbol in "/\\" and (is_in_label(cell, WEST) or is_in_label(cell, EAST)):
-            is_side = all(roles.get(step(cell, end)) in ("junction", "curve", "dot") for end in ENDS[symbol])
+            ends = ENDS[symbol] if roles[cell] == "stroke" else routes.arms(cell)
+            is_side = sum(roles.get(step(cell, end)) in ("junction", "curve", "dot") for end in ends) >= 2
             assert is_side or any(meets_diagonal(cell, each) for each in DIRECTIONS), "a label's slash was drawn"
 
 
@@ -440,11 +441,11 @@ def check(figure):
     check_frame(svg, visible)
     roles = check_overlays(source, svg, visible, written)
     drawn = {cell: visible[cell] for cell in visible if cell not in written}
-    check_label_slashes(visible, drawn, roles)
     pieces = [piece for path in layer(svg, "strokes") for piece in pieces_of(path)]
     routes = Routes(pieces)
     check_strokes(pieces, drawn, written, roles, routes)
     check_roles(pieces, drawn, roles, routes)
+    check_label_slashes(visible, drawn, roles, routes)
     check_marks(layer(svg, "marks"), drawn, roles, routes)
 
     if "arrowhead" not in roles.values():
