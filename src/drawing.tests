@@ -72,6 +72,11 @@ test "the points of a diamond aren't arrowheads" {
   expect strokes_of(diamond) == ["1,5 5,1 9,5 5,9 closed"]
 }
 
+test "the head of two arrows points down, and touches a line below it" {
+  expect arrowheads_of(["A   B", ` \ /`, "  v", "  C"]) == ["south to 5,6"]
+  expect arrowheads_of(["A   B", ` \ /`, "  v", each("-----", "--+--")]) == ["south to 5,7"]
+}
+
 test "box-drawing characters are drawn like their ASCII twins" {
   plain = strokes_of(["+-+-+", "| | |", "+-+-+", "+-+-+"])
   expect strokes_of(["┌─┬─┐", "│ │ │", "├─┼─┤", "└─┴─┘"]) == plain

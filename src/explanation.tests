@@ -64,3 +64,70 @@ test "a slash beside a label is drawn between two corners or dots, or with no wa
                            CSSSC CSSSC
     `)
 }
+
+test "two arrows that merge have a head" {
+  expect_explained(`
+    1  +---+ +---+
+       CSSSC CSSSC
+    2  | a | | b |
+       S t S S t S
+    3  +---+ +---+
+       CSSSC CSSSC
+    4     \   /     A   B
+          S   S     t   t
+    5      \ /       \ /    \ /
+           S S       S S    S S
+    6       v         V      ▼
+            A         A      A
+    7    +-----+      C      |
+         CSSSSSC      t      S
+    8    | sum |
+         S ttt S
+    9    +-----+
+         CSSSSSC
+    `)
+}
+
+test "a v is a point on a diamond or a triangle, but not for lying in a box" {
+  expect_explained(`
+    1    ^    +-----+  +-------+    C
+         C    CSSSSSC  CSSSSSSSC    t
+    2   / \    \   /   | a   b |    ^
+        S S    S   S   S t   t S    C
+    3  < ? >    \ /    |  \ /  |   / \
+       C t C    S S    S  S S  S   S S
+    4   \ /      v     |   v   |  A   B
+        S S      C     S   A   S  t   t
+    5    v             |   c   |
+         J             S   t   S
+    6    |             +-------+
+         S             CSSSSSSSC
+    `)
+}
+
+test "a loop that has another arrow in it ends in an arrowhead" {
+  expect_explained(`
+     1      +---+
+            CSSSC
+     2      | s |
+            S t S
+     3      +---+
+            CSSSC
+     4      /   \
+            S   S
+     5     v     v
+           A     A
+     6  +---+   +---+
+        CSSSC   CSSSC
+     7  | a |   | b |
+        S t S   S t S
+     8  +---+   +---+
+        CSSSC   CSSSC
+     9      \   /
+            S   S
+    10       \ /
+             S S
+    11        v
+              A
+    `)
+}
