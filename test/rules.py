@@ -9,12 +9,12 @@ import random
 import re
 import subprocess
 import unicodedata
-from collections import Counter, namedtuple
+from collections import Counter, defaultdict, namedtuple
 from pathlib import Path
 from xml.etree import ElementTree
 
 CELL_WIDTH, CELL_HEIGHT = 10, 20
-FIGURES = int(os.environ.get("FIGURES", 1100))
+FIGURES = int(os.environ.get("FIGURES", 1200))
 TAB_WIDTH = 8
 ACCENTS, ZERO_WIDTH_SPACE = "\u0301\u0308", "\u200b"
 GALLERY = (Path(__file__).resolve().parents[1] / "examples/gallery.txt").read_text("utf-8").splitlines()
@@ -426,6 +426,38 @@ def count_loops(routes):
     return loops
 
 
+def leads_to(start, goal, steps):
+    neighbors = defaultdict(list)
+    for one, other in steps:
+        neighbors[one].append(other)
+        neighbors[other].append(one)
+    reached, pending = {start}, [start]
+    while pending:
+        found = set(neighbors[pending.pop()]) - reached
+        reached |= found
+        pending += found
+    return goal in reached
+
+
+def check_merges(shapes, drawn, roles, routes):
+    """A v between two diagonals is the point of a shaded shape, or else has a head."""
+    def arm(cell, direction):
+        return set(steps_of(pixels_between(pixel(cell), pixel(cell, direction))))
+
+    outlines = [Routes(pieces_of(shape)) for shape in shapes]
+    plain = routes.steps.difference(*(arm(cell, each) for cell in drawn if roles[cell] == "arrowhead"
+                                      for each in DIRECTIONS))
+    left, right = (-1, -1), (1, -1)
+    for cell in [cell for cell, symbol in drawn.items() if FRONTS.get(symbol) == SOUTH]:
+        arms = routes.arms(cell)
+        if {each for each in arms if each[1] < 0} != {left, right}:
+            continue
+        if roles[cell] != "arrowhead":
+            assert any(outline.arms(cell) == {left, right} for outline in outlines), "a merge has no head"
+        elif len(arms) == 2:
+            assert not leads_to(pixel(cell, left), pixel(cell, right), plain), "a shape lost its point"
+
+
 def check(figure):
     source = "\n".join(map("".join, figure))
     svg = ElementTree.fromstring(run(source))
@@ -447,6 +479,7 @@ def check(figure):
     check_roles(pieces, drawn, roles, routes)
     check_label_slashes(visible, drawn, roles, routes)
     check_marks(layer(svg, "marks"), drawn, roles, routes)
+    check_merges(layer(svg, "shapes"), drawn, roles, routes)
 
     if "arrowhead" not in roles.values():
         assert len(layer(svg, "shapes")) == count_loops(routes), "a closed shape isn't shaded once"
@@ -496,10 +529,18 @@ def damaged_gallery(generator, alphabet):
              for symbol in line[left:left + 24]] for line in GALLERY[top:top + 9]]
 
 
+def damaged_net(generator, alphabet):
+    """Nor does it spell arrows that merge, so this tears holes in a net of diamonds."""
+    tile, damage = ["v   ", " \\ /", "  v ", " / \\"], generator.uniform(0.02, 0.2)
+    return [[generator.choice([" ", generator.choice(alphabet)]) if generator.random() < damage
+             else generator.choice("vv▼+^") if symbol == "v" else symbol
+             for symbol in tile[row % 4] * 6] for row in range(9)]
+
+
 check_box_drawing()
 generator = random.Random(1)
 for number in range(FIGURES):
-    make = damaged_gallery if generator.random() < 0.2 else noise
+    [make] = generator.choices([noise, damaged_gallery, damaged_net], weights=[8, 2, 1])
     figure = make(generator, ALPHABETS[number % len(ALPHABETS)])
     figure = [row + generator.choice([[], ["\r"]]) for row in figure]  # LF or CR LF
     if fails(figure):
