@@ -5,7 +5,6 @@
 - **Where is the shared endpoint of a T?** Splitting the bar of the T would break "one segment". So the bar stays whole, and the stem ends exactly on it.
 - **Which corners are rounded?** Those that have a character of their own: a `+` slightly, and a `.` or a `'` fully. `/\` and `|_` stay sharp. A point where three or more strokes meet isn't rounded, since they would no longer meet.
 - **Should a diagonal meet everything that it points at?** It has the two exceptions below. So a `+` or an `o` above `/\` isn't joined to its point, which lies between two columns. A diagonal arrow also stops half a cell short of a box's corner. Joining them would add a slanted stub to any peak that's under a line, and lengthen such arrows.
-- **Is a `v` under `\ /` an arrowhead?** It's taken for the point of a diamond, even with no upper half, so two arrows that merge there have no head. It could ask for the whole diamond, but then every plain V shape would get one.
 - **Is a label's punctuation drawing where it touches a line?** Where it could be either, it's drawn. So a bar right above `V+` or the arrow of `a->b` joins it. Preferring text would lose lines that have a label close by.
 - **Are two boxes whose `+` corners touch one shape?** They're joined, since `+--++--+` is an unbroken run, and the strip between them is shaded. Boxes with rounded or box-drawing corners stay apart.
 - **Should more characters be drawn?** An `X` where diagonals cross, `→`, `●` and dashed lines are text. An arrowhead that takes the place of a wall right beside a `+` leaves its box open.
@@ -27,6 +26,7 @@
 - A single `|`, `/` or `\` that touches no other stroke is drawn only if it leads from one character to another, and isn't in a sentence.
 - A `/` or `\` is text if a letter or digit is one space away on one side, and the next visible character on the other is a wall: `|`, `+`, a parenthesis or a box-drawing character, even a dashed one. That doesn't apply to a slash that meets another diagonal, or runs from one corner or dot to another. Any drawn `+` counts as a corner, and so does a diamond's point, but a label's punctuation doesn't.
 - A line meets the drawn character that it points at. A diagonal has two exceptions: it doesn't join an arrowhead beside its tip, unless it continues the arrow's shaft, and the point of `/\` doesn't run on into what's beyond it, unless that's more of the same diagonal. An underscore meets only the lines that end on its level.
+- A `v`, `V` or `▼` that two diagonals lead into is an arrowhead that points down. It's a point only if those diagonals are sides of one shaded shape, at its tip or in a notch, and a box around them isn't enough. Such a head is an arrow like any other, so it opens the loops that it's in. A `^`, `<` or `>` between two diagonals is always a point.
 - All strokes have one weight, so `=`, `═` and `━` look like `-`. Dashed lines such as `- - -`, `╌` and `:` stay text.
 - A gap is never bridged, so a box with a title in its border isn't closed, and isn't shaded. Only a wide curve crosses a blank cell, from a `.` or a `'` to the wall that's diagonally next to it.
 - A loop that has an arrow in it isn't shaded. Any other enclosed region is, even between two plain lines that join two boxes.

@@ -1,8 +1,9 @@
 // Draws each glyph of a figure, and records what it was drawn as.
-import ./figure { Figure, is_attached, is_joined, shafts }
+import ./figure { Figure, is_attached, is_joined, joints_are_linked, shafts }
 import ./geometry { Direction, Directions, Place, Point }
 import ./glyphs { Bend, Glyph }
 import ./grid { Grid }
+import ./merges
 import ./mesh { Edge, Mesh, edge_from, one_if }
 import ./writing
 
@@ -53,7 +54,25 @@ pub fn Drawing.of(grid: Grid) -> Drawing {
   // A character is called an arrowhead or a dot exactly when it has that mark.
   claim every place: Place { result.has_marks_of(result.role(place), place) }
 
+  // Whether a `v` closes a shape only shows once the figure is drawn.
   figure = Figure.find(grid)
+  draft = Drawing.of_figure(figure, merged: Set())
+  merged = merges.find(figure, draft)
+  if merged.is_empty() { draft } else { Drawing.of_figure(figure, merged) }
+}
+
+// Of the arrowheads that are between two diagonals, those in `merged` are drawn as heads, and the
+// others as points.
+fn Drawing.of_figure(figure: Figure, merged: Set<Place>) -> Drawing {
+  proved require joints_are_linked(figure.glyphs)
+  claim every place: Place { (result.role(place) != :text) == figure.glyphs.has(place) }
+  claim every place: Place {
+    if figure.glyphs.has(place) { result.has_ink(place) } else { result.is_clear(place) }
+  }
+
+  claim every place: Place { result.has_links(figure, place) }
+  claim every place: Place { result.has_marks_of(result.role(place), place) }
+
   places = figure.glyphs.keys().sorted_by(place => (place.row, place.column))
   prove every place: Place { places.has(place) == figure.glyphs.has(place) }
   prove every later in 0..places.size { not places[..later].has(places[later]) }
@@ -67,7 +86,7 @@ pub fn Drawing.of(grid: Grid) -> Drawing {
     invariant every other: Place { drawing.roles.has(other) or drawing.is_clear(other) }
     invariant every other: Place { drawing.has_marks_of(drawing.role(other), other) }
 
-    role = drawing.draw(figure, place)
+    role = drawing.draw(figure, merged, place)
     drawing.roles[place] = role
   }
 
@@ -93,7 +112,7 @@ pub fn Drawing.only_passes_through(self, point: Point, heading: Direction) -> Bo
   @mesh.arms(point) == Directions.of([heading, heading.opposite()])
 }
 
-fn Drawing.draw(edit self, figure: Figure, place: Place) -> Role {
+fn Drawing.draw(edit self, figure: Figure, merged: Set<Place>, place: Place) -> Role {
   proved require is_attached(figure.glyphs, place)
 
   // What's drawn is never written as text too.
@@ -132,7 +151,7 @@ fn Drawing.draw(edit self, figure: Figure, place: Place) -> Role {
       if bend is :wide { :curve } else { role }
     }
     :shoulder(ends) => @draw_joint(place, links.union(ends), :wide)
-    :arrowhead(front) => @draw_arrowhead(figure, place, front)
+    :arrowhead(front) => @draw_arrowhead(figure, merged, place, front)
     :dot | :ring => {
       @draw_arms(place, links)
       @dots.push(Dot { center: place.center(), is_hollow: figure.glyph(place) is :ring })
@@ -148,27 +167,37 @@ fn Drawing.draw_joint(edit self, place: Place, arms: Directions, bend: Bend) -> 
   :curve
 }
 
-fn Drawing.draw_arrowhead(edit self, figure: Figure, place: Place, front: Direction) -> Role {
+fn Drawing.draw_arrowhead(
+  edit self,
+  figure: Figure,
+  merged: Set<Place>,
+  place: Place,
+  front: Direction,
+) -> Role {
   links = figure.links(place)
-  if figure.is_between_diagonals(place) { return @draw_joint(place, links, :slight) }
+  if is_point(figure, merged, place) { return @draw_joint(place, links, :slight) }
 
   behind = shafts(front, links)
   heading = if behind is [only] and not links.has(front) { only.opposite() } else { front }
   center = place.center()
-  tip = center.step(heading, steps_to_tip(figure, place, front))
+  tip = center.step(heading, steps_to_tip(figure, merged, place, front))
   @draw_arms(place, links)
   @arrowheads.push(Arrowhead { tip, heading, center, shafts: behind })
   :arrowhead
 }
 
+fn is_point(figure: Figure, merged: Set<Place>, place: Place) -> Bool {
+  figure.is_between_diagonals(place) and not merged.has(place)
+}
+
 // The tip touches the line that the arrow points at. With no such line, it's at the cell's edge.
-fn steps_to_tip(figure: Figure, place: Place, front: Direction) -> Int {
+fn steps_to_tip(figure: Figure, merged: Set<Place>, place: Place, front: Direction) -> Int {
   links = figure.links(place)
   if links.has(front.turned(2)) or links.has(front.turned(-2)) { return 0 }
   if not links.has(front) { return 1 }
   target = figure.glyph(place.step(front))
   is_across = target.is_line() and not target.ends().has(front.opposite())
-  if is_across or target is :junction or figure.is_between_diagonals(place.step(front)) {
+  if is_across or target is :junction or is_point(figure, merged, place.step(front)) {
     2
   } else {
     1

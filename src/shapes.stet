@@ -6,31 +6,40 @@ import ./mesh { Mesh }
 import ./strokes { Stroke }
 
 // The outline of each region that strokes enclose. A shape inside another lies on top of it.
-pub fn find(drawing: Drawing) -> List<Stroke> {
-  // An arrow is a route and not a wall, so the loop of a flowchart isn't a shape.
+pub fn find(drawing: Drawing) -> List<Stroke> { faces(walls_of(drawing)) }
+
+// An arrow is a route and not a wall, so the loop of a flowchart isn't a shape.
+pub fn walls_of(drawing: Drawing) -> Mesh {
   var walls = copy drawing.mesh
   for arrowhead in drawing.arrowheads {
     walls.erase(arrowhead.center, arrowhead.heading)
     for shaft in arrowhead.shafts { walls.erase(arrowhead.center, shaft) }
   }
 
-  faces(walls)
+  walls
 }
 
 fn faces(walls: Mesh) -> List<Stroke> {
-  var unwalked = copy walls.points, found = List<Stroke>()
-  for start, arms in walls.points {
+  var found = List<Stroke>()
+  each_outline(walls, walls.points, ring => {
+    found.push(Stroke { vertices: turns(ring), is_closed: true })
+  })
+
+  found
+}
+
+// Visits each shape once, with all the points of its outline in clockwise order. It may skip those
+// that none of the edges in `starts` runs along.
+pub fn each_outline(walls: Mesh, starts: Map<Point, Directions>, visit: fn([Point])) {
+  var unwalked = copy walls.points
+  for start, arms in starts {
     for heading in arms.list() {
       if not (unwalked.get(start) is some(left) and left.has(heading)) { continue }
       for ring in simple_loops(walk_boundary(walls, edit unwalked, start, heading)) {
-        if is_clockwise(ring) {
-          found.push(Stroke { vertices: turns(ring), is_closed: true })
-        }
+        if is_clockwise(ring) { visit(ring) }
       }
     }
   }
-
-  found
 }
 
 // Walks with a face on the right until it's back. That's clockwise inside a shape, and
