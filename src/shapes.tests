@@ -111,3 +111,21 @@ test "a merge is an arrow in the outline of the next one" {
   expect_counts("+   +\n{step}\n{step}\n{step}".lines(), 3, 0)
   expect_counts("+---+\n{step}\n{step}\n{step}".lines(), 0, 3)
 }
+
+test "a box doesn't count as a merge's shape once other heads have cut the merge loose" {
+  rows = [
+    "+-----------------+",
+    "|     +---+       |",
+    `|  \ /    |   \ /-+`,
+    "|   v     |    v  |",
+    "|   |     |    |  |",
+    "+---+     +----+  |",
+    `|   |\   /|       |`,
+    `|   | \ / |       |`,
+    "|   |  v  |       |",
+    "|   +--+--+       |",
+    "+-----------------+",
+  ]
+
+  expect_counts(rows, 3, 1)
+}

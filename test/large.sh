@@ -21,3 +21,8 @@ repeat_in_row 1000000 '>' | expect_paths 'arrowheads with no shaft' 0
 
 # There's a shape for each cell, and a stroke for the border and for each inner line.
 repeat 1000 "$(repeat_in_row 500 +-)+" | expect_paths 'a table' $((999 * 500 + 1 + 998 + 499))
+
+# Each merge is an arrow in the outline of the next, so none closes a shape.
+{ echo '+   +'; repeat 160000 "$(printf '%s\n' ' \ /|' '  v |' '  | |' '+-+ +')"; } > chain
+timeout 120 "$PROGRAM" chain -o out.svg
+[ "$(grep -c '^<polygon' out.svg)" = 40000 ] || { echo 'a chain of merges lost a head'; exit 1; }
