@@ -23,6 +23,10 @@ test "a line that runs into the side of another ends exactly on it" {
 
 test "a gap isn't bridged" { expect strokes_of(["--- ---"]) == ["0,1 6,1", "8,1 14,1"] }
 
+test "a line ends above a word that has an arrow in it" {
+  expect strokes_of([" |", " |", each("p-next", "p->next")]) == ["3,0 3,4"]
+}
+
 test "a diagonal is one segment, and two meet at a corner of their cells" {
   expect strokes_of([`\`, ` \`, `  \`]) == ["0,0 6,6"]
   expect strokes_of([`/\`, `\/`]) == ["0,2 2,0 4,2 2,4 closed"]

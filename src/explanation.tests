@@ -131,3 +131,18 @@ test "a loop that has another arrow in it ends in an arrowhead" {
               A
     `)
 }
+
+test "a line that points at an arrow in a word ends above the word" {
+  expect_explained(`
+    1  +---+    +---+
+       CSSSC    CSSSC
+    2  | a |    | b |
+       S t S    S t S
+    3  +-+-+    +-+-+
+       CSJSC    CSJSC
+    4    |        |
+         S        S
+    5  p->next  x<-1   A-->B  o->o
+       ttttttt  tttt   tSSAt  DSAD
+    `)
+}
