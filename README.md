@@ -56,7 +56,7 @@ Only tested:
 - Which characters are taken for drawing, apart from hyphens in words. A program that wrote everything as text would meet the claims above, so this rests on the examples in src/*.tests and on the gallery.
 - Laying the text out in columns, and telling which characters are letters.
 - That every closed shape is found, that only closed ones are shaded, and that `-o` never replaces the input.
-- What the finished SVG holds. test/rules.py, which needs Python 3.10, checks it on 1,200 random figures, or as many as `FIGURES` says. Some are mistyped parts of the gallery or of a net of diamonds, and they have wide characters, accents, tabs and CR LF. It checks that:
+- What the finished SVG holds. test/rules.py, which needs Python 3.10, checks it on 1,300 random figures, or as many as `FIGURES` says. Some are mistyped parts of the gallery or of a net of diamonds, and they have wide characters, accents, tabs and CR LF. It checks that:
   - the SVG is well formed, and every visible character is either drawn or written in its column;
   - hyphens in words are written, and no straight run is split;
   - characters that meet are joined right there, diagonals and underscores included, and no curve cuts off such a point;

@@ -88,6 +88,28 @@ test "a line that points at a word takes no letter from it" {
   expect masked(["|", "|", word])[2] == word
 }
 
+test "an arrow between two letters is read the same whatever points at it" {
+  before = each("p", "1", "é", "foo", "o", "v")
+  word = "{before.pad_start(3)}{each("->", "<-")}{each("next", "1", "out", "o", "V")}"
+  (above, below) = each(
+    (["  |", "  |"], ["", ""]),
+    (["  |", "  v"], ["", ""]),
+    (["", "  ┬"], ["  ┴", ""]),
+    (["", ""], ["  ^", "  |"]),
+    ([`\`, ` \`], [" /", "/"]),
+    (["    /", "   /"], [`   \`, `    \`]),
+  )
+
+  indent = each(" ", "  ")  // These aim at the arrow's first character, and at its second.
+  rows = [above[0], above[1], "", below[0], below[1]].map(row => indent + row)
+  expect masked([rows[0], rows[1], word, rows[3], rows[4]])[2] == masked([word])[0]
+}
+
+test "an arrow between two letters is drawn if it's joined to one that's drawn" {
+  expect masked(["o->o", "", "p->o", "", "o<-1"]) == ["####", "", "p###", "", "###1"]
+  expect masked(["|", "v->next"]) == ["#", "###next"]
+}
+
 test "operators and options are writing" {
   expect_writing(each("a > b", "a <= b", "x => y", "List<T>", "ptr->next", "x^2", "<br/>", ">>>"))
   expect_writing(each("<>", "a * b", "*bold*", "-o", "o-o", "a-o"))

@@ -14,7 +14,7 @@ from pathlib import Path
 from xml.etree import ElementTree
 
 CELL_WIDTH, CELL_HEIGHT = 10, 20
-FIGURES = int(os.environ.get("FIGURES", 1200))
+FIGURES = int(os.environ.get("FIGURES", 1300))
 TAB_WIDTH = 8
 ACCENTS, ZERO_WIDTH_SPACE = "\u0301\u0308", "\u200b"
 GALLERY = (Path(__file__).resolve().parents[1] / "examples/gallery.txt").read_text("utf-8").splitlines()
@@ -34,6 +34,7 @@ ALPHABETS = [
     "---|||++/\\>vo.日Ａ😀e  \t\u00a0\u3000" + ACCENTS + ZERO_WIDTH_SPACE,
     BOX_DRAWING + "-|+/_>a     " * 10,
     "//\\aaa1||---+.o(│       ",
+    "-----<<>>aaa1ov||/\\ ",
 ]
 
 EAST, SOUTH, WEST, NORTH = (1, 0), (0, 1), (-1, 0), (0, -1)
@@ -378,6 +379,15 @@ def check_hyphens(visible, written):
             assert cell in written, "a hyphen in a word was drawn"
 
 
+def check_arrows_in_words(visible, written):
+    columns, letters = by_column(visible), by_column(written)
+    for cell, symbol in visible.items():
+        arrow = [cell, step(cell, EAST)]
+        if symbol + columns.get(arrow[1], " ") in ("->", "<-") and all(
+                letters.get(step(cell, EAST, count), " ")[0].isalnum() for count in (-1, 2)):
+            assert written.keys() >= set(arrow), "an arrow in a word was drawn"
+
+
 def check_label_slashes(visible, drawn, roles, routes):
     """A slash between a word and a wall is only drawn to another diagonal, or between two corners."""
     columns = by_column(visible)
@@ -469,6 +479,7 @@ def check(figure):
     written = dict(labels)
     assert len(written) == len(labels) and written.items() <= visible.items(), "text was changed"
     check_hyphens(visible, written)
+    check_arrows_in_words(visible, written)
     assert not set(written.values()) & set(BOX_DRAWING), "a box-drawing character was written"
     check_frame(svg, visible)
     roles = check_overlays(source, svg, visible, written)
