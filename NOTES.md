@@ -5,7 +5,7 @@
 - **Where is the shared endpoint of a T?** Splitting the bar of the T would break "one segment". So the bar stays whole, and the stem ends exactly on it.
 - **Which corners are rounded?** Those that have a character of their own: a `+` slightly, and a `.` or a `'` fully. `/\` and `|_` stay sharp. A point where three or more strokes meet isn't rounded, since they would no longer meet.
 - **Should a diagonal meet everything that it points at?** It has the two exceptions below. So a `+` or an `o` above `/\` isn't joined to its point, which lies between two columns. A diagonal arrow also stops half a cell short of a box's corner. Joining them would add a slanted stub to any peak that's under a line, and lengthen such arrows.
-- **Is a label's punctuation drawing where it touches a line?** Where it could be either, it's drawn. So a bar right above `V+` or the arrow of `a->b` joins it. Preferring text would lose lines that have a label close by.
+- **Is a label's punctuation drawing where it touches a line?** Where it could be either, it's drawn. So a bar right above `V+` joins it. Preferring text would lose lines that have a label close by.
 - **Are two boxes whose `+` corners touch one shape?** They're joined, since `+--++--+` is an unbroken run, and the strip between them is shaded. Boxes with rounded or box-drawing corners stay apart.
 - **Should more characters be drawn?** An `X` where diagonals cross, `→`, `●` and dashed lines are text. An arrowhead that takes the place of a wall right beside a `+` leaves its box open.
 
@@ -23,6 +23,7 @@
 - Digits count as letters, so a date keeps its hyphens. So do `o` and `v`, so `o-o` is text, though `o--o` is drawn.
 - An invisible character, such as a joiner, doesn't change the one that it follows. But a `▶` that's made an emoji is text.
 - Three or more hyphens or underscores are a line even where they touch a word. One or two that touch a word are text, unless they end at a part of the drawing, as in `+-Title` or `A-->B`.
+- A `->` or `<-` with a letter or digit right on each side is read as if no line pointed at it. So it's text, as in `p->next` and `x<-1`, unless it's joined to one of those letters that's itself drawn, as in `o->o`.
 - A single `|`, `/` or `\` that touches no other stroke is drawn only if it leads from one character to another, and isn't in a sentence.
 - A `/` or `\` is text if a letter or digit is one space away on one side, and the next visible character on the other is a wall: `|`, `+`, a parenthesis or a box-drawing character, even a dashed one. That doesn't apply to a slash that meets another diagonal, or runs from one corner or dot to another. Any drawn `+` counts as a corner, and so does a diamond's point, but a label's punctuation doesn't.
 - A line meets the drawn character that it points at. A diagonal has two exceptions: it doesn't join an arrowhead beside its tip, unless it continues the arrow's shaft, and the point of `/\` doesn't run on into what's beyond it, unless that's more of the same diagonal. An underscore meets only the lines that end on its level.

@@ -155,7 +155,7 @@ fn Figure.neighbors(self, place: Place) -> List<Place> {
   })
 }
 
-// Dropping a joint can loosen its neighbors, so they're looked at again.
+// This drops the arrows in words too. Either can loosen its neighbors, so they're looked at again.
 fn Figure.drop_loose_joints(edit self, grid: Grid) {
   claim every place, _ in @glyphs { (old @glyphs).has(place) }
   claim joints_are_linked(@glyphs)
@@ -179,6 +179,8 @@ fn Figure.drop_loose_joints(edit self, grid: Grid) {
 fn Figure.is_loose(self, grid: Grid, place: Place) -> Bool {
   claim result or is_attached(@glyphs, place)
 
+  if @is_arrow_in_word(grid, place) { return true }
+
   // The last plus of `C++` may happen to be above a line.
   needed = if writing.is_in_sentence(grid, place) { 2 } else { 1 }
   links = @links(place)
@@ -189,6 +191,16 @@ fn Figure.is_loose(self, grid: Grid, place: Place) -> Bool {
     :arrowhead(front) => shafts(front, links).is_empty()
     :corner(opening) => links.count() < 2 or not links.list().any(link => link.dy == opening.dy)
   }
+}
+
+// Only its own letters can hold such an arrow in the drawing, as those of `o->o` do. So a line that
+// points at `p->next` doesn't.
+fn Figure.is_arrow_in_word(self, grid: Grid, place: Place) -> Bool {
+  start = writing.arrow_between_letters(grid, place) else return false
+  before = start.step(:west)
+  after = start.step(:east, 2)
+  not (@glyphs.has(before) and @has_link(before, :east))
+    and not (@glyphs.has(after) and @has_link(after, :west))
 }
 
 // The links that come into an arrowhead from behind.

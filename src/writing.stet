@@ -61,6 +61,21 @@ fn joins_words(grid: Grid, place: Place) -> Bool {
   grid.symbol(place) is '-' | '_' | '=' and is_inside_word(grid, place)
 }
 
+// If this character is half of a `->` or `<-` with a letter or digit on each side, where that
+// starts.
+pub fn arrow_between_letters(grid: Grid, place: Place) -> Place? {
+  start = if grid.symbol(place) == '>' or grid.symbol(place.step(:west)) == '<' {
+    place.step(:west)
+  } else {
+    place
+  }
+
+  is_found = (grid.symbol(start), grid.symbol(start.step(:east))) is ('-', '>') | ('<', '-')
+    and grid.is_alphanumeric(start.step(:west))
+    and grid.is_alphanumeric(start.step(:east, 2))
+  if is_found { start } else { none }
+}
+
 pub fn touches_word(grid: Grid, place: Place) -> Bool {
   sides.any(side => touches_word_on(grid, place, side))
 }
