@@ -1,13 +1,7 @@
 # Notes
 
 ## Open questions
-- **What is the "text overlay"?** It could be a layer of the picture, or a plain text. There is one of each: `--overlay` and `--explain`.
-- **Where is the shared endpoint of a T?** Splitting the bar of the T would break "one segment". So the bar stays whole, and the stem ends exactly on it.
-- **Which corners are rounded?** Those that have a character of their own: a `+` slightly, and a `.` or a `'` fully. `/\` and `|_` stay sharp. A point where three or more strokes meet isn't rounded, since they would no longer meet.
-- **Should a diagonal meet everything that it points at?** It has the two exceptions below. So a `+` or an `o` above `/\` isn't joined to its point, which lies between two columns. A diagonal arrow also stops half a cell short of a box's corner. Joining them would add a slanted stub to any peak that's under a line, and lengthen such arrows.
-- **Is a label's punctuation drawing where it touches a line?** Where it could be either, it's drawn. So a bar right above `V+` joins it. Preferring text would lose lines that have a label close by.
-- **Are two boxes whose `+` corners touch one shape?** They're joined, since `+--++--+` is an unbroken run, and the strip between them is shaded. Boxes with rounded or box-drawing corners stay apart.
-- **Should more characters be drawn?** An `X` where diagonals cross, `→`, `●` and dashed lines are text. An arrowhead that takes the place of a wall right beside a `+` leaves its box open.
+None.
 
 ## Rules that must always hold
 1. Every character that I can see in my figure is in the picture, as drawing or as text, and never as both.
@@ -26,9 +20,13 @@
 - A `->` or `<-` with a letter or digit right on each side is read as if no line pointed at it. So it's text, as in `p->next` and `x<-1`, unless it's joined to one of those letters that's itself drawn, as in `o->o`.
 - A single `|`, `/` or `\` that touches no other stroke is drawn only if it leads from one character to another, and isn't in a sentence.
 - A `/` or `\` is text if a letter or digit is one space away on one side, and the next visible character on the other is a wall: `|`, `+`, a parenthesis or a box-drawing character, even a dashed one. That doesn't apply to a slash that meets another diagonal, or runs from one corner or dot to another. Any drawn `+` counts as a corner, and so does a diamond's point, but a label's punctuation doesn't.
-- A line meets the drawn character that it points at. A diagonal has two exceptions: it doesn't join an arrowhead beside its tip, unless it continues the arrow's shaft, and the point of `/\` doesn't run on into what's beyond it, unless that's more of the same diagonal. An underscore meets only the lines that end on its level.
+- Any other punctuation of a label that touches a line, and could be either drawing or text, is drawn.
+- A line meets the drawn character that it points at. A diagonal has two exceptions: it doesn't join an arrowhead beside its tip, unless it continues the arrow's shaft, and the point of `/\` doesn't run on into what's beyond it, unless that's more of the same diagonal. So a `+` or an `o` above `/\` isn't joined to it, and a diagonal arrow stops half a cell short of a box's corner. An underscore meets only the lines that end on its level.
+- The bar of a T stays one segment, and the stem ends exactly on it.
+- A corner is rounded if it has a character of its own: a `+` slightly, and a `.` or a `'` fully. `/\` and `|_` stay sharp, and so does a point where three or more strokes meet.
 - A `v`, `V` or `▼` that two diagonals lead into is an arrowhead that points down. It's a point only if those diagonals are sides of one shaded shape, at its tip or in a notch, and a box around them isn't enough. Such a head is an arrow like any other, so it opens the loops that it's in. A `^`, `<` or `>` between two diagonals is always a point.
-- All strokes have one weight, so `=`, `═` and `━` look like `-`. Dashed lines such as `- - -`, `╌` and `:` stay text.
+- All strokes have one weight, so `=`, `═` and `━` look like `-`. Dashed lines such as `- - -`, `╌` and `:` stay text, and so do `→`, `●` and an `X` where diagonals cross.
 - A gap is never bridged, so a box with a title in its border isn't closed, and isn't shaded. Only a wide curve crosses a blank cell, from a `.` or a `'` to the wall that's diagonally next to it.
+- An arrowhead that takes the place of a wall right beside a `+` leaves its box open.
 - A loop that has an arrow in it isn't shaded. Any other enclosed region is, even between two plain lines that join two boxes.
 - The picture has a white background, and an empty input gives an empty picture.

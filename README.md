@@ -32,11 +32,26 @@ A page that includes the SVG inline can restyle its classes: `paper`, `shapes`, 
 | `+` | a junction, a slightly rounded corner, or a tick on a straight line |
 | `.` `,` `'` `` ` ``, and `/` `\` at a box's corners | rounded corners |
 | `(` `)` between such corners | the sides of a circle or a pill |
-| `<` `>` `^` `v` `V` `◄` `►` `▲` `▼` | arrowheads, or the points of a diamond |
+| `<` `>` `^` `v` `V` `◄` `►` `▲` `▼` | arrowheads, or the points of a diamond or a triangle |
 | `*` `o` | solid and hollow dots on a line |
 | `─` `│` `┌` `┼` `╭` and every other solid box-drawing character | what they look like |
 
-Where they're part of writing they stay text, as in `well-known`, `RISC-V`, `--verbose`, `and/or` and `C++`. If one is misread, a space on the side where it was joined usually parts it from the drawing.
+Where they're part of writing they stay text, as in `well-known`, `RISC-V`, `--verbose`, `and/or`, `C++`, `p->next` and the label of `| GET / |`. If one is misread, a space on the side where it was joined usually parts it from the drawing.
+
+Two diagonals that lead into a `v` are arrows that merge, and get a head, unless they're sides of one closed shape.
+
+## Limits
+
+The text can't always settle how a character should be read.
+
+| What happens | A way round |
+|-|-|
+| A slash with no word beside it, alone in a box, is drawn. | Put it in quotes: `"/"`. |
+| Two labels' slashes are drawn if they line up as a diagonal, as when `POST /` is above `GET /`. | Indent one label, or leave a blank row between them. |
+| A `v` that closes a loop of plain lines is a point. | Join the diagonals at a `+`, and put the `v` below that. |
+| The `V` of `V+` right under a line is an arrowhead, and so is the `v` of `v->next`. | Move the label by a column, or leave a blank row above it. |
+| A lone `o` beside an arrow is a dot, so `p->o` is drawn. | Use a longer name. |
+| Boxes whose `+` corners touch are joined, and the strip between them is shaded. | Leave a space between them, or use rounded or box-drawing corners. |
 
 ## What's proved and what's tested
 
@@ -53,16 +68,20 @@ These are proved for every input on which the program finishes. Each says where 
 - **The test for unprintable characters** covers all those that XML forbids.
 
 Only tested:
-- Which characters are taken for drawing, apart from hyphens in words. A program that wrote everything as text would meet the claims above, so this rests on the examples in src/*.tests and on the gallery.
+- Which characters are taken for drawing, apart from hyphens in words. That includes a label's slash and the arrow of `p->next`. A program that wrote everything as text would meet the claims above, so this rests on the examples in src/*.tests and on the gallery.
+- Whether a `v` between two diagonals is an arrowhead or a point.
 - Laying the text out in columns, and telling which characters are letters.
 - That every closed shape is found, that only closed ones are shaded, and that `-o` never replaces the input.
 - What the finished SVG holds. test/rules.py, which needs Python 3.10, checks it on 1,300 random figures, or as many as `FIGURES` says. Some are mistyped parts of the gallery or of a net of diamonds, and they have wide characters, accents, tabs and CR LF. It checks that:
   - the SVG is well formed, and every visible character is either drawn or written in its column;
-  - hyphens in words are written, and no straight run is split;
+  - hyphens in words are written, and so is an arrow between two written letters;
+  - a slash between a word and a wall is drawn only to another diagonal, or between two corners or dots;
+  - no straight run is split;
   - characters that meet are joined right there, diagonals and underscores included, and no curve cuts off such a point;
   - no stroke crosses a blank cell but a wide curve, and each solid box-drawing character is drawn with the arms that Unicode names;
   - each arrowhead, dot, tick and curve matches its character and its role in both overlays;
+  - a `v` between two diagonals is a shaded shape's point or has a head, and has none if it only closes a loop of plain lines;
   - every shaded shape is closed, and a figure with no arrowhead has as many as its strokes enclose.
-- That the program finishes, and at what size. There's no limit but memory. A million characters take up to about 6 seconds and 550 MB, or 1 GB with `--overlay`.
+- That the program finishes, and at what size. There's no limit but memory. A million characters take up to about 7 seconds and 550 MB, or 1 GB with `--overlay`.
 
 Indexes and arithmetic that the compiler couldn't prove safe are checked at run time.
