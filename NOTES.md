@@ -6,11 +6,14 @@ None.
 ## Rules that must always hold
 1. Every character that I can see in my figure is in the picture, as drawing or as text, and never as both.
 2. A hyphen between two letters stays text.
-3. An unbroken straight run is one segment.
+3. An unbroken straight run is one segment, for as long as its style lasts. Where the style changes, the two parts share exactly the same point.
 4. Strokes that meet in my figure meet at exactly the same point in the picture.
 5. Only closed shapes are shaded.
 6. The overlay shows what was really done with each character.
 7. Whatever my labels say, the output is a well-formed SVG, and it never replaces my figure's file.
+8. With `--styles`, my lines, arrowheads, shading and labels lie where they would if I had typed every line solid. Only their look differs.
+9. A colon right beside a letter or digit stays text.
+10. Without `--styles`, every figure gives exactly the output that it did before there was such an option.
 
 ## Other rules that a user would notice
 - Tabs stop every 8 columns, a wide character takes two, and an accent with no letter under it takes one. Lines end in LF or CR LF, and any other control character is refused.
@@ -25,8 +28,16 @@ None.
 - The bar of a T stays one segment, and the stem ends exactly on it.
 - A corner is rounded if it has a character of its own: a `+` slightly, and a `.` or a `'` fully. `/\` and `|_` stay sharp, and so does a point where three or more strokes meet.
 - A `v`, `V` or `▼` that two diagonals lead into is an arrowhead that points down. It's a point only if those diagonals are sides of one shaded shape, at its tip or in a notch, and a box around them isn't enough. Such a head is an arrow like any other, so it opens the loops that it's in. A `^`, `<` or `>` between two diagonals is always a point.
-- All strokes have one weight, so `=`, `═` and `━` look like `-`. Dashed lines such as `- - -`, `╌` and `:` stay text, and so do `→`, `●` and an `X` where diagonals cross.
-- A gap is never bridged, so a box with a title in its border isn't closed, and isn't shaded. Only a wide curve crosses a blank cell, from a `.` or a `'` to the wall that's diagonally next to it.
+- Without `--styles`, all strokes have one weight, so `=`, `═` and `━` look like `-`, and dashed lines such as `- - -`, `╌` and `:` stay text. `→`, `●` and an `X` where diagonals cross always stay text.
+- Only a dashed line's gaps are bridged, so a box with a title in its border isn't closed, and isn't shaded. All else that crosses a blank cell is a wide curve, from a `.` or a `'` to the wall that's diagonally next to it.
 - An arrowhead that takes the place of a wall right beside a `+` leaves its box open.
 - A loop that has an arrow in it isn't shaded. Any other enclosed region is, even between two plain lines that join two boxes.
 - The picture has a white background, and an empty input gives an empty picture.
+
+With `--styles`:
+- A character counts as a line, a corner, a junction or an arrowhead if it's drawn as one once the dashed line is solid. So `- -v`, `- - - +1` and a colon under `done.` take nothing from their labels.
+- A dashed line crosses a space to a junction too, but not to a dot. A `-`, `=`, `_`, `/` or `\` across the space is a label unless it's drawn anyway, as in `--verbose` and `GET /`. So is a `>` or `<` that has text right at its tip, as in `>5`.
+- A colon beside a letter or digit cuts its column in two, and each part is judged by itself. A dot, a diagonal or the blank cell of a wide curve doesn't make a column dashed, but a dashed line's gap does.
+- A dashed box-drawing character is never heavy. Each arm of a solid one has its own weight, unless it's a corner's or a junction's and a line runs into it. `╼` and the like are shown as heavy in the overlays.
+- A curve between two styles is dashed if either is, and otherwise plain.
+- An arrow's style lasts to its tip. A heavy one is plain for the last half cell, under its head, unless it's a head in the middle of a heavy line, as in `==>==`.
