@@ -8,6 +8,7 @@ import ./mesh { Edge, Mesh, edge_from, one_if }
 import ./writing
 
 // How a character was interpreted, with its code in an explanation and its color in an overlay.
+// A Drawing calls every line a stroke, and leaves its style to `Styles`.
 pub table Role | code: Str | color: Str {
   text         | "t"       | "#4b5563"
   stroke       | "S"       | "#1d4ed8"
@@ -15,6 +16,7 @@ pub table Role | code: Str | color: Str {
   curve        | "C"       | "#15803d"
   arrowhead    | "A"       | "#dc2626"
   dot          | "D"       | "#a21caf"
+  heavy        | "h"       | "#000000"
 }
 
 // `center` is that of the arrowhead's cell, and `shafts` are the strokes that lead into it.

@@ -1,10 +1,11 @@
 // Shows in plain text how each character was interpreted.
 import unicode
-import ./drawing { Drawing, Role }
+import ./drawing { Drawing }
 import ./grid { Character, Grid }
+import ./styles { Styles }
 
 // Each row that isn't blank, with its line number, above a row with the code of each character.
-pub fn render(grid: Grid, drawing: Drawing) -> Text {
+pub fn render(grid: Grid, drawing: Drawing, styles: Styles) -> Text {
   gutter = "{grid.height()}".size
   var output = ""
   for row in grid.characters.chunks_by(character => character.place.row) {
@@ -12,11 +13,12 @@ pub fn render(grid: Grid, drawing: Drawing) -> Text {
     output.add(
       "{number}  {spread(row, character => unicode.pad_start(character.text, character.width))}\n"
     )
-    codes = spread(row, character => drawing.role(character.place).code.repeat(character.width))
+    codes =
+      spread(row, character => styles.role(drawing, character.place).code.repeat(character.width))
     output.add("{" ".repeat(gutter)}  {codes}\n")
   }
 
-  legend = Role.all.map(role => "{role.code} {role.name}").join(", ")
+  legend = styles.legend.map(role => "{role.code} {role.name}").join(", ")
   "{output}\n{legend}\n"
 }
 

@@ -1,6 +1,6 @@
 test "each character has its code below it" {
   grid = Grid.parse("o-+-.\n  | v\n\n日 a-b")
-  expect render(grid, Drawing.of(grid)) == """
+  expect render(grid, Drawing.of(grid), Styles.off()) == """
     1  o-+-.
        DSJSC
     2    | v
@@ -13,11 +13,23 @@ test "each character has its code below it" {
 }
 
 // `expected` quotes each row of its figure, so this takes the figure from there.
-fn expect_explained(expected: Str) {
+fn figure_in(expected: Str) -> Text {
   lines = expected.lines()
   gutter = "{lines.size / 2}  ".size
-  grid = Grid.parse(lines.chunks(2).map(pair => pair[0][gutter..]).join("\n"))
-  expect render(grid, Drawing.of(grid)).cut_text("\n\n").0 == expected
+  lines.chunks(2).map(pair => pair[0][gutter..]).join("\n")
+}
+
+fn expect_explained(expected: Str) {
+  source = figure_in(expected)
+  grid = Grid.parse(source)
+  expect render(grid, Drawing.of(grid), Styles.off()).cut_text("\n\n").0 == expected
+}
+
+fn expect_styled(expected: Str) {
+  source = figure_in(expected)
+  grid = Grid.parse(source)
+  (drawing, looks) = styles.draw(grid)
+  expect render(grid, drawing, looks).cut_text("\n\n").0 == expected
 }
 
 test "a label's slash doesn't cut its box" {
@@ -144,5 +156,25 @@ test "a line that points at an arrow in a word ends above the word" {
          S        S
     5  p->next  x<-1   A-->B  o->o
        ttttttt  tttt   tSSAt  DSAD
+    `)
+}
+
+test "a heavy stroke has its own role, and all else keeps its own" {
+  expect_styled(`
+    1  +==+==>  x == y  ╔═╤━┓
+       ChhJhhA  t tt t  ChJhC
+    2  |  *=o   a=b     ║ │ ┃
+       S  DhD   ttt     h S h
+    `)
+}
+
+test "without styles, dashed lines are text and heavy ones are strokes" {
+  expect_explained(`
+    1  + - - - +   |<......|
+       t t t t t   StttttttS
+    2  : later :   |======>|
+       t ttttt t   SSSSSSSAS
+    3  + - - - +
+       t t t t t
     `)
 }

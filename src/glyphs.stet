@@ -76,6 +76,19 @@ table for_box_drawing(symbol: Char) -> Glyph? {
   else                            => none
 }
 
+// The ends of a solid character that are heavy or double.
+pub fn heavy_ends(symbol: Char) -> Directions {
+  Directions.matching(end => heavy_toward(end).chars.has(symbol))
+}
+
+table heavy_toward(end: Direction) -> Str {
+  :east  => "=━═╺╼┍┏┕┗┝┡┢┣┮┯┲┳┶┷┺┻┾┿╄╆╇╈╊╋╒╔╘╚╞╠╤╦╧╩╪╬"
+  :west  => "=━═╸╾┑┓┙┛┥┩┪┫┭┯┱┳┵┷┹┻┽┿╃╅╇╈╉╋╕╗╛╝╡╣╤╦╧╩╪╬"
+  :north => "┃║╹╿┖┗┚┛┞┠┡┣┦┨┩┫┸┹┺┻╀╂╃╄╇╉╊╋╙╚╜╝╟╠╢╣╨╩╫╬"
+  :south => "┃║╻╽┎┏┒┓┟┠┢┣┧┨┪┫┰┱┲┳╁╂╅╆╈╉╊╋╓╔╖╗╟╠╢╣╥╦╫╬"
+  else   => ""
+}
+
 fn piece(ends: [Direction]) -> Glyph { :piece(Directions.of(ends)) }
 
 pub fn elbow(from: Direction, to: Direction, bend: Bend = :full) -> Glyph {

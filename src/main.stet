@@ -4,6 +4,7 @@ import io
 import ./drawing { Drawing }
 import ./explanation
 import ./grid { Grid }
+import ./styles { Styles }
 import ./svg
 
 const exit_not_text: u8 = 1
@@ -16,6 +17,7 @@ data Options {
   out: cli.FileOrDash?,   // write to this file, and not to standard output
   overlay: Bool,          // lay the characters over the picture, colored by how they were read
   explain: Bool,          // write how each character was read as plain text, in place of the SVG
+  styles: Bool,           // draw dashed and heavy lines
 } where not (overlay and explain), "choose either --overlay or --explain"
 
 Options is cli.Cli { file as "FILE", out as "-o --out FILE" }
@@ -48,9 +50,14 @@ fn Source.is_at(self, path: Path?) -> Bool {
 }
 
 fn render(grid: Grid, options: Options) -> Text {
-  drawing = Drawing.of(grid)
-  if options.explain { return explanation.render(grid, drawing) }
-  if options.overlay { svg.render_overlay(grid, drawing) } else { svg.render(grid, drawing) }
+  (drawing, looks) = if options.styles {
+    styles.draw(grid)
+  } else {
+    (Drawing.of(grid), Styles.off())
+  }
+
+  if options.explain { return explanation.render(grid, drawing, looks) }
+  if options.overlay { svg.render_overlay(grid, drawing, looks) } else { svg.render(grid, drawing) }
 }
 
 fn main() -> u8 {

@@ -56,6 +56,18 @@ test "the overlay and the explanation are written only when they're asked for" w
   })
 }
 
+test "the overlays only name the styles when they're asked for" with scenarios {
+  with_tool(() => {
+    legend = "t text, S stroke, J junction, C curve, A arrowhead, D dot"
+    expect run_command("in --explain").stdout.ends_with("\n{legend}\n")
+    expect run_command("in --styles --explain").stdout.ends_with("\n{legend}, h heavy\n")
+    expect not run_command("--overlay", input: "===").stdout.contains("heavy")
+
+    // There's a tag for each character, and one in the legend.
+    expect run_command("--styles --overlay", input: "===").stdout.count("<title>heavy<") == 4
+  })
+}
+
 test "a box that says GET / is one box with one label" with scenarios {
   with_tool(() => {
     expect run_command("", input: "+-------+\n| GET / |\n+-------+\n").stdout == `

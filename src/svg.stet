@@ -8,6 +8,7 @@ import ./outline
 import ./pixels { Pixel, cell_height, cell_width }
 import ./shapes
 import ./strokes { Stroke }
+import ./styles { Styles }
 
 // Sizes are in pixels.
 const margin = 10
@@ -28,13 +29,13 @@ pub fn render(grid: Grid, drawing: Drawing) -> Text {
 }
 
 // Lays the source over a faded picture, with each character in the color of its role.
-pub fn render_overlay(grid: Grid, drawing: Drawing) -> Text {
+pub fn render_overlay(grid: Grid, drawing: Drawing, styles: Styles) -> Text {
   var tags = grid.characters.map(
-    character => tag(labels.of_character(character), drawing.role(character.place))
+    character => tag(labels.of_character(character), styles.role(drawing, character.place))
   )
 
   var legend = Place { column: 0, row: grid.height() + 1 }
-  for role in Role.all {
+  for role in styles.legend {
     tags.push(tag(Label { text: role.name, place: legend, width: role.name.size }, role))
     legend = legend.step(:east, role.name.size + 1)
   }
