@@ -57,7 +57,11 @@ fn render(grid: Grid, options: Options) -> Text {
   }
 
   if options.explain { return explanation.render(grid, drawing, looks) }
-  if options.overlay { svg.render_overlay(grid, drawing, looks) } else { svg.render(grid, drawing) }
+  if options.overlay {
+    svg.render_overlay(grid, drawing, looks)
+  } else {
+    svg.render(grid, drawing, looks)
+  }
 }
 
 fn main() -> u8 {

@@ -68,6 +68,16 @@ test "the overlays only name the styles when they're asked for" with scenarios {
   })
 }
 
+test "a heavy line is twice as thick, and has a class" with scenarios {
+  with_tool(() => {
+    heavy = `<path class="heavy" stroke-width="4" d="M0,10 L30,10"/>`
+    expect run_command("--styles -o out.svg", input: "===") == CommandResult {}
+    expect read_file("out.svg") is some(saved) and saved.contains(heavy)
+    expect run_command("--styles --overlay", input: "===").stdout.contains(heavy)
+    expect run_command("", input: "===") == run_command("", input: "---")
+  })
+}
+
 test "a box that says GET / is one box with one label" with scenarios {
   with_tool(() => {
     expect run_command("", input: "+-------+\n| GET / |\n+-------+\n").stdout == `
@@ -97,5 +107,11 @@ const gallery_picture: Str = embed "../examples/gallery.svg"
 test "the gallery's picture is up to date" with scenarios {
   with_tool(() => {
     expect run_command("", input: gallery_text) == CommandResult { stdout: gallery_picture }
+  })
+}
+
+test "a figure whose lines are all solid and light looks the same with styles" with scenarios {
+  with_tool(() => {
+    expect run_command("--styles", input: gallery_text) == CommandResult { stdout: gallery_picture }
   })
 }

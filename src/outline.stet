@@ -1,25 +1,100 @@
-// Turns a stroke into the data of an SVG path, with its corners rounded.
+// Turns a stroke into the data of SVG paths, with its corners rounded.
 import ./drawing { Drawing }
 import ./geometry { Direction, Point }
 import ./glyphs { Bend }
 import ./mesh { edge_from }
 import ./pixels { Pixel, cell_height, cell_width }
 import ./strokes { Stroke }
+import ./styles { Style, Styles }
 
 pub fn path_data(drawing: Drawing, stroke: Stroke) -> Text {
   var pen = Pen {}
-  count = stroke.vertices.size
   for index, vertex in stroke.vertices {
-    if drawing.bend(vertex) is some(bend) {
-      back = vertex.direction_to(stroke.vertices[(index + count - 1) % count])
-      ahead = vertex.direction_to(stroke.vertices[(index + 1) % count])
-      pen.draw_curve(Curve.around(drawing, vertex, bend, back, ahead))
+    if curve_at(drawing, stroke, index) is some(curve) {
+      pen.draw_curve(curve)
     } else {
       pen.go_to(Pixel.at(vertex))
     }
   }
 
   if stroke.is_closed { "{pen.commands} Z" } else { pen.commands }
+}
+
+// As much of a stroke as has one style.
+pub data Stretch { style: Style, path_data: Text }
+
+// The rounded stroke is cut up, and not the mesh, so that it lies where it would with no styles.
+pub fn stretches(drawing: Drawing, styles: Styles, stroke: Stroke) -> List<Stretch> {
+  var pieces = pieces_of(drawing, styles, stroke)
+  first = pieces[0].style
+  change = pieces.find_where(piece => piece.style != first)
+    else return [Stretch { style: first, path_data: path_data(drawing, stroke) }]
+
+  // Otherwise a loop would be cut where it happens to start.
+  if stroke.is_closed { pieces.rotate_left(change) }
+  pieces.chunks_by(piece => piece.style).map(run => {
+    var pen = Pen {}
+    for piece in run { pen.draw(piece.course) }
+    Stretch { style: run[0].style, path_data: pen.commands }
+  })
+}
+
+type Course = line(from: Pixel, to: Pixel) | curve(Curve)
+type Piece { style: Style, course: Course }
+
+fn pieces_of(drawing: Drawing, styles: Styles, stroke: Stroke) -> List<Piece> {
+  var pieces = List<Piece>()
+  count = stroke.vertices.size
+  curves = List.filled_by(count, index => curve_at(drawing, stroke, index))
+  for index, vertex in stroke.vertices {
+    // The lighter style can't blunt a tip that the curve leads to.
+    if curves[index] is some(curve) {
+      back = styles.of_edge(vertex, curve.back)
+      ahead = styles.of_edge(vertex, curve.ahead)
+      style = if Int(back) < Int(ahead) { back } else { ahead }
+      pieces.push(Piece { style, course: :curve(curve) })
+    }
+
+    if index + 1 == count and not stroke.is_closed { break }
+    next = (index + 1) % count
+    from = curves[index]?.end else Pixel.at(vertex)
+    to = curves[next]?.start else Pixel.at(stroke.vertices[next])
+    pieces.append(lines_of(styles, vertex, vertex.direction_to(stroke.vertices[next]), from, to))
+  }
+
+  pieces
+}
+
+// Cuts a segment that leaves `vertex` wherever its style changes. Curves have taken all of it that
+// isn't between `from` and `to`.
+fn lines_of(
+  styles: Styles,
+  vertex: Point,
+  heading: Direction,
+  from: Pixel,
+  to: Pixel,
+) -> List<Piece> {
+  var lines = List<Piece>(), start = from, point = vertex
+  while start != to {
+    style = styles.of_edge(point, heading)
+    point = point.step(heading)
+    end = if Pixel.at(point).is_past(to, heading) { to } else { Pixel.at(point) }
+    if end.is_past(start, heading) and (end == to or styles.of_edge(point, heading) != style) {
+      lines.push(Piece { style, course: :line(start, end) })
+      start = end
+    }
+  }
+
+  lines
+}
+
+fn curve_at(drawing: Drawing, stroke: Stroke, index: Int) -> Curve? {
+  count = stroke.vertices.size
+  vertex = stroke.vertices[index]
+  bend = try drawing.bend(vertex)
+  back = vertex.direction_to(stroke.vertices[(index + count - 1) % count])
+  ahead = vertex.direction_to(stroke.vertices[(index + 1) % count])
+  Curve.around(drawing, vertex, bend, back, ahead)
 }
 
 // It leaves the line that goes `back` from its corner at `start`, and joins the other at `end`.
@@ -79,6 +154,16 @@ fn Pen.go_to(edit self, target: Pixel) {
   if @at == target { return }  // One curve may start where another ends.
   @commands.add(if @at is none { "M{target}" } else { " L{target}" })
   @at = target
+}
+
+fn Pen.draw(edit self, course: Course) {
+  match course {
+    :line(from, to) => {
+      @go_to(from)
+      @go_to(to)
+    }
+    :curve(curve) => @draw_curve(curve)
+  }
 }
 
 // A square corner becomes a quarter of a circle, and any other a parabola.

@@ -27,6 +27,11 @@ pub fn Pixel.moved(self, heading: Direction, length: Int) -> Pixel {
   Pixel { x: @x + heading.dx * across, y: @y + heading.dy * down }
 }
 
+// Whether this is further in some direction than another pixel on the same line.
+pub fn Pixel.is_past(self, other: Pixel, heading: Direction) -> Bool {
+  (@x - other.x) * heading.dx + (@y - other.y) * heading.dy > 0
+}
+
 // The angle clockwise from east, to the nearest degree. Cells aren't square, so diagonals are
 // steep.
 pub fn degrees(heading: Direction) -> F64 {

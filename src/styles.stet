@@ -1,17 +1,21 @@
 // Which lines are heavy. A style changes how a line looks, and never where it lies.
-import ./drawing { Drawing, Role }
-import ./geometry { Direction, Place }
+import ./drawing { Arrowhead, Drawing, Role }
+import ./geometry { Direction, Place, Point, sides }
 import ./glyphs
 import ./grid { Grid }
 
-// `role` is that of a stroke in this style.
+// These are in order of weight. `role` is that of a stroke in this style.
 pub table Style | role: Role {
   plain         | :stroke
   heavy         | :heavy
 }
 
-// `legend` has the roles that the overlays may show. A stroke that isn't listed is plain.
-pub type Styles { pub readonly legend: List<Role>, strokes: Map<Place, Style> = Map() }
+// What isn't listed is plain. An arm runs from the center of a cell to its edge.
+pub type Styles {
+  pub readonly legend: List<Role>,  // the roles that the overlays may show
+  strokes: Map<Place, Style> = Map(),
+  arms: Map<(Point, Direction), Style> = Map(),
+}
 
 // Every line is plain.
 pub fn Styles.off() -> Styles {
@@ -21,16 +25,93 @@ pub fn Styles.off() -> Styles {
 // Draws a figure with its styles.
 pub fn draw(grid: Grid) -> (Drawing, Styles) {
   drawing = Drawing.of(grid)
+  (drawing, Styles.of(grid, drawing))
+}
+
+fn Styles.of(grid: Grid, drawing: Drawing) -> Styles {
   var styles = Styles { legend: copy Role.all }
   for character in grid.characters {
     place = character.place
-    if drawing.role(place) == :stroke and not glyphs.heavy_ends(grid.symbol(place)).is_empty() {
-      styles.strokes[place] = :heavy
+    for end in glyphs.heavy_ends(grid.symbol(place)).list() {
+      styles.add_end(grid, drawing, place, end, :heavy)
     }
   }
 
-  (drawing, styles)
+  for character in grid.characters { styles.run_into_shoulder(grid, drawing, character.place) }
+  for arrowhead in drawing.arrowheads { styles.run_to_tip(arrowhead) }
+  styles
 }
+
+// How much say a character has in the style of one of its arms. The least is first.
+type Say = nothing | as_joint | as_line
+
+fn say_in(grid: Grid, drawing: Drawing, place: Place, arm: Direction) -> Say {
+  glyph = glyphs.for_symbol(grid.symbol(place)) else return :nothing
+  if drawing.role(place) == :text or not glyph.ends().has(arm) { return :nothing }
+  if drawing.role(place) == :stroke or glyph.ends().count() == 1 { :as_line } else { :as_joint }
+}
+
+// Of two neighbors, the one with more say styles the whole way from center to center. With an equal
+// say, each styles its own half.
+fn Styles.add_end(
+  edit self,
+  grid: Grid,
+  drawing: Drawing,
+  place: Place,
+  end: Direction,
+  style: Style,
+) {
+  next = place.step(end)
+  own = Int(say_in(grid, drawing, place, end))
+  other = Int(say_in(grid, drawing, next, end.opposite()))
+  if drawing.role(place) == :text or own < other { return }
+  if drawing.role(place) == :stroke { @strokes[place] = style }
+  @paint(place.center(), end, if own > other { 2 } else { 1 }, style)
+}
+
+// A wide curve turns in the blank cell beside its period, so a line's style lasts until there.
+fn Styles.run_into_shoulder(edit self, grid: Grid, drawing: Drawing, place: Place) {
+  if drawing.role(place) != :curve { return }
+  for side in sides {
+    if grid.is_blank(place.step(side)) and drawing.role(place.step(side)) != :text {
+      @carry(place.center(), side, 2)
+    }
+  }
+}
+
+// An arrow has one style as far as its tip. A heavy line would be wider than the head there, so its
+// last step is plain, unless the head is only a mark on a line that goes on.
+fn Styles.run_to_tip(edit self, arrowhead: Arrowhead) {
+  Arrowhead { tip, heading, center, .. } = arrowhead
+  steps = max((tip.x - center.x).abs(), (tip.y - center.y).abs())
+  @carry(center, heading, steps)
+  is_on_line = steps == 1 and @of_edge(tip, heading) == :heavy
+  if @of_edge(tip, heading.opposite()) == :heavy and not is_on_line {
+    @paint(tip, heading.opposite(), 1, :plain)
+  }
+}
+
+// Takes the style that comes into a point straight on past it.
+fn Styles.carry(edit self, from: Point, heading: Direction, steps: Int) {
+  @paint(from, heading, steps, @of_edge(from, heading.opposite()))
+}
+
+fn Styles.paint(edit self, from: Point, heading: Direction, steps: Int, style: Style) {
+  for step in 0..steps { @arms[arm_along(from.step(heading, step), heading)] = style }
+}
+
+// Names an edge by its end that's a cell's center. An underscore's have none, and are never styled.
+fn arm_along(from: Point, heading: Direction) -> (Point, Direction) {
+  is_center = from.x % 2 != 0 and from.y % 2 != 0
+  if is_center { (from, heading) } else { (from.step(heading), heading.opposite()) }
+}
+
+// The style of one step of a stroke.
+pub fn Styles.of_edge(self, from: Point, heading: Direction) -> Style {
+  @arms.get(arm_along(from, heading)) else :plain
+}
+
+pub fn Styles.are_all_plain(self) -> Bool { @arms.is_empty() }
 
 // The role that the overlays show.
 pub fn Styles.role(self, drawing: Drawing, place: Place) -> Role {

@@ -4,7 +4,7 @@ import ./drawing { Arrowhead, Dot, Drawing, Role, Tick }
 import ./geometry { Place }
 import ./grid { Grid }
 import ./labels { Label }
-import ./outline
+import ./outline { Stretch }
 import ./pixels { Pixel, cell_height, cell_width }
 import ./shapes
 import ./strokes { Stroke }
@@ -15,7 +15,7 @@ const margin = 10
 const tick_reach = 4
 const baseline = 15  // below the top of a cell
 
-pub fn render(grid: Grid, drawing: Drawing) -> Text {
+pub fn render(grid: Grid, drawing: Drawing, styles: Styles) -> Text {
   // What's written is every character that wasn't drawn, and no other.
   claim text_layer called
   claim before text_layer(written) {
@@ -25,7 +25,7 @@ pub fn render(grid: Grid, drawing: Drawing) -> Text {
   }
 
   phrases = labels.gather(grid.characters, place => drawing.role(place) == :text)
-  document(grid.width(), grid.height(), "{drawing_layers(drawing)}{text_layer(phrases)}")
+  document(grid.width(), grid.height(), "{drawing_layers(drawing, styles)}{text_layer(phrases)}")
 }
 
 // Lays the source over a faded picture, with each character in the color of its role.
@@ -42,7 +42,7 @@ pub fn render_overlay(grid: Grid, drawing: Drawing, styles: Styles) -> Text {
 
   body: Html = """
     <g opacity="0.3">
-    {drawing_layers(drawing)}</g>
+    {drawing_layers(drawing, styles)}</g>
     <g class="overlay">
     {tags}</g>\n
     """
@@ -64,8 +64,8 @@ fn document(columns: Int, rows: Int, body: Html) -> Text {
   whole.xml()
 }
 
-fn drawing_layers(drawing: Drawing) -> Html {
-  Html.join([shape_layer(drawing), stroke_layer(drawing), mark_layer(drawing)])
+fn drawing_layers(drawing: Drawing, styles: Styles) -> Html {
+  Html.join([shape_layer(drawing), stroke_layer(drawing, styles), mark_layer(drawing)])
 }
 
 // The shade is translucent, so that a shape inside another is darker.
@@ -76,11 +76,24 @@ fn shape_layer(drawing: Drawing) -> Html {
     """
 }
 
-fn stroke_layer(drawing: Drawing) -> Html {
+fn stroke_layer(drawing: Drawing, styles: Styles) -> Html {
   """
     <g class="strokes" fill="none" stroke="currentColor" stroke-width="2" stroke-linecap="round" stroke-linejoin="round">
-    {strokes.join(drawing.mesh).map(stroke => path_element(drawing, stroke))}</g>\n
+    {strokes.join(drawing.mesh).map(stroke => stroke_elements(drawing, styles, stroke))}</g>\n
     """
+}
+
+fn stroke_elements(drawing: Drawing, styles: Styles, stroke: Stroke) -> Html {
+  if styles.are_all_plain() { return path_element(drawing, stroke) }
+  Html.join(outline.stretches(drawing, styles, stroke).map(stretch_element))
+}
+
+// The class is on the path itself, so that a page's rule for it outranks these attributes.
+fn stretch_element(stretch: Stretch) -> Html {
+  match stretch.style {
+    :plain => "<path d=\"{stretch.path_data}\"/>\n"
+    :heavy => "<path class=\"heavy\" stroke-width=\"4\" d=\"{stretch.path_data}\"/>\n"
+  }
 }
 
 fn path_element(drawing: Drawing, stroke: Stroke) -> Html {
