@@ -16,6 +16,7 @@ pub table Role | code: Str | color: Str {
   curve        | "C"       | "#15803d"
   arrowhead    | "A"       | "#dc2626"
   dot          | "D"       | "#a21caf"
+  dashed       | "d"       | "#0891b2"
   heavy        | "h"       | "#000000"
 }
 

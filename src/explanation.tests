@@ -178,3 +178,25 @@ test "without styles, dashed lines are text and heavy ones are strokes" {
        t t t t t
     `)
 }
+
+test "dashed box-drawing characters make a box and an arrow" {
+  expect_styled(`
+    1  ┏━━━━━━┓     ╭╌╌╌╌╌╮
+       ChhhhhhC     CdddddC
+    2  ┃ live ┠┄┄┄┄►╎ new ╎
+       h tttt JddddAd ttt d
+    3  ┗━━━━━━┛     ╰╌╌╌╌╌╯
+       ChhhhhhC     CdddddC
+    `)
+  expect_styled(`
+    1  ╌ ╍ ┄ ┅ ┈ ┉ ╎ ╏ ┆ ┇ ┊ ┋
+       d d d d d d d d d d d d
+    `)
+}
+
+test "four periods are a dashed line, and three are text" {
+  expect_styled(`
+    1  a...b  a....b  <...>  <....>  .. ..
+       ttttt  tddddt  ttttt  AddddA  tt tt
+    `)
+}

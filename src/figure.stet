@@ -18,10 +18,8 @@ pub fn Figure.find(grid: Grid) -> Figure {
   claim joints_are_linked(result.glyphs)
 
   var candidates = Map<Place, Glyph>()
-  for character in grid.characters {
-    if writing.candidate(grid, character.place) is some(glyph) {
-      candidates[character.place] = glyph
-    }
+  for place in grid.places() {
+    if writing.candidate(grid, place) is some(glyph) { candidates[place] = glyph }
   }
 
   // Only a finished figure shows what a slash meets. A label's slash may have kept a curve from

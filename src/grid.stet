@@ -124,6 +124,28 @@ pub fn Grid.symbol(self, place: Place) -> Char { @cell(place).symbol }
 pub fn Grid.is_blank(self, place: Place) -> Bool { @symbol(place) == ' ' }
 pub fn Grid.is_alphanumeric(self, place: Place) -> Bool { @cell(place).is_alphanumeric }
 
+// The cells that aren't blank, in reading order.
+pub fn Grid.places(self) -> List<Place> {
+  var places = List<Place>()
+  for row, cells in @rows {
+    for column, cell in cells {
+      if cell != blank { places.push(Place { column, row }) }
+    }
+  }
+
+  places
+}
+
+// Changes the symbols that some cells are read as. `characters` stay as they were typed.
+pub fn Grid.retyped(self, places: Set<Place>, new_symbol: fn(Char) -> Char) -> Grid {
+  var rows = copy @rows
+  for place in places {
+    rows[place.row][place.column].symbol = new_symbol(@symbol(place))
+  }
+
+  Grid { characters: @characters, rows }
+}
+
 // The first visible character on this side of a place, in its row.
 pub fn Grid.next_symbol(self, place: Place, side: Direction) -> Char? {
   require side.dy == 0

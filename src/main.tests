@@ -60,7 +60,7 @@ test "the overlays only name the styles when they're asked for" with scenarios {
   with_tool(() => {
     legend = "t text, S stroke, J junction, C curve, A arrowhead, D dot"
     expect run_command("in --explain").stdout.ends_with("\n{legend}\n")
-    expect run_command("in --styles --explain").stdout.ends_with("\n{legend}, h heavy\n")
+    expect run_command("in --styles --explain").stdout.ends_with("\n{legend}, d dashed, h heavy\n")
     expect not run_command("--overlay", input: "===").stdout.contains("heavy")
 
     // There's a tag for each character, and one in the legend.
@@ -75,6 +75,15 @@ test "a heavy line is twice as thick, and has a class" with scenarios {
     expect read_file("out.svg") is some(saved) and saved.contains(heavy)
     expect run_command("--styles --overlay", input: "===").stdout.contains(heavy)
     expect run_command("", input: "===") == run_command("", input: "---")
+  })
+}
+
+test "a dashed line is one path with a pattern and a class" with scenarios {
+  with_tool(() => {
+    dashed = `<path class="dashed" stroke-dasharray="6.25 5" d="M0,10 L40,10"/>`
+    expect run_command("--styles", input: "....").stdout.contains(dashed)
+    expect run_command("--styles --overlay", input: "....").stdout.count("<title>dashed<") == 5
+    expect not run_command("--overlay", input: "....").stdout.contains("dashed")
   })
 }
 

@@ -1,4 +1,5 @@
 // Turns a stroke into the data of SVG paths, with its corners rounded.
+import math { pi }
 import ./drawing { Drawing }
 import ./geometry { Direction, Point }
 import ./glyphs { Bend }
@@ -20,27 +21,35 @@ pub fn path_data(drawing: Drawing, stroke: Stroke) -> Text {
   if stroke.is_closed { "{pen.commands} Z" } else { pen.commands }
 }
 
-// As much of a stroke as has one style.
-pub data Stretch { style: Style, path_data: Text }
+// As much of a stroke as has one style. Its length is in pixels.
+pub data Stretch { style: Style, path_data: Text, length: F64 }
 
 // The rounded stroke is cut up, and not the mesh, so that it lies where it would with no styles.
 pub fn stretches(drawing: Drawing, styles: Styles, stroke: Stroke) -> List<Stretch> {
   var pieces = pieces_of(drawing, styles, stroke)
   first = pieces[0].style
-  change = pieces.find_where(piece => piece.style != first)
-    else return [Stretch { style: first, path_data: path_data(drawing, stroke) }]
+  change = pieces.find_where(piece => piece.style != first) else return [
+    Stretch { style: first, path_data: path_data(drawing, stroke), length: length_of(pieces) },
+  ]
 
   // Otherwise a loop would be cut where it happens to start.
   if stroke.is_closed { pieces.rotate_left(change) }
   pieces.chunks_by(piece => piece.style).map(run => {
     var pen = Pen {}
     for piece in run { pen.draw(piece.course) }
-    Stretch { style: run[0].style, path_data: pen.commands }
+    Stretch { style: run[0].style, path_data: pen.commands, length: length_of(run) }
   })
 }
 
 type Course = line(from: Pixel, to: Pixel) | curve(Curve)
 type Piece { style: Style, course: Course }
+
+fn length_of(pieces: [Piece]) -> F64 {
+  pieces.sum(piece => match piece.course {
+    :line(from, to) => F64(to.x - from.x).hypot(F64(to.y - from.y))
+    :curve(curve) => curve.length()
+  })
+}
 
 fn pieces_of(drawing: Drawing, styles: Styles, stroke: Stroke) -> List<Piece> {
   var pieces = List<Piece>()
@@ -130,6 +139,24 @@ fn Curve.around(
   }
 }
 
+fn Curve.is_square(self) -> Bool { not @back.is_diagonal() and not @ahead.is_diagonal() }
+
+// Enough to measure a parabola to a hundredth of a pixel.
+const parabola_slices = 64
+
+fn Curve.length(self) -> F64 {
+  if @is_square() { return F64(@radius) * pi / 2.0 }
+  var speeds = 0.0
+  for slice in 0..parabola_slices {
+    t = (F64(slice) + 0.5) / F64(parabola_slices)
+    across = F64(@corner.x - @start.x) * (1.0 - t) + F64(@end.x - @corner.x) * t
+    down = F64(@corner.y - @start.y) * (1.0 - t) + F64(@end.y - @corner.y) * t
+    speeds += 2.0 * across.hypot(down)
+  }
+
+  speeds / F64(parabola_slices)
+}
+
 // How many pixels of a line a curve may replace. It mustn't pass the next point where something
 // meets the line, or that would be left hanging. If that point is a curve too, each gets half.
 fn room(drawing: Drawing, corner: Point, heading: Direction) -> Int {
@@ -169,11 +196,11 @@ fn Pen.draw(edit self, course: Course) {
 // A square corner becomes a quarter of a circle, and any other a parabola.
 fn Pen.draw_curve(edit self, curve: Curve) {
   @go_to(curve.start)
-  if curve.back.is_diagonal() or curve.ahead.is_diagonal() {
-    @commands.add(" Q{curve.corner} {curve.end}")
-  } else {
+  if curve.is_square() {
     sweep = if curve.back == curve.ahead.turned(2) { 1 } else { 0 }
     @commands.add(" A{curve.radius},{curve.radius} 0 0 {sweep} {curve.end}")
+  } else {
+    @commands.add(" Q{curve.corner} {curve.end}")
   }
 
   @at = curve.end

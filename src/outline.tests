@@ -79,3 +79,19 @@ test "a heavy arrow is plain for its last step, unless its line goes on" {
   expect styled_paths_of(["-->=="]) == ["plain M0,10 L30,10", "heavy M30,10 L50,10"]
   expect styled_paths_of(["==>=="]) == ["heavy M0,10 L50,10"]
 }
+
+test "a dashed arrow is dashed as far as its tip" {
+  expect styled_paths_of(["....>|"])[0] == "dashed M0,10 L55,10"
+  expect styled_paths_of(["....>...."]) == ["dashed M0,10 L90,10"]
+}
+
+test "a curve between a dashed line and another is dashed" {
+  expect styled_paths_of(["╌╌╮", each("  │", "  ┃")])[0] == "dashed M0,10 L15,10 A10,10 0 0 1 25,20"
+}
+
+test "a stretch is measured along its curves" {
+  (source, length) = each(("╌╌╮\n  ╎", "50.71"), ("╌╌.\n   \\", "56.47"))
+  (drawn, looks) = styles.draw(Grid.parse(source))
+  [stroke] = strokes.join(drawn.mesh) else panic("it's one stroke")
+  expect stretches(drawn, looks, stroke).sum(stretch => stretch.length).to_fixed(2) == length
+}

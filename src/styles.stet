@@ -1,4 +1,5 @@
-// Which lines are heavy. A style changes how a line looks, and never where it lies.
+// Which lines are dashed or heavy. A style changes how a line looks, and never where it lies.
+import ./dashes
 import ./drawing { Arrowhead, Drawing, Role }
 import ./geometry { Direction, Place, Point, sides }
 import ./glyphs
@@ -6,6 +7,7 @@ import ./grid { Grid }
 
 // These are in order of weight. `role` is that of a stroke in this style.
 pub table Style | role: Role {
+  dashed        | :dashed
   plain         | :stroke
   heavy         | :heavy
 }
@@ -19,25 +21,33 @@ pub type Styles {
 
 // Every line is plain.
 pub fn Styles.off() -> Styles {
-  Styles { legend: Role.all.filter(role => role is not :heavy) }
+  Styles { legend: Role.all.filter(role => role is not :dashed | :heavy) }
 }
 
 // Draws a figure with its styles.
 pub fn draw(grid: Grid) -> (Drawing, Styles) {
-  drawing = Drawing.of(grid)
-  (drawing, Styles.of(grid, drawing))
+  dashed = dashes.find(grid)
+  solid = dashes.made_solid(grid, dashed)
+  drawing = Drawing.of(solid)
+  (drawing, Styles.of(solid, drawing, dashed))
 }
 
-fn Styles.of(grid: Grid, drawing: Drawing) -> Styles {
+// In `grid`, the cells of `dashed` are already solid.
+fn Styles.of(grid: Grid, drawing: Drawing, dashed: Set<Place>) -> Styles {
   var styles = Styles { legend: copy Role.all }
-  for character in grid.characters {
-    place = character.place
+  for place in dashed {
+    line = glyphs.for_symbol(grid.symbol(place)) else panic("a solid line is a glyph")
+    for end in line.ends().list() { styles.add_end(grid, drawing, place, end, :dashed) }
+  }
+
+  places = grid.places()
+  for place in places {
     for end in glyphs.heavy_ends(grid.symbol(place)).list() {
       styles.add_end(grid, drawing, place, end, :heavy)
     }
   }
 
-  for character in grid.characters { styles.run_into_shoulder(grid, drawing, character.place) }
+  for place in places { styles.run_into_shoulder(grid, drawing, place) }
   for arrowhead in drawing.arrowheads { styles.run_to_tip(arrowhead) }
   styles
 }

@@ -14,6 +14,8 @@ import ./styles { Styles }
 const margin = 10
 const tick_reach = 4
 const baseline = 15  // below the top of a cell
+const longest_dash = 7.0
+const longest_gap = 5.0  // The round ends of the dashes fill 2 of these.
 
 pub fn render(grid: Grid, drawing: Drawing, styles: Styles) -> Text {
   // What's written is every character that wasn't drawn, and no other.
@@ -91,9 +93,22 @@ fn stroke_elements(drawing: Drawing, styles: Styles, stroke: Stroke) -> Html {
 // The class is on the path itself, so that a page's rule for it outranks these attributes.
 fn stretch_element(stretch: Stretch) -> Html {
   match stretch.style {
+    :dashed => "<path class=\"dashed\" stroke-dasharray=\"{dash_pattern(stretch.length)}\" d=\"{stretch.path_data}\"/>\n"
     :plain => "<path d=\"{stretch.path_data}\"/>\n"
     :heavy => "<path class=\"heavy\" stroke-width=\"4\" d=\"{stretch.path_data}\"/>\n"
   }
+}
+
+// The lengths of a dash and a gap, fitted so that a line begins and ends with a whole dash.
+fn dash_pattern(length: F64) -> Text {
+  gap = min(longest_gap, (length / 3.0).round_to(1))
+  dashes = max(2.0, ((length + gap) / (longest_dash + gap)).ceil())
+
+  // Rounding errors add up along the line. So a longer one gets more digits, and they're rounded
+  // up, which can only shorten the last dash a little.
+  scale = 10.0.pow(dashes.log10().ceil() + 1.0)
+  dash = (((length + gap) / dashes - gap) * scale).ceil() / scale
+  "{dash} {gap}"
 }
 
 fn path_element(drawing: Drawing, stroke: Stroke) -> Html {
