@@ -1,21 +1,66 @@
-// Finds the dashed lines, so that they can be read as if they had been typed solid.
-import ./geometry { Place }
+// Finds the dashed lines, and reads them as if they had been typed solid.
+import ./drawing { Drawing }
+import ./figure { Figure }
+import ./geometry { Direction, Place, sides }
+import ./glyphs
 import ./grid { Grid }
+import ./writing
 
 const min_periods = 4
+const min_hyphens = 3
 
-// The cells of every dashed line.
-pub fn find(grid: Grid) -> Set<Place> {
-  Set.of(grid.places().filter(place => is_always_dashed(grid, place)))
+// `dashed` has the cells of every dashed line, gaps included. They're solid lines in `solid`.
+pub data Reading { dashed: Set<Place>, solid: Grid, drawing: Drawing }
+
+// Only a finished drawing shows what's a corner or an arrowhead, and it may be one only because of
+// the dashed line. So this draws all that may be dashed, and then again without what wasn't.
+pub fn read(grid: Grid) -> Reading {
+  var dashed = possible(grid)
+  loop {
+    solid = grid.retyped(dashed, solid_twin)
+    drawing = Drawing.of(solid)
+    kept = confirmed(grid, dashed, drawing)
+    if kept.has_all(dashed) { return Reading { dashed, solid, drawing } }
+    dashed.retain_all(kept)
+  }
 }
 
-pub fn made_solid(grid: Grid, dashed: Set<Place>) -> Grid { grid.retyped(dashed, solid_twin) }
-
 table solid_twin(symbol: Char) -> Char {
-  '.'                                    => '-'
+  '.' or ' '                             => '-'
   '╌' or '╍' or '┄' or '┅' or '┈' or '┉' => '─'
   '╎' or '╏' or '┆' or '┇' or '┊' or '┋' => '│'
   else                                   => symbol
+}
+
+fn possible(grid: Grid) -> Set<Place> {
+  var dashed = Set.of(grid.places().filter(place => is_always_dashed(grid, place)))
+  var gaps = List<Gap>()
+  for run in hyphen_runs(grid) {
+    if run.is_dashed(place => glyphs.for_symbol(grid.symbol(place)) is some(:arrowhead(_))) {
+      dashed.extend(run.cells())
+      gaps.append(run.end_gaps(grid))
+    }
+  }
+
+  if gaps.is_empty() { return dashed }
+  apart = grid.retyped(dashed, solid_twin)
+  figure = Figure.find(apart)
+  dashed.extend(gaps.filter(gap => gap.may_be_crossed(apart, figure)).map(gap => gap.place))
+  dashed
+}
+
+// Those that `draft` bears out. It has all of `proposed` as lines.
+fn confirmed(grid: Grid, proposed: Set<Place>, draft: Drawing) -> Set<Place> {
+  var dashed = proposed.filter(place => is_always_dashed(grid, place))
+  for run in hyphen_runs(grid) {
+    if not run.is_dashed(place => draft.role(place) == :arrowhead) { continue }
+    dashed.extend(run.cells())
+    for gap in run.end_gaps(grid) {
+      if proposed.has(gap.place) and gap.leads_to_drawing(grid, draft) { dashed.add(gap.place) }
+    }
+  }
+
+  dashed
 }
 
 fn is_always_dashed(grid: Grid, place: Place) -> Bool {
@@ -34,4 +79,67 @@ fn is_in_row_of_periods(grid: Grid, place: Place) -> Bool {
   }
 
   false
+}
+
+// Two or more single hyphens, one space apart.
+type HyphenRun { first: Place, count: Int }
+
+fn hyphen_runs(grid: Grid) -> List<HyphenRun> {
+  var runs = List<HyphenRun>()
+  for first in grid.places() {
+    if not is_single_hyphen(grid, first) or has_next_hyphen(grid, first, :west) { continue }
+    var run = HyphenRun { first, count: 1 }
+    while has_next_hyphen(grid, run.end(:east), :east) { run.count += 1 }
+    if run.count > 1 { runs.push(run) }
+  }
+
+  runs
+}
+
+fn is_single_hyphen(grid: Grid, place: Place) -> Bool {
+  grid.symbol(place) == '-' and sides.all(side => grid.symbol(place.step(side)) != '-')
+}
+
+fn has_next_hyphen(grid: Grid, place: Place, side: Direction) -> Bool {
+  grid.is_blank(place.step(side)) and is_single_hyphen(grid, place.step(side, 2))
+}
+
+fn HyphenRun.end(self, side: Direction) -> Place {
+  if side is :west { @first } else { @first.step(:east, 2 * (@count - 1)) }
+}
+
+fn HyphenRun.cells(self) -> List<Place> {
+  List.filled_by(2 * @count - 1, offset => @first.step(:east, offset))
+}
+
+fn HyphenRun.is_dashed(self, is_arrowhead: fn(Place) -> Bool) -> Bool {
+  @count >= min_hyphens or sides.any(side => is_arrowhead(@end(side).step(side)))
+}
+
+// The one space between the end of a run and the next character on that side.
+type Gap { place: Place, side: Direction }
+
+fn HyphenRun.end_gaps(self, grid: Grid) -> List<Gap> {
+  sides
+    .map(side => Gap { place: @end(side).step(side), side })
+    .filter(gap => grid.is_blank(gap.place) and not grid.is_blank(gap.target()))
+}
+
+fn Gap.target(self) -> Place { @place.step(@side) }
+
+// `apart` and `figure` have no such gap filled. Any line would take in the signs of `--verbose` and
+// `GET /`, so those have to be drawn already. A wall or a joint may need this line.
+fn Gap.may_be_crossed(self, apart: Grid, figure: Figure) -> Bool {
+  figure.glyphs.has(@target())
+    or apart.symbol(@target()) is '(' | ')'
+    or writing.candidate(apart, @target()) is some(:bar | :junction | :corner(_) | :arrowhead(_))
+}
+
+fn Gap.leads_to_drawing(self, grid: Grid, draft: Drawing) -> Bool {
+  // Any line would make an arrowhead of the sign in `>5`, too.
+  beyond = @target().step(@side)
+  is_sign = (grid.symbol(@target()), @side) is ('>', :east) | ('<', :west)
+    and not grid.is_blank(beyond)
+    and draft.role(beyond) == :text
+  not is_sign and draft.role(@target()) is not :text | :dot
 }

@@ -200,3 +200,16 @@ test "four periods are a dashed line, and three are text" {
        ttttt  tddddt  ttttt  AddddA  tt tt
     `)
 }
+
+test "the messages of a sequence diagram have their styles" {
+  expect_styled(`
+    1  |---- query ------>|
+       SSSSS ttttt SSSSSSAS
+    2  |<- - - rows - - - |
+       SAd d d tttt d d d S
+    3  |<..... 200 OK ....|
+       SAddddd ttt tt ddddS
+    4  |<================>|
+       SAhhhhhhhhhhhhhhhhAS
+    `)
+}

@@ -95,3 +95,18 @@ test "a stretch is measured along its curves" {
   [stroke] = strokes.join(drawn.mesh) else panic("it's one stroke")
   expect stretches(drawn, looks, stroke).sum(stretch => stretch.length).to_fixed(2) == length
 }
+
+test "a dashed line is one segment, gaps and all" {
+  expect styled_paths_of(["- - -"]) == ["dashed M0,10 L50,10"]
+  expect styled_paths_of(["- - -|- - -"])[0] == "dashed M0,10 L110,10"
+  expect styled_paths_of(["---====- - - --->"]) == [
+    "plain M0,10 L30,10",
+    "heavy M30,10 L70,10",
+    "dashed M70,10 L130,10",
+    "plain M130,10 L165,10",
+  ]
+}
+
+test "a line that points at a gap meets the dashed line there" {
+  expect styled_paths_of(["- - -", " |"]) == ["dashed M0,10 L50,10", "plain M15,10 L15,40"]
+}

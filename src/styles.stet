@@ -1,5 +1,5 @@
 // Which lines are dashed or heavy. A style changes how a line looks, and never where it lies.
-import ./dashes
+import ./dashes { Reading }
 import ./drawing { Arrowhead, Drawing, Role }
 import ./geometry { Direction, Place, Point, sides }
 import ./glyphs
@@ -26,10 +26,9 @@ pub fn Styles.off() -> Styles {
 
 // Draws a figure with its styles.
 pub fn draw(grid: Grid) -> (Drawing, Styles) {
-  dashed = dashes.find(grid)
-  solid = dashes.made_solid(grid, dashed)
-  drawing = Drawing.of(solid)
-  (drawing, Styles.of(solid, drawing, dashed))
+  Reading { dashed, solid, drawing } = dashes.read(grid)
+  styles = Styles.of(solid, drawing, dashed)
+  (drawing, styles)
 }
 
 // In `grid`, the cells of `dashed` are already solid.
