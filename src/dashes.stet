@@ -1,13 +1,14 @@
 // Finds the dashed lines, and reads them as if they had been typed solid.
 import ./drawing { Drawing }
 import ./figure { Figure }
-import ./geometry { Direction, Place, sides }
+import ./geometry { Direction, Place, sides, uprights }
 import ./glyphs
 import ./grid { Grid }
 import ./writing
 
 const min_periods = 4
 const min_hyphens = 3
+const lifeline_clearance = 2  // blank columns on each side
 
 // `dashed` has the cells of every dashed line, gaps included. They're solid lines in `solid`.
 pub data Reading { dashed: Set<Place>, solid: Grid, drawing: Drawing }
@@ -20,20 +21,23 @@ pub fn read(grid: Grid) -> Reading {
     solid = grid.retyped(dashed, solid_twin)
     drawing = Drawing.of(solid)
     kept = confirmed(grid, dashed, drawing)
-    if kept.has_all(dashed) { return Reading { dashed, solid, drawing } }
-    dashed.retain_all(kept)
+    if kept.size == dashed.size { return Reading { dashed, solid, drawing } }
+    dashed = kept
   }
 }
 
 table solid_twin(symbol: Char) -> Char {
   '.' or ' '                             => '-'
+  ':'                                    => '|'
   '╌' or '╍' or '┄' or '┅' or '┈' or '┉' => '─'
   '╎' or '╏' or '┆' or '┇' or '┊' or '┋' => '│'
   else                                   => symbol
 }
 
 fn possible(grid: Grid) -> Set<Place> {
-  var dashed = Set.of(grid.places().filter(place => is_always_dashed(grid, place)))
+  var dashed = Set.of(
+    grid.places().filter(place => is_always_dashed(grid, place) or is_free_colon(grid, place))
+  )
   var gaps = List<Gap>()
   for run in hyphen_runs(grid) {
     if run.is_dashed(place => glyphs.for_symbol(grid.symbol(place)) is some(:arrowhead(_))) {
@@ -49,14 +53,36 @@ fn possible(grid: Grid) -> Set<Place> {
   dashed
 }
 
-// Those that `draft` bears out. It has all of `proposed` as lines.
+// Those of `proposed` that `draft` bears out. It has them all as lines.
 fn confirmed(grid: Grid, proposed: Set<Place>, draft: Drawing) -> Set<Place> {
-  var dashed = proposed.filter(place => is_always_dashed(grid, place))
+  var pending = proposed.keys()
+    .filter(place => is_always_dashed(grid, place) or starts_column(grid, draft, place))
+  var gaps_to_colons = Set<Place>()
   for run in hyphen_runs(grid) {
     if not run.is_dashed(place => draft.role(place) == :arrowhead) { continue }
-    dashed.extend(run.cells())
+    pending.append(run.cells())
     for gap in run.end_gaps(grid) {
-      if proposed.has(gap.place) and gap.leads_to_drawing(grid, draft) { dashed.add(gap.place) }
+      if grid.symbol(gap.target()) == ':' {
+        gaps_to_colons.add(gap.place)
+      } else if gap.leads_to_drawing(grid, draft) {
+        pending.push(gap.place)
+      }
+    }
+  }
+
+  // A colon may hang from a gap that leads to another colon, and so on. Following that here saves a
+  // draft for each link.
+  var dashed = Set<Place>()
+  while pending.pop() is some(place) {
+    if not proposed.has(place) or not dashed.add(place) { continue }
+    for end in uprights {
+      if is_free_colon(grid, place.step(end)) { pending.push(place.step(end)) }
+    }
+
+    for side in sides {
+      if grid.symbol(place) == ':' and gaps_to_colons.has(place.step(side)) {
+        pending.push(place.step(side))
+      }
     }
   }
 
@@ -79,6 +105,34 @@ fn is_in_row_of_periods(grid: Grid, place: Place) -> Bool {
   }
 
   false
+}
+
+fn is_free_colon(grid: Grid, place: Place) -> Bool {
+  grid.symbol(place) == ':' and not sides.any(side => grid.is_alphanumeric(place.step(side)))
+}
+
+// Whether this colon makes its column a dashed line, with no help from another such line.
+fn starts_column(grid: Grid, draft: Drawing, place: Place) -> Bool {
+  is_free_colon(grid, place) and uprights.any(end => {
+    next = place.step(end)
+    holds_colon(grid, draft, next) or (is_free_colon(grid, next) and stands_clear(grid, place))
+  })
+}
+
+fn holds_colon(grid: Grid, draft: Drawing, place: Place) -> Bool {
+  match draft.role(place) {
+    :curve | :junction | :arrowhead => not grid.is_blank(place)
+    :stroke => glyphs.for_symbol(grid.symbol(place)) is some(:bar)
+    else => false
+  }
+}
+
+fn stands_clear(grid: Grid, place: Place) -> Bool {
+  for distance in 1..=lifeline_clearance {
+    if not sides.all(side => grid.is_blank(place.step(side, distance))) { return false }
+  }
+
+  true
 }
 
 // Two or more single hyphens, one space apart.

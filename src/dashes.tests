@@ -46,3 +46,41 @@ test "a line never crosses a space to a label" {
   before = solid_row("{label} - - -|")
   expect after.starts_with("|----- ") and before.ends_with(" -----|")
 }
+
+test "one colon is a line under or over a joint, an upright line or a dashed one" {
+  holder = each("--+--", "--┬--", "--.  ", "-->  ", "  |  ", "  ╎  ", ".....", "- - -", " - - -")
+  expect solid_of([holder, "a : b"])[1] == "a | b"
+  expect solid_of(["a : b", holder.replace("--.", "--'")])[0] == "a | b"
+  expect solid_of(["a : b", "  v"])[0] == "a | b"
+  expect solid_of([`/--\`, ":  :", `\--/`])[1] == "|  |"
+}
+
+test "no other line holds a colon, and nor does a label's punctuation" {
+  above =
+    each("-----", "=====", "--*--", "  /", "so.", "C++", "a + b", "a > b", "eve", " ...", "- - x")
+  expect solid_of([above, "a : b"])[1] == "a : b"
+  expect solid_of(["a : b", above])[0] == "a : b"
+}
+
+test "two colons are a line if one has two blank columns on each side" {
+  expect solid_of([":", ": a"]) == ["|", "| a"]
+  expect solid_of([" a : b", "a  :  b"]) == [" a | b", "a  |  b"]
+  rows = each([":", ""], ["a  : b", " a :  b"], ["  :", "  :a"])
+  expect solid_of(rows) == rows.map(row => "{row}")
+}
+
+test "a colon beside a letter or digit cuts its column" {
+  expect solid_of(["  +", "  :", each("  :8", " é:", "日:"), "a : b"])[1..]
+      .map(row => row.count(":"))
+    == [0, 1, 1]
+}
+
+test "a line crosses a space to a colon only if that's dashed" {
+  expect solid_of(["- - - : a"]) == ["----- : a"]
+  expect solid_of(["      +", "- - - : a"]) == ["      +", "------| a"]
+}
+
+test "a colon may hang from the space that a line crosses" {
+  expect solid_of(["+", ": - - -", " : - - -"]) == ["+", "|------", " |------"]
+  expect solid_of([": - - -", " : - - -"]) == [": -----", " : -----"]
+}

@@ -213,3 +213,99 @@ test "the messages of a sequence diagram have their styles" {
        SAhhhhhhhhhhhhhhhhAS
     `)
 }
+
+test "a dashed box has corners, and arrows meet it" {
+  expect_styled(`
+    1       |
+            S
+    2       v
+            A
+    3  + - - - - - +    +----+
+       C d d d d d C    CSSSSC
+    4  :  planned  :- ->| db |
+       d  ttttttt  dd dAS tt S
+    5  + - - - - - +    +----+
+       C d d d d d C    CSSSSC
+    `)
+}
+
+test "a table may have a heavy rule and a dashed wall" {
+  expect_styled(`
+    1  +======+======+
+       ChhhhhhJhhhhhhC
+    2  | type | size |
+       S tttt S tttt S
+    3  +------+------+
+       JSSSSSSJSSSSSSJ
+    4  |   options   |
+       S   ttttttt   S
+    5  :     ...     :
+       d     ttt     d
+    6  +-------------+
+       CSSSSSSSSSSSSSC
+    `)
+}
+
+test "a lifeline hangs from a plain border" {
+  expect_styled(`
+    1  +---+      +---+
+       CSSSC      CSSSC
+    2  | a |      | b |
+       S t S      S t S
+    3  +---+      +---+
+       CSSSC      CSSSC
+    4    :          :
+         d          d
+    5    :  GET /   :
+         d  ttt t   d
+    6    :--------->:
+         dSSSSSSSSSAd
+    7    : < - - - -:
+         d A d d d dd
+    `)
+}
+
+test "punctuation stays text with styles" {
+  expect_styled(`
+    1  +------------+  Loading...  <...>
+       CSSSSSSSSSSSSC  tttttttttt  ttttt
+    2  | id   : int |  a - - b   x == y
+       S tt   t ttt S  t t t t   t tt t
+    3  | name : str |
+       S tttt t ttt S
+    4  | at 12:30   |  std::map  key:
+       S tt ttttt   S  tttttttt  tttt
+    5  +------+-----+
+       CSSSSSSJSSSSSC
+    6         |
+              S
+    7         :80
+              ttt
+    `)
+}
+
+test "a dashed box may have round corners, or none" {
+  expect_styled(`
+    1  .- - - -.   ---====- - - --->
+       Cd d d dC   SSShhhhd d d SSSA
+    2  : cache :
+       d ttttt d
+    3  '- - - -'   .........
+       Cd d d dC   ddddddddd
+    4      :       : spare :
+           d       d ttttt d
+    5      v       :.......:
+           A       ddddddddd
+    `)
+}
+
+test "a dashed wall bounds a label's slash" {
+  expect_styled(`
+    1  + - - - +
+       C d d d C
+    2  : GET / :
+       d ttt t d
+    3  + - - - +
+       C d d d C
+    `)
+}

@@ -13,6 +13,7 @@ pub table Direction | dx: Int | dy: Int {
 }
 
 pub const sides: [Direction; 2] = [:west, :east]
+pub const uprights: [Direction; 2] = [:north, :south]
 
 pub fn Direction.is_diagonal(self) -> Bool { @dx != 0 and @dy != 0 }
 

@@ -110,3 +110,8 @@ test "a dashed line is one segment, gaps and all" {
 test "a line that points at a gap meets the dashed line there" {
   expect styled_paths_of(["- - -", " |"]) == ["dashed M0,10 L50,10", "plain M15,10 L15,40"]
 }
+
+test "a dashed box is one closed path, where the solid one would be" {
+  expect styled_paths_of(["+ - - - +", ":       :", "+ - - - +"])
+    == ["dashed {paths_of(["+-------+", "|       |", "+-------+"])[0]}"]
+}

@@ -1,4 +1,5 @@
 import graph
+import ./dashes
 import ./grid { Grid }
 import ./helpers { Small, mesh_of, show }
 
@@ -128,4 +129,11 @@ test "a box doesn't count as a merge's shape once other heads have cut the merge
   ]
 
   expect_counts(rows, 3, 1)
+}
+
+test "dashed lines close a shape" {
+  reading = dashes.read(
+    Grid.parse(each("+ - - - +\n:       :\n+ - - - +", ".........\n:       :\n:.......:"))
+  )
+  expect find(reading.drawing).map(show) == ["1,1 1,5 17,5 17,1 closed"]
 }
