@@ -510,7 +510,7 @@ def check_box_drawing():
     assert not wrong, f"{len(wrong)} aren't drawn as they look: {''.join(wrong)}"
 
 
-def fails(rows):
+def fails(check, rows):
     try:
         check(rows)
     except Exception:
@@ -518,12 +518,12 @@ def fails(rows):
     return False
 
 
-def shrunk(rows):
+def shrunk(check, rows):
     """Blanks out each character that the failure doesn't need."""
     for row, line in enumerate(rows):
         for index in range(len(line)):
             simpler = [*rows[:row], [*rows[row][:index], " ", *rows[row][index + 1:]], *rows[row + 1:]]
-            if fails(simpler):
+            if fails(check, simpler):
                 rows = simpler
     return rows
 
@@ -548,14 +548,18 @@ def damaged_net(generator, alphabet):
              for symbol in tile[row % 4] * 6] for row in range(9)]
 
 
-check_box_drawing()
-generator = random.Random(1)
-for number in range(FIGURES):
-    [make] = generator.choices([noise, damaged_gallery, damaged_net], weights=[8, 2, 1])
-    figure = make(generator, ALPHABETS[number % len(ALPHABETS)])
-    figure = [row + generator.choice([[], ["\r"]]) for row in figure]  # LF or CR LF
-    if fails(figure):
-        figure = shrunk(figure)
+def insist(check, figure):
+    if fails(check, figure):
+        figure = shrunk(check, figure)
         print("This figure failed:", *(repr("".join(row)) for row in figure), sep="\n", flush=True)
         check(figure)
         raise AssertionError("it passed the second time")
+
+
+if __name__ == "__main__":
+    check_box_drawing()
+    generator = random.Random(1)
+    for number in range(FIGURES):
+        [make] = generator.choices([noise, damaged_gallery, damaged_net], weights=[8, 2, 1])
+        figure = make(generator, ALPHABETS[number % len(ALPHABETS)])
+        insist(check, [row + generator.choice([[], ["\r"]]) for row in figure])  # LF or CR LF
