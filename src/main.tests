@@ -124,3 +124,15 @@ test "a figure whose lines are all solid and light looks the same with styles" w
     expect run_command("--styles", input: gallery_text) == CommandResult { stdout: gallery_picture }
   })
 }
+
+const dashed_text: Str = embed "../examples/dashed.txt"
+const dashed_picture: Str = embed "../examples/dashed.svg"
+const heavy_text: Str = embed "../examples/heavy.txt"
+const heavy_picture: Str = embed "../examples/heavy.svg"
+
+test "the dashed and the heavy example are up to date" with scenarios {
+  with_tool(() => {
+    expect run_command("--styles", input: dashed_text) == CommandResult { stdout: dashed_picture }
+    expect run_command("--styles", input: heavy_text) == CommandResult { stdout: heavy_picture }
+  })
+}
