@@ -6,9 +6,10 @@ set -eu
 repeat() { yes -- "$2" | head -n "$1"; }
 repeat_in_row() { repeat "$1" "$2" | tr -d '\n'; }
 
-# Draws standard input, and checks how many shapes and strokes it has in all.
+# Draws standard input, and checks how many shapes and strokes it has in all. A third argument is
+# an option.
 expect_paths() {
-  timeout 120 "$PROGRAM" -o out.svg
+  timeout 120 "$PROGRAM" ${3-} -o out.svg
   count=$(awk '/^<path/ { count++ } END { print count + 0 }' out.svg)
   [ "$count" = "$2" ] || { echo "$1: expected $2 paths, but got $count"; exit 1; }
 }
@@ -26,3 +27,14 @@ repeat 1000 "$(repeat_in_row 500 +-)+" | expect_paths 'a table' $((999 * 500 + 1
 { echo '+   +'; repeat 160000 "$(printf '%s\n' ' \ /|' '  v |' '  | |' '+-+ +')"; } > chain
 timeout 120 "$PROGRAM" chain -o out.svg
 [ "$(grep -c '^<polygon' out.svg)" = 40000 ] || { echo 'a chain of merges lost a head'; exit 1; }
+
+{ repeat_in_row 500000 '- '; echo '>'; } | expect_paths 'a long dashed arrow' 1 --styles
+repeat 500000 ':' | expect_paths 'a tall dashed line' 1 --styles
+repeat_in_row 250000 '==--' | expect_paths 'a line of many styles' 500000 --styles
+
+# Each colon hangs from the gap that leads to the one before, so they're all lines or all text.
+zigzag() { repeat 80000 "$(printf '%s\n' '       : - - -' '  - - - :')"; }
+{ echo '       +'; zigzag; } > chain
+timeout 120 "$PROGRAM" chain --styles -o out.svg
+! grep -q '^<text' out.svg || { echo 'a chain of colons has text'; exit 1; }
+zigzag | expect_paths 'a chain of colons that hangs from nothing' 80000 --styles
