@@ -16,14 +16,33 @@ pub data Reading { dashed: Set<Place>, solid: Grid, drawing: Drawing }
 // Only a finished drawing shows what's a corner or an arrowhead, and it may be one only because of
 // the dashed line. So this draws all that may be dashed, and then again without what wasn't.
 pub fn read(grid: Grid) -> Reading {
+  // A word's hyphens, letters and colons stay text, whatever is dashed around them.
+  claim every place: Place {
+    if writing.is_part_of_word(grid, place) { result.drawing.role(place) == :text }
+  }
+
+  // What's drawn is the figure with its dashed lines retyped, and with no other change.
+  claim Drawing.of(result.solid) returned result.drawing
+  claim every place: Place {
+    result.solid.symbol(place)
+      == if result.dashed.has(place) { solid_twin(grid.symbol(place)) } else { grid.symbol(place) }
+  }
+
   var dashed = possible(grid)
   loop {
+    invariant every place in dashed { may_be_dashed(grid, place) }
+
     solid = grid.retyped(dashed, solid_twin)
     drawing = Drawing.of(solid)
     kept = confirmed(grid, dashed, drawing)
     if kept.size == dashed.size { return Reading { dashed, solid, drawing } }
     dashed = kept
   }
+}
+
+spec fn may_be_dashed(grid: Grid, place: Place) -> Bool {
+  grid.symbol(place) is ' ' | '-' | '.' | ':' | '┄'..='┋' | '╌'..='╏'
+    and not writing.is_colon_at_word(grid, place)
 }
 
 table solid_twin(symbol: Char) -> Char {
@@ -35,11 +54,16 @@ table solid_twin(symbol: Char) -> Char {
 }
 
 fn possible(grid: Grid) -> Set<Place> {
+  claim every place in result { may_be_dashed(grid, place) }
+
   var dashed = Set.of(
     grid.places().filter(place => is_always_dashed(grid, place) or is_free_colon(grid, place))
   )
   var gaps = List<Gap>()
   for run in hyphen_runs(grid) {
+    invariant every place in dashed { may_be_dashed(grid, place) }
+    invariant every gap in gaps { grid.is_blank(gap.place) }
+
     if run.is_dashed(place => glyphs.for_symbol(grid.symbol(place)) is some(:arrowhead(_))) {
       dashed.extend(run.cells())
       gaps.append(run.end_gaps(grid))
@@ -55,6 +79,8 @@ fn possible(grid: Grid) -> Set<Place> {
 
 // Those of `proposed` that `draft` bears out. It has them all as lines.
 fn confirmed(grid: Grid, proposed: Set<Place>, draft: Drawing) -> Set<Place> {
+  claim every place in result { proposed.has(place) }
+
   var pending = proposed.keys()
     .filter(place => is_always_dashed(grid, place) or starts_column(grid, draft, place))
   var gaps_to_colons = Set<Place>()
@@ -139,6 +165,8 @@ fn stands_clear(grid: Grid, place: Place) -> Bool {
 type HyphenRun { first: Place, count: Int }
 
 fn hyphen_runs(grid: Grid) -> List<HyphenRun> {
+  claim every run in result { run.is_in(grid) }
+
   var runs = List<HyphenRun>()
   for first in grid.places() {
     if not is_single_hyphen(grid, first) or has_next_hyphen(grid, first, :west) { continue }
@@ -148,6 +176,16 @@ fn hyphen_runs(grid: Grid) -> List<HyphenRun> {
   }
 
   runs
+}
+
+spec fn HyphenRun.is_in(self, grid: Grid) -> Bool {
+  every place: Place {
+    if @covers(place) { grid.symbol(place) is '-' | ' ' }
+  }
+}
+
+spec fn HyphenRun.covers(self, place: Place) -> Bool {
+  place.row == @first.row and 0 <= place.column - @first.column < 2 * @count - 1
 }
 
 fn is_single_hyphen(grid: Grid, place: Place) -> Bool {
@@ -163,6 +201,8 @@ fn HyphenRun.end(self, side: Direction) -> Place {
 }
 
 fn HyphenRun.cells(self) -> List<Place> {
+  claim every place in result { @covers(place) }
+
   List.filled_by(2 * @count - 1, offset => @first.step(:east, offset))
 }
 
@@ -174,6 +214,8 @@ fn HyphenRun.is_dashed(self, is_arrowhead: fn(Place) -> Bool) -> Bool {
 type Gap { place: Place, side: Direction }
 
 fn HyphenRun.end_gaps(self, grid: Grid) -> List<Gap> {
+  claim every gap in result { grid.is_blank(gap.place) }
+
   sides
     .map(side => Gap { place: @end(side).step(side), side })
     .filter(gap => grid.is_blank(gap.place) and not grid.is_blank(gap.target()))

@@ -138,6 +138,12 @@ pub fn Grid.places(self) -> List<Place> {
 
 // Changes the symbols that some cells are read as. `characters` stay as they were typed.
 pub fn Grid.retyped(self, places: Set<Place>, new_symbol: fn(Char) -> Char) -> Grid {
+  claim every place: Place {
+    result.is_alphanumeric(place) == @is_alphanumeric(place)
+      and result.symbol(place)
+        == if places.has(place) { new_symbol(@symbol(place)) } else { @symbol(place) }
+  }
+
   var rows = copy @rows
   for place in places {
     rows[place.row][place.column].symbol = new_symbol(@symbol(place))

@@ -12,6 +12,7 @@ const min_line_length = 3
 
 pub spec fn is_part_of_word(grid: Grid, place: Place) -> Bool {
   is_hyphen_in_word(grid, place)
+    or is_colon_at_word(grid, place)
     or is_letter_joined(grid, place, :west)
     or is_letter_joined(grid, place, :east)
 }
@@ -29,6 +30,11 @@ spec fn is_hyphen_in_word(grid: Grid, place: Place) -> Bool {
   grid.symbol(place) == '-'
     and grid.is_alphanumeric(place.step(:west))
     and grid.is_alphanumeric(place.step(:east))
+}
+
+pub spec fn is_colon_at_word(grid: Grid, place: Place) -> Bool {
+  grid.symbol(place) == ':'
+    and (grid.is_alphanumeric(place.step(:west)) or grid.is_alphanumeric(place.step(:east)))
 }
 
 // The glyph that a character may be, or none if it's writing whatever it connects to.
