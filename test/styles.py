@@ -59,7 +59,7 @@ def lines_of(columns):
     return ["".join(columns.get((column, row), " ") for column in range(width)) for row in range(height)]
 
 
-def dashed_hyphens(lines, roles, gaps):
+def dashed_hyphens(lines, roles):
     """Returns the cells of the dashed lines that are made of hyphens, with their gaps."""
     found = set()
     for row, line in enumerate(lines):
@@ -68,12 +68,8 @@ def dashed_hyphens(lines, roles, gaps):
             if len(match[0]) == 3 and all(roles.get(cell) != "arrowhead" for cell, _ in ends):
                 continue
             found |= {(column, row) for column in range(*match.span())}
-            for gap, side in ends:
-                target = step(gap, side)
-                if gap in roles or roles.get(target, "text") in ("text", "dot"):
-                    continue
-                assert gap in gaps, f"the gap at {gap} isn't crossed"
-                found.add(gap)
+            found |= {gap for gap, side in ends
+                      if gap not in roles and roles.get(step(gap, side), "text") not in ("text", "dot")}
     return found
 
 
@@ -99,14 +95,12 @@ def dashed_colons(columns, roles, level_dashes):
     return found
 
 
-def dashed_cells(visible, roles, routes):
+def dashed_cells(visible, roles):
     """Applies README.md's rules, taking what's a corner or an arrowhead from the overlay."""
     columns = by_column(visible)
     lines = lines_of(columns)
     roles = {column: roles[cell] for cell in visible for column in by_column({cell: visible[cell]})}
-    gaps = {(column, row) for row, line in enumerate(lines) for column, symbol in enumerate(line)
-            if symbol == " " and routes.arms((column, row)) >= {WEST, EAST}}
-    found = dashed_hyphens(lines, roles, gaps) | {cell for cell in visible if visible[cell] in DASHED_BOX}
+    found = dashed_hyphens(lines, roles) | {cell for cell in visible if visible[cell] in DASHED_BOX}
     for row, line in enumerate(lines):
         found |= {(column, row) for match in re.finditer(r"\.{4,}", line) for column in range(*match.span())}
     return found | dashed_colons(columns, roles, found)
@@ -188,7 +182,7 @@ def check(figure):
     visible, roles = visible_in(source), roles_in(source, "--styles")
     svg = ElementTree.fromstring(run(source, "--styles"))
     paths, marks = layer(svg, "strokes"), layer(svg, "marks")
-    dashed = dashed_cells(visible, roles, Routes([piece for path in paths for piece in pieces_of(path)]))
+    dashed = dashed_cells(visible, roles)
     assert dashed & visible.keys() == {cell for cell in roles if roles[cell] == "dashed"}, "the wrong lines are dashed"
 
     solid = typed_solid(source, dashed)
@@ -231,6 +225,7 @@ def restyled_gallery(generator, _):
 
 
 check_weights()
+check(["   - - -|", "      :_ - - -"])  # The line turns in the gap that it crosses.
 generator = random.Random(1)
 for number in range(FIGURES):
     [make] = generator.choices([noise, restyled_gallery], weights=[3, 1])
