@@ -1,7 +1,8 @@
 # Notes
 
 ## Open questions
-None.
+- Should a dashed line cross a space to a dot, as in `o - - - o`? The ticket names only lines, corners and arrowheads, so it doesn't.
+- Should a single colon be the wall of a pill, where its corners are diagonally next to it? The ticket asks for a corner right above or below, so it's text.
 
 ## Rules that must always hold
 1. Every character that I can see in my figure is in the picture, as drawing or as text, and never as both.

@@ -22,7 +22,7 @@ It reads standard input if there's no file, and prints if there's no `-o`. `--ov
 
 It exits with 1 if the input isn't plain UTF-8 text, with 2 for a wrong command line or a file that can't be read, and with 3 if the output can't be written.
 
-A page that includes the SVG inline can restyle its classes: `paper`, `shapes`, `strokes`, `marks`, `hollow` and `labels`.
+A page that includes the SVG inline can restyle its classes: `paper`, `shapes`, `strokes`, `marks`, `hollow` and `labels`, and with `--styles`, `dashed` and `heavy`.
 
 ## What's drawn
 
@@ -40,6 +40,28 @@ Where they're part of writing they stay text, as in `well-known`, `RISC-V`, `--v
 
 Two diagonals that lead into a `v` are arrows that merge, and get a head, unless they're sides of one closed shape.
 
+## Dashed and heavy lines
+
+`--styles` draws them, and works with all the other options. Without it, dashed lines stay text and `===` looks like `---`. These are [examples/dashed.txt](examples/dashed.txt) and [examples/heavy.txt](examples/heavy.txt):
+
+![Lifelines, replies and planned boxes, drawn with dashes](examples/dashed.svg)
+![A heading, a table and boxes, drawn with heavy lines](examples/heavy.svg)
+
+    tmp/strokes --styles examples/dashed.txt -o tmp/dashed.svg
+
+These are dashed, and nothing else is:
+- Three or more single hyphens, one space apart: `- - -`. Two will do if one touches an arrowhead: `- ->`. At either end, such a line crosses one space to reach a line, a corner, a junction or an arrowhead, as in `+ - - - +`, but never to reach a label.
+- Four or more periods in a row.
+- A column of one or more colons, none with a letter or digit right beside it, that has a corner, junction, arrowhead, upright line or dashed line right above or below it.
+- Any other such column of two or more, if one of its colons has two blank columns on each side. The margin is blank.
+- The dashed box-drawing characters of any weight, such as `╌ ┄ ┈ ╎ ┆ ┊`.
+
+Each is read as if it had been typed solid, gaps included. It's drawn as one stroke that begins and ends with a dash.
+
+Heavy lines are twice as thick. They're `=` wherever it's a stroke, and the solid heavy or double box-drawing lines, such as `━ ┃ ═ ║`.
+
+A line keeps its style up to the center of what it runs into, and arrowheads and dots stay solid. In the overlays, these strokes have the roles `d dashed` and `h heavy`.
+
 ## Limits
 
 The text can't always settle how a character should be read.
@@ -53,14 +75,30 @@ The text can't always settle how a character should be read.
 | A lone `o` beside an arrow is a dot, so `p->o` is drawn. | Use a longer name. |
 | Boxes whose `+` corners touch are joined, and the strip between them is shaded. | Leave a space between them, or use rounded or box-drawing corners. |
 
+With `--styles`, there are these too.
+
+| What happens | A way round |
+|-|-|
+| Any four periods are a line, as in `Wait....` and `Preface ..... 5`. | Use three, or `…`. |
+| Any single hyphens that fit the rule are a line, as in `x <- -1` and the last one of `- - - -5`. | Leave two spaces before the number. |
+| `- -` and `- - >` are text. | Add a hyphen, or let one touch the arrowhead. |
+| A dashed line doesn't cross a space to a dot, as in `o - - - o`, or to a `>` that touches a label, as in `- - - >B`. | Let it touch: `o- - -o`, `- - ->B`. |
+| A label's lone `+`, `\|` or `>` one space from a dashed line is drawn. | Leave two spaces. |
+| A label's colon is a line if it's right under or over a junction, a bar or a dashed line, as `id : int` may be in a dashed box. So are two that line up with wide spaces around one. | Let it touch its word: `id: int`. |
+| A colon that touches a label is text, which opens the wall of `:cache:`. | Leave a space, or use `╎`. |
+| A single colon is text between two plain borders, or beside a wide curve. So is a column of them that has a label within two columns of each. | Put a `+` at one end, or use `╎`. |
+| The walls of `:....:` stick out below it, as those of `\|----\|` do. | Use `'....'` or `+....+`. |
+| A line that joins the side of a dashed one may land between two dashes. | None. It still ends exactly on that line. |
+
 ## What's proved and what's tested
 
 These are proved for every input on which the program finishes. Each says where its proof stops, and what lies beyond is only tested.
 
 - **Text is written once, in its place.** The picture's labels hold each character that wasn't drawn exactly once, in its row and its column, and no other character. This starts from the characters as they were laid out, and stops before the labels are written as SVG.
 - **Drawing or text, never both.** A character that isn't text has a stroke from the center of its cell or along its floor. No stroke passes through the cell of one that is. This is about the strokes before their corners are rounded, and leaves out arrowheads, dots and ticks.
-- **A hyphen between two letters or digits is text,** whatever else is around it. So is a `v`, `V` or `o` that's next to a letter or a digit, or has just one `-`, `_` or `=` between them. This takes the columns, and which characters are letters, as given.
-- **An unbroken straight run is one segment.** Joining the short edges into strokes draws each exactly once, adds none, and never ends a segment where its line goes on. This stops at each stroke's list of corners.
+- **A hyphen between two letters or digits is text,** whatever else is around it. So is a colon right beside one, and a `v`, `V` or `o` that's next to a letter or a digit, or has just one `-`, `_` or `=` between them. This holds with `--styles` too. It takes the columns, and which characters are letters, as given.
+- **An unbroken straight run is one segment.** Joining the short edges into strokes draws each exactly once, adds none, and never ends a segment where its line goes on. This stops at each stroke's list of corners, before it's cut where its style changes.
+- **A dashed line is read as a solid one.** With `--styles`, the strokes, arrowheads and dots are worked out as they are without it, from the figure with the cells that were found to be dashed retyped as solid, and no other cell changed. Finding those cells is only tested, and so is giving the strokes their looks.
 - **Lines meet what they run into.** A drawn level or upright line is joined, center to center, to the drawn character that it points at, and a diagonal to more of the same diagonal. Whenever one character is linked to another, both draw their half, and the halves end at the same point. Underscores, the point of `/\`, and which other characters a diagonal links to are left out. Nothing here rules out a link that shouldn't be there.
 - **Rounding parts no strokes.** Only a point where exactly two strokes meet is rounded. A curve ends on the lines that it's given, no further than the next point where another stroke meets them, and at most halfway to the next curve. This stops at the pixels where the curve starts and ends.
 - **Arrowheads and dots are what the overlay says.** A character has one such mark if that's its role, and none otherwise. This stops at the list of marks, and doesn't say where an arrow points.
@@ -69,6 +107,7 @@ These are proved for every input on which the program finishes. Each says where 
 
 Only tested:
 - Which characters are taken for drawing, apart from hyphens in words. That includes a label's slash and the arrow of `p->next`. A program that wrote everything as text would meet the claims above, so this rests on the examples in src/*.tests and on the gallery.
+- That without `--styles` the output is what it was before that option. The gallery and the older tests pin it.
 - Whether a `v` between two diagonals is an arrowhead or a point.
 - Laying the text out in columns, and telling which characters are letters.
 - That every closed shape is found, that only closed ones are shaded, and that `-o` never replaces the input.
@@ -82,6 +121,11 @@ Only tested:
   - each arrowhead, dot, tick and curve matches its character and its role in both overlays;
   - a `v` between two diagonals is a shaded shape's point or has a head, and has none if it only closes a loop of plain lines;
   - every shaded shape is closed, and a figure with no arrowhead has as many as its strokes enclose.
-- That the program finishes, and at what size. There's no limit but memory. A million characters take up to about 7 seconds and 550 MB, or 1 GB with `--overlay`.
+- What the SVG holds with `--styles`. test/styles.py checks on as many random figures that:
+  - the dashed lines are those of the rules above, given what the overlay calls a corner or an arrowhead;
+  - the strokes, marks, shading, labels and roles are those of the same figure typed solid;
+  - each line has its style up to the center of what it runs into, and no straight run of one style is split;
+  - each dashed stroke ends with a whole dash, and no heavy one ends at its arrow's tip.
+- That the program finishes, and at what size. There's no limit but memory. A million characters take up to about 7 seconds and 550 MB, or 1 GB with `--overlay`. With `--styles` it's up to about 10 seconds, since a figure is drawn again if some of what looked dashed turns out to be text. One that's built so that each such finding leads to another takes a pass for each.
 
 Indexes and arithmetic that the compiler couldn't prove safe are checked at run time.
