@@ -1,8 +1,7 @@
 # Notes
 
 ## Open questions
-- Should a dashed line cross a space to a dot, as in `o - - - o`? The ticket names only lines, corners and arrowheads, so it doesn't.
-- Should a single colon be the wall of a pill, where its corners are diagonally next to it? The ticket asks for a corner right above or below, so it's text.
+- Should `--beside` refuse two figures whose pictures have one name, as `a.txt` and `a.art` do? The ticket says to go in order and replace an older picture, so the later one's is kept, and the path is printed twice.
 
 ## Rules that must always hold
 1. Every character that I can see in my figure is in the picture, as drawing or as text, and never as both.
@@ -15,6 +14,8 @@
 8. With `--styles`, my lines, arrowheads, shading and labels lie where they would if I had typed every line solid. Only their look differs.
 9. A colon right beside a letter or digit stays text.
 10. Without `--styles`, every figure gives exactly the output that it did before there was such an option.
+11. Each picture that `--beside` saves is exactly what a run on that figure alone prints, with the same options.
+12. With `--beside`, a figure that fails leaves its older picture as it was, and doesn't stop the others.
 
 ## Other rules that a user would notice
 - Tabs stop every 8 columns, a wide character takes two, and an accent with no letter under it takes one. Lines end in LF or CR LF, and any other control character is refused.
@@ -42,3 +43,8 @@ With `--styles`:
 - A dashed box-drawing character is never heavy. Each arm of a solid one has its own weight, unless it's a corner's or a junction's and a line runs into it. `╼` and the like are shown as heavy in the overlays.
 - A curve between two styles is dashed if either is, and otherwise plain.
 - An arrow's style lasts to its tip. A heavy one is plain for the last half cell, under its head, unless it's a head in the middle of a heavy line, as in `==>==`.
+
+With `--beside`:
+- Rule 7 covers every file that's named as a figure, earlier or later, and by whatever link. A figure whose picture would replace one fails with 2, as it does when `-o` is the input.
+- A figure that's a link gets its picture beside the link. An older picture that's a link stays one, and the file that it leads to is replaced. One that's a pipe can't be written.
+- If a path can't be printed, its picture stays saved and the rest are still done. That counts as a failure with the code 3.
