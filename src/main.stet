@@ -3,13 +3,9 @@ import cli
 import io
 import ./drawing { Drawing }
 import ./explanation
-import ./grid { Grid }
+import ./grid { Grid, Unreadable }
 import ./styles { Styles }
 import ./svg
-
-const exit_not_text: u8 = 1
-const exit_cannot_read: u8 = 2
-const exit_cannot_write: u8 = 3
 
 // Turns a text illustration into SVG.
 data Options {
@@ -21,6 +17,20 @@ data Options {
 } where not (overlay and explain), "choose either --overlay or --explain"
 
 Options is cli.Cli { file as "FILE", out as "-o --out FILE" }
+
+// Why a figure gave no output.
+type Failure =
+  | not_text(Unreadable)
+  | cannot_read(io.Error)
+  | replaces_figure
+  | cannot_write(io.Error)
+
+table exit_code(failure: Failure) -> u8 {
+  :not_text(_)     => 1
+  :cannot_read(_)  => 2
+  :replaces_figure => 2
+  :cannot_write(_) => 3
+}
 
 // `file` identifies where the bytes came from. It's none if standard input can only be read in
 // order, as when it's a pipe, or a file that's partly read already.
@@ -64,27 +74,36 @@ fn render(grid: Grid, options: Options) -> Text {
   }
 }
 
+// Reads a figure, and returns what's to be written to `out`.
+fn convert(figure: Path?, out: Path?, options: Options) -> Text {
+  claim if succeeds { Source.is_at(_, out) returned false }
+  claim never uses files except [files.read]
+
+  source = read_source(figure) catch e { fail Failure.cannot_read(e) }
+  is_input = source.is_at(out) catch e { fail Failure.cannot_write(e) }
+  if is_input { fail Failure.replaces_figure }
+
+  grid = Grid.parse(source.bytes) catch e { fail Failure.not_text(e) }
+  render(grid, options)
+}
+
+fn report(failure: Failure) -> u8 {
+  code = exit_code(failure)
+  match failure {
+    :not_text(e) => io.report(code, "strokes: {e}")
+    :cannot_read(e) | :cannot_write(e) => io.report(code, "strokes: {e}")
+    :replaces_figure => cli.report(cli.invalid("strokes", "--out is the input"))
+  }
+}
+
 fn main() -> u8 {
   // Nothing is written but the output, and only to a path that was found not to be the input.
   claim before io.save_or_print(path, _) { Source.is_at(_, path) returned false }
   claim never uses files except [read_source, Source.is_at, io.save_or_print]
 
   options = cli.read<Options>("strokes") catch e { return cli.report(e) }
-  source = read_source(options.file?.path()) catch e {
-    return io.report(exit_cannot_read, "strokes: {e}")
-  }
-
   out = options.out?.path()
-  is_input = source.is_at(out) catch e { return io.report(exit_cannot_write, "strokes: {e}") }
-  if is_input {
-    return cli.report(cli.invalid("strokes", "--out is the input"))
-  }
-
-  grid = Grid.parse(source.bytes) catch e { return io.report(exit_not_text, "strokes: {e}") }
-  output = render(grid, options)
-  io.save_or_print(out, add => add(output)) catch e {
-    return io.report(exit_cannot_write, "strokes: {e}")
-  }
-
+  output = convert(options.file?.path(), out, options) catch e { return report(e) }
+  io.save_or_print(out, add => add(output)) catch e { return report(:cannot_write(e)) }
   0
 }
