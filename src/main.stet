@@ -9,14 +9,24 @@ import ./svg
 
 // Turns a text illustration into SVG.
 data Options {
-  file: cli.FileOrDash?,  // the illustration, or else standard input
-  out: cli.FileOrDash?,   // write to this file, and not to standard output
-  overlay: Bool,          // lay the characters over the picture, colored by how they were read
-  explain: Bool,          // write how each character was read as plain text, in place of the SVG
-  styles: Bool,           // draw dashed and heavy lines
-} where not (overlay and explain), "choose either --overlay or --explain"
+  files: List<cli.FileOrDash>,  // the illustration, or else standard input
+  out: cli.FileOrDash?,  // write to this file, and not to standard output
+  beside: Bool,  // take one FILE or more, and save each one's picture beside it, as NAME.svg
+  overlay: Bool,  // lay the characters over the picture, colored by how they were read
+  explain: Bool,  // write how each character was read as plain text, in place of the SVG
+  styles: Bool,  // draw dashed and heavy lines
+}
+  where beside or files.size <= 1, "too many arguments for [FILE]: expected at most 1",
+    not (overlay and explain), "choose either --overlay or --explain",
+    not (beside and out is not none), "choose either --beside or --out",
+    not (beside and explain), "choose either --beside or --explain",
+    not beside or names_only_files(files), "--beside needs one FILE or more, and can't take -"
 
-Options is cli.Cli { file as "FILE", out as "-o --out FILE" }
+Options is cli.Cli { files as "FILE", out as "-o --out FILE" }
+
+fn names_only_files(files: [cli.FileOrDash]) -> Bool {
+  not files.is_empty() and files.all(given => given.file() is not none)
+}
 
 // Why a figure gave no output.
 type Failure =
@@ -96,14 +106,85 @@ fn report(failure: Failure) -> u8 {
   }
 }
 
+// The device and the inode of each figure, which are the same by any name or link.
+type Figures { identities: Set<(Int, Int)> }
+
+fn Figures.of(files: [cli.File]) -> Figures {
+  var identities = Set<(Int, Int)>()
+  for file in files {
+    // One that can't be looked at can't be read either, which is reported in its turn.
+    found = io.stat(file.path()) catch _ { continue }
+    if found is some(stat) and stat.kind is :file { identities.add((stat.device, stat.inode)) }
+  }
+
+  Figures { identities }
+}
+
+fn Figures.has(self, path: Path) -> Bool {
+  stat = io.stat(path) else return false
+  @identities.has((stat.device, stat.inode))
+}
+
+// Returns the picture's path, as it's to be printed.
+fn save_beside(figure: cli.File, figures: Figures, options: Options) -> List<u8> {
+  name = figure.setting().with_extension("svg")
+    else fail Failure.cannot_read(io.error(figure.path(), :is_folder))
+  out: Path = "{name}"
+  picture = convert(figure.path(), out, options)
+
+  is_figure = figures.has(out) catch e { fail Failure.cannot_write(e) }
+  if is_figure { fail Failure.replaces_figure }
+  io.save(out, picture) catch e { fail Failure.cannot_write(e) }
+  name.exact_bytes()
+}
+
+fn report_figure(figure: cli.File, failure: Failure) -> u8 {
+  code = exit_code(failure)
+  match failure {
+    :not_text(e) => io.report(code, "strokes: {figure}: {e}")
+    :cannot_read(e) => io.report(code, "strokes: {e}")
+    :replaces_figure => io.report(code, "strokes: {figure}: its picture would replace a figure")
+    :cannot_write(e) => io.report(code, "strokes: {figure}: can't write {e}")
+  }
+}
+
+// Returns the exit code that this figure would give by itself.
+fn run_figure(figure: cli.File, figures: Figures, options: Options) -> u8 {
+  saved = save_beside(figure, figures, options) catch e { return report_figure(figure, e) }
+  io.write_stdout(concat([saved, "\n"])) catch e {
+    return io.report(exit_code(:cannot_write(e)), "strokes: {figure}: saved, but not listed: {e}")
+  }
+
+  0
+}
+
+fn run_beside(files: [cli.File], options: Options) -> u8 {
+  figures = Figures.of(files)
+  var first_code: u8 = 0
+  for figure in files {
+    code = run_figure(figure, figures, options)
+    if first_code == 0 { first_code = code }
+  }
+
+  first_code
+}
+
 fn main() -> u8 {
   // Nothing is written but the output, and only to a path that was found not to be the input.
   claim before io.save_or_print(path, _) { Source.is_at(_, path) returned false }
-  claim never uses files except [read_source, Source.is_at, io.save_or_print]
+  claim before io.save(path, _, _) {
+    Source.is_at(_, path) returned false and Figures.has(_, path) returned false
+  }
+
+  claim never uses files except [files.read, io.save_or_print, io.save]
 
   options = cli.read<Options>("strokes") catch e { return cli.report(e) }
+  if options.beside {
+    return run_beside(options.files.filter_map(given => given.file()), options)
+  }
+
   out = options.out?.path()
-  output = convert(options.file?.path(), out, options) catch e { return report(e) }
+  output = convert(options.files.first()?.path(), out, options) catch e { return report(e) }
   io.save_or_print(out, add => add(output)) catch e { return report(:cannot_write(e)) }
   0
 }

@@ -136,3 +136,131 @@ test "the dashed and the heavy example are up to date" with scenarios {
     expect run_command("--styles", input: heavy_text) == CommandResult { stdout: heavy_picture }
   })
 }
+
+const box = "+---+\n| a |\n+---+\n"
+const not_text = "bell \u{7}\n"
+
+fn with_files(files: [(Str, [u8])], scene: fn()) {
+  scenarios.run(main, autostart: false, files: files, scene)
+}
+
+fn picture_of(figure: Str, options: Str = "") -> Text {
+  alone = run_command("{options} {figure}")
+  expect alone.exit_code == 0
+  alone.stdout
+}
+
+test "--beside saves each picture in its figure's folder" with scenarios {
+  with_files([("docs/login.txt", sample), ("docs/net/layers.txt", box)], () => {
+    expect run_command("--beside docs/login.txt docs/net/layers.txt")
+      == CommandResult { stdout: "docs/login.svg\ndocs/net/layers.svg\n" }
+    expect read_file("docs/login.svg") == picture_of("docs/login.txt")
+    expect read_file("docs/net/layers.svg") == picture_of("docs/net/layers.txt")
+  })
+}
+
+test "a picture's name has .svg in place of the last extension" with scenarios {
+  with_files(
+    [
+      ("v1.2.txt", box),
+      ("flow", sample),
+      (".plan", box),
+      ("old.d/tree", sample),
+      ("my map.art", ""),
+    ],
+    () => {
+      expect run_command("--beside v1.2.txt flow .plan old.d/tree 'my map.art'")
+        == CommandResult { stdout: "v1.2.svg\nflow.svg\n.plan.svg\nold.d/tree.svg\nmy map.svg\n" }
+      expect read_file("my map.svg") == picture_of("'my map.art'")
+
+      for name in ["old.d/.plan", ".plan.txt", "end."] { write_file(name, box) }
+      expect run_command("--beside old.d/.plan .plan.txt end. ./flow old.d/../flow")
+        == CommandResult {
+          stdout: "old.d/.plan.svg\n.plan.svg\nend.svg\n./flow.svg\nold.d/../flow.svg\n",
+        }
+    },
+  )
+}
+
+test "the options apply to every figure, and an older picture is replaced" with scenarios {
+  options = each("", "--styles", "--overlay", "--styles --overlay")
+  with_files([("a.txt", "<- - - reply\n"), ("b.txt", heavy_text), ("a.svg", "old")], () => {
+    expect run_command("{options} --beside b.txt a.txt")
+      == CommandResult { stdout: "b.svg\na.svg\n" }
+    expect read_file("a.svg") == picture_of("a.txt", options)
+    expect read_file("b.svg") == picture_of("b.txt", options)
+  })
+}
+
+test "a figure that fails is named, keeps its older picture and doesn't stop the rest"
+    with scenarios {
+  with_files([("a.txt", box), ("bad.txt", not_text), ("b.txt", sample)], () => {
+    for name in ["bad.svg", "gone.svg"] { write_file(name, "old") }
+    expect run_command("--beside a.txt bad.txt gone.txt b.txt") == CommandResult {
+      exit_code: 1,
+      stdout: "a.svg\nb.svg\n",
+      stderr: "strokes: bad.txt: line 1 has the unprintable character U+0007\n"
+        + "strokes: \"gone.txt\": no such file or folder\n",
+    }
+
+    expect read_file("bad.svg") == "old" and read_file("gone.svg") == "old"
+    expect read_file("b.svg") == picture_of("b.txt")
+  })
+}
+
+test "the exit code is the first failure's" with scenarios {
+  with_files(
+    [("a.txt", box), ("a.svg/keep.txt", "kept"), ("b.txt", sample), ("bad.txt", not_text)],
+    () => {
+      unread = run_command("--beside gone.txt a.txt b.txt")
+      expect unread.exit_code == 2 and unread.stdout == "b.svg\n"
+      expect unread.stderr.starts_with("strokes: \"gone.txt\": ")
+
+      unwritten = run_command("--beside a.txt b.txt bad.txt")
+      expect unwritten.exit_code == 3 and unwritten.stdout == "b.svg\n"
+      expect unwritten.stderr.starts_with("strokes: a.txt: can't write \"a.svg\": ")
+      expect read_file("a.svg/keep.txt") == "kept"
+    },
+  )
+}
+
+test "no picture replaces its own figure or another" with scenarios {
+  order = each("a.txt a.svg", "a.svg a.txt", "./a.svg a.txt")
+  with_files([("a.txt", box), ("a.svg", sample), ("b.txt", box)], () => {
+    expect run_command("--beside a.svg") == CommandResult {
+      exit_code: 2,
+      stderr: "strokes: a.svg: its picture would replace a figure\n",
+    }
+
+    refused = run_command("--beside {order} b.txt")
+    expect refused.exit_code == 2 and refused.stdout == "b.svg\n"
+    expect refused.stderr.contains("a.txt: its picture would replace a figure\n")
+    expect read_file("a.svg") == sample
+  })
+}
+
+test "of two figures whose pictures have one name, the later one's is kept" with scenarios {
+  with_files([("a.txt", box), ("a.art", sample)], () => {
+    expect run_command("--beside a.txt a.art") == CommandResult { stdout: "a.svg\na.svg\n" }
+    expect read_file("a.svg") == picture_of("a.art")
+  })
+}
+
+test "a wrong command line with --beside writes nothing" with scenarios {
+  rest = each("a.txt -o out.svg", "a.txt -o -", "a.txt --explain", "a.txt -", "- a.txt", "-", "")
+  with_files([("a.txt", box)], () => {
+    refused = run_command("--beside {rest}", input: sample)
+    expect refused.exit_code == 2 and refused.stdout == ""
+    expect refused.stderr.ends_with("(see --help)\n")
+    expect read_file("a.svg") is none and read_file("out.svg") is none
+  })
+}
+
+test "a second file is refused without --beside" with scenarios {
+  with_tool(() => {
+    expect run_command("in in") == CommandResult {
+      exit_code: 2,
+      stderr: "strokes: too many arguments for [FILE]: expected at most 1 (see --help)\n",
+    }
+  })
+}
