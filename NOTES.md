@@ -48,3 +48,4 @@ With `--beside`:
 - Rule 7 covers every file that's named as a figure, earlier or later, and by whatever link. A figure whose picture would replace one fails with 2, as it does when `-o` is the input.
 - A figure that's a link gets its picture beside the link. An older picture that's a link stays one, and the file that it leads to is replaced. One that's a pipe can't be written.
 - If a path can't be printed, its picture stays saved and the rest are still done. That counts as a failure with the code 3.
+- A picture is replaced whole, but isn't synced to the disk, so a power cut just after the run may leave it incomplete. Running again mends it.

@@ -134,7 +134,9 @@ fn save_beside(figure: cli.File, figures: Figures, options: Options) -> List<u8>
 
   is_figure = figures.has(out) catch e { fail Failure.cannot_write(e) }
   if is_figure { fail Failure.replaces_figure }
-  io.save(out, picture) catch e { fail Failure.cannot_write(e) }
+
+  // A durable save syncs after its rename, so it can fail with the older picture already gone.
+  io.save(out, picture, durable: false) catch e { fail Failure.cannot_write(e) }
   name.exact_bytes()
 }
 

@@ -1,5 +1,6 @@
 // These tests run the real main on a simulated machine.
-import server/scenarios { CommandResult, read_file, run_command, write_file }
+import tasks
+import server/scenarios { CommandResult, main_host, read_file, run_command, write_file }
 
 const sample = "a --> b\n"
 
@@ -262,5 +263,32 @@ test "a second file is refused without --beside" with scenarios {
       exit_code: 2,
       stderr: "strokes: too many arguments for [FILE]: expected at most 1 (see --help)\n",
     }
+  })
+}
+
+test "whichever change to the disk fails, a figure is saved and listed, or keeps its older picture"
+    with scenarios {
+  passing = each(0..16)
+  with_files([("a.txt", box), ("b.txt", sample), ("a.svg", "old"), ("b.svg", "old")], () => {
+    main_host().edit_disk(disk => { disk.failing_changes = [passing] })
+    run = run_command("--beside a.txt b.txt")
+    listed = run.stdout.lines()
+    expect listed.size >= 1
+    if passing == 0 { expect listed == ["b.svg"] }
+    if passing == 15 { expect listed.size == 2 }  // So every change has had its turn to fail.
+    expect run.exit_code == (if listed.size == 2 { 0 } else { 3 })
+    for name in ["a", "b"] {
+      is_listed = listed.has("{name}.svg")
+      expect run.stderr.contains("strokes: {name}.txt: ") == not is_listed
+      expect read_file("{name}.svg") == (if is_listed { picture_of("{name}.txt") } else { "old" })
+    }
+  })
+}
+
+test "two runs at once both save whole pictures" with scenarios {
+  with_files([("a.txt", box), ("b.txt", sample)], () => {
+    runs = tasks.map_index(2, _ => run_command("--beside a.txt b.txt"))
+    for run in runs { expect run == CommandResult { stdout: "a.svg\nb.svg\n" } }
+    expect read_file("a.svg") == picture_of("a.txt") and read_file("b.svg") == picture_of("b.txt")
   })
 }
