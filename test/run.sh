@@ -52,6 +52,45 @@ diff saved.svg other
 # A device, such as a terminal, may be both read and written.
 expect_exit 0 "$PROGRAM" -o /dev/null < /dev/null
 
+# --beside saves outside the working folder too, and prints a name that isn't UTF-8 as it is.
+mkdir here there
+odd=$(printf 'caf\351')
+cp in there/a.txt
+cp in "there/$odd.txt"
+(cd here && "$PROGRAM" --beside ../there/a.txt "$OLDPWD/there/$odd.txt") > out
+printf '%s\n' ../there/a.svg "$PWD/there/$odd.svg" | cmp - out
+diff saved.svg there/a.svg
+diff saved.svg "there/$odd.svg"
+
+# No link leads a picture to its own figure, or to another of the run.
+for link in 'ln -sf' 'ln -f'; do
+  $link figure figure.svg
+  $link figure in.svg
+  for figures in figure 'soft in' 'in hard'; do
+    expect_exit 2 "$PROGRAM" --beside $figures
+    expect_text err 'would replace a figure'
+    diff original figure
+    diff original in.svg
+  done
+done
+
+# Any other link is followed, and a pipe holds up nothing.
+echo old > target
+ln -sf target in.svg
+rm figure.svg
+mkfifo figure.svg
+expect_exit 3 timeout 60 "$PROGRAM" --beside figure in
+echo in.svg | cmp - out
+diff saved.svg target
+
+# The pictures are all saved even if their paths can't be printed.
+rm there/*.svg
+unlisted() { "$PROGRAM" --beside there/*.txt > /dev/full; }
+expect_exit 3 unlisted
+expect_text err 'there/a.txt: saved, but not listed'
+diff saved.svg there/a.svg
+diff saved.svg "there/$odd.svg"
+
 printf '\377' > binary
 expect_exit 1 "$PROGRAM" binary
 expect_text err "line 1 isn't UTF-8"
