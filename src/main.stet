@@ -127,6 +127,13 @@ fn Figures.has(self, path: Path) -> Bool {
 
 // Returns the picture's path, as it's to be printed.
 fn save_beside(figure: cli.File, figures: Figures, options: Options) -> List<u8> {
+  // What's saved is what `convert` made with these options, and a saved figure hasn't failed.
+  claim before io.save(_, picture, _) {
+    any convert(_, _, used) returned output { used == options and output.bytes == picture }
+  }
+
+  claim succeeds == (io.save returned _)
+
   name = figure.setting().with_extension("svg")
     else fail Failure.cannot_read(io.error(figure.path(), :is_folder))
   out: Path = "{name}"
@@ -152,6 +159,9 @@ fn report_figure(figure: cli.File, failure: Failure) -> u8 {
 
 // Returns the exit code that this figure would give by itself.
 fn run_figure(figure: cli.File, figures: Figures, options: Options) -> u8 {
+  claim before io.write_stdout(_) { save_beside returned _ }
+  claim (result == 0) == (io.write_stdout returned _)
+
   saved = save_beside(figure, figures, options) catch e { return report_figure(figure, e) }
   io.write_stdout(concat([saved, "\n"])) catch e {
     return io.report(exit_code(:cannot_write(e)), "strokes: {figure}: saved, but not listed: {e}")
@@ -161,6 +171,10 @@ fn run_figure(figure: cli.File, figures: Figures, options: Options) -> u8 {
 }
 
 fn run_beside(files: [cli.File], options: Options) -> u8 {
+  // No failure stops the run, and none goes unnoticed in its exit code.
+  claim run_figure.calls.size == files.size
+  claim (result == 0) == (every run_figure(_, _, _) returned code { code == 0 })
+
   figures = Figures.of(files)
   var first_code: u8 = 0
   for figure in files {
