@@ -1,7 +1,7 @@
 # Notes
 
 ## Open questions
-- Should `--beside` refuse two figures whose pictures have one name, as `a.txt` and `a.art` do? The ticket says to go in order and replace an older picture, so the later one's is kept, and the path is printed twice.
+- Should `--beside` refuse two figures whose pictures have one name, as `a.txt` and `a.art` do? The ticket says to go in order and replace an older picture, so the later one's is kept, and the path is printed twice. If just one of them fails, the other still replaces their picture.
 
 ## Rules that must always hold
 1. Every character that I can see in my figure is in the picture, as drawing or as text, and never as both.

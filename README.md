@@ -24,6 +24,20 @@ It exits with 1 if the input isn't plain UTF-8 text, with 2 for a wrong command 
 
 A page that includes the SVG inline can restyle its classes: `paper`, `shapes`, `strokes`, `marks`, `hollow` and `labels`, and with `--styles`, `dashed` and `heavy`.
 
+## Many figures at once
+
+`--beside` takes one or more files, and saves each one's picture in that figure's folder:
+
+    $ tmp/strokes --beside docs/login.txt docs/net/layers.txt
+    docs/login.svg
+    docs/net/layers.svg
+
+The picture has `.svg` in place of the figure's last extension, so `v1.2.txt` gives `v1.2.svg`, `flow` gives `flow.svg` and `.plan` gives `.plan.svg`. An older picture is replaced. The figures are done in order, and each path is printed once it's saved. So if two pictures have one name, as those of `a.txt` and `a.art` do, the later one is kept.
+
+A figure that fails is named on standard error and keeps its older picture, and the rest are still done. The exit code is the first failure's. A figure fails with 2 if its picture would replace a file that's named as a figure, so name `docs/*.txt` and not `docs/*`, which has the old pictures in it.
+
+`--styles` and `--overlay` apply to every figure. `-o`, `--explain` and `-` don't go with `--beside`.
+
 ## What's drawn
 
 | Characters | Become |
@@ -102,7 +116,8 @@ These are proved for every input on which the program finishes. Each says where 
 - **Lines meet what they run into.** A drawn level or upright line is joined, center to center, to the drawn character that it points at, and a diagonal to more of the same diagonal. Whenever one character is linked to another, both draw their half, and the halves end at the same point. Underscores, the point of `/\`, and which other characters a diagonal links to are left out. Nothing here rules out a link that shouldn't be there.
 - **Rounding parts no strokes.** Only a point where exactly two strokes meet is rounded. A curve ends on the lines that it's given, no further than the next point where another stroke meets them, and at most halfway to the next curve. This stops at the pixels where the curve starts and ends.
 - **Arrowheads and dots are what the overlay says.** A character has one such mark if that's its role, and none otherwise. This stops at the list of marks, and doesn't say where an arrow points.
-- **The input is checked for before anything is saved.** No file is written but the output, and only after the test of whether it's the input has said no. That test itself isn't proved.
+- **The input is checked for before anything is saved.** No file is written but the output, and only after the test of whether it's the input has said no. With `--beside`, so has the test of whether it's any figure of the run. Those tests themselves aren't proved.
+- **With `--beside`, a failure doesn't stop the run.** There are as many tries as figures, and the exit code is 0 exactly when each try saved a picture and printed a line. What's saved was made, with the same options, by the function that makes a single run's output. Nothing is printed for a figure until it's saved. Which file is read and which is written, their order, and which failure gives the code are only tested.
 - **The test for unprintable characters** covers all those that XML forbids.
 
 Only tested:
@@ -110,7 +125,8 @@ Only tested:
 - That without `--styles` the output is what it was before that option. The gallery and the older tests pin it.
 - Whether a `v` between two diagonals is an arrowhead or a point.
 - Laying the text out in columns, and telling which characters are letters.
-- That every closed shape is found, that only closed ones are shaded, and that `-o` never replaces the input.
+- That every closed shape is found, that only closed ones are shaded, and that neither `-o` nor `--beside` replaces a figure.
+- That each picture of `--beside` is what its figure prints alone, and that a figure that fails keeps its older picture, whichever change to the disk fails.
 - What the finished SVG holds. test/rules.py, which needs Python 3.10, checks it on 1,300 random figures, or as many as `FIGURES` says. Some are mistyped parts of the gallery or of a net of diamonds, and they have wide characters, accents, tabs and CR LF. It checks that:
   - the SVG is well formed, and every visible character is either drawn or written in its column;
   - hyphens in words are written, and so is an arrow between two written letters;
@@ -126,6 +142,6 @@ Only tested:
   - the strokes, marks, shading, labels and roles are those of the same figure typed solid;
   - each line has its style up to the center of what it runs into, and no straight run of one style is split;
   - each dashed stroke ends with a whole dash, and no heavy one ends at its arrow's tip.
-- That the program finishes, and at what size. There's no limit but memory. A million characters take up to about 7 seconds and 550 MB, or 1 GB with `--overlay`. With `--styles` it's up to about 10 seconds, since a figure is drawn again if some of what looked dashed turns out to be text. One that's built so that each such finding leads to another takes a pass for each.
+- That the program finishes, and at what size. There's no limit but memory. A million characters take up to about 7 seconds and 550 MB, or 1 GB with `--overlay`. With `--styles` it's up to about 10 seconds, since a figure is drawn again if some of what looked dashed turns out to be text. One that's built so that each such finding leads to another takes a pass for each. `--beside` holds one figure at a time, and takes about 4 seconds for 60,000 small ones. Running out of memory ends the whole run.
 
 Indexes and arithmetic that the compiler couldn't prove safe are checked at run time.
