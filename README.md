@@ -106,27 +106,27 @@ With `--styles`, there are these too.
 
 ## What's proved and what's tested
 
-These are proved for every input on which the program finishes. Each says where its proof stops, and what lies beyond is only tested.
+These are proved for every input on which the program finishes. Each is about one step of the work. That each step is handed the right thing, and that its answer reaches the SVG or the overlay unchanged, is only tested.
 
-- **Text is written once, in its place.** The picture's labels hold each character that wasn't drawn exactly once, in its row and its column, and no other character. This starts from the characters as they were laid out, and stops before the labels are written as SVG.
-- **Drawing or text, never both.** A character that isn't text has a stroke from the center of its cell or along its floor. No stroke passes through the cell of one that is. This is about the strokes before their corners are rounded, and leaves out arrowheads, dots and ticks.
-- **A hyphen between two letters or digits is text,** whatever else is around it. So is a colon right beside one, and a `v`, `V` or `o` that's next to a letter or a digit, or has just one `-`, `_` or `=` between them. This holds with `--styles` too. It takes the columns, and which characters are letters, as given.
-- **An unbroken straight run is one segment.** Joining the short edges into strokes draws each exactly once, adds none, and never ends a segment where its line goes on. This stops at each stroke's list of corners, before it's cut where its style changes.
-- **A dashed line is read as a solid one.** With `--styles`, the strokes, arrowheads and dots are worked out as they are without it, from the figure with the cells that were found to be dashed retyped as solid, and no other cell changed. Finding those cells is only tested, and so is giving the strokes their looks.
-- **Lines meet what they run into.** A drawn level or upright line is joined, center to center, to the drawn character that it points at, and a diagonal to more of the same diagonal. Whenever one character is linked to another, both draw their half, and the halves end at the same point. Underscores, the point of `/\`, and which other characters a diagonal links to are left out. Nothing here rules out a link that shouldn't be there.
-- **Rounding parts no strokes.** Only a point where exactly two strokes meet is rounded. A curve ends on the lines that it's given, no further than the next point where another stroke meets them, and at most halfway to the next curve. This stops at the pixels where the curve starts and ends.
-- **Arrowheads and dots are what the overlay says.** A character has one such mark if that's its role, and none otherwise. This stops at the list of marks, and doesn't say where an arrow points.
-- **The input is checked for before anything is saved.** No file is written but the output, and only after the test of whether it's the input has said no. With `--beside`, so has the test of whether it's any figure of the run. Those tests themselves aren't proved.
-- **With `--beside`, a failure doesn't stop the run.** There are as many tries as figures, and the exit code is 0 exactly when each try saved a picture and printed a line. What's saved was made, with the same options, by the function that makes a single run's output. Nothing is printed for a figure until it's saved. Which file is read and which is written, their order, and which failure gives the code are only tested.
-- **The test for unprintable characters** covers all those that XML forbids.
+- **Text is written once, in its place.** The picture's labels hold each character that wasn't drawn exactly once, in its row and its column, and no other character. The characters that `--overlay` and `--explain` show are only tested.
+- **Drawing or text, never both.** A character that's drawn has a stroke from the center of its cell or along its floor. No stroke passes through the cell of a character that's text. This is about the strokes before their corners are rounded, and leaves out arrowheads, dots and ticks.
+- **A hyphen between two letters or digits is text,** whatever else is around it. So is a colon right beside a letter or digit. So is a `v`, `V` or `o` that's right beside one, or is joined to one by a single `-`, `_` or `=`. This holds with `--styles` too.
+- **An unbroken straight run is one segment.** When short pieces of line are joined into strokes, each is used exactly once, none is added, and no segment ends where its line goes on. Cutting a stroke where its style changes is only tested.
+- **A dashed line is read as a solid one.** With `--styles`, the characters and gaps of the dashed lines are swapped for solid ones, nothing else is changed, and the figure is then drawn as usual. Finding the dashed lines, choosing their solid characters and giving the strokes their looks are only tested.
+- **Lines meet what they run into.** A level or upright line is joined, center to center, to the drawn character that it points at. A diagonal is joined to more of the same diagonal. Whenever two characters are joined, each draws its half, and the halves end at the same point. Underscores, the point of `/\` and a diagonal's other joins are only tested. Nothing here rules out a join that shouldn't be there.
+- **Rounding doesn't pull strokes apart.** Only a point where exactly two strokes meet is rounded. A curve ends on its two lines, no further than the next point where another stroke meets them, and at most halfway to the next curve. Its shape between those ends is only tested.
+- **Arrowheads and dots are what the overlay says.** A character that's read as an arrowhead or a dot gets exactly one, and no other character gets any. Where an arrow points is only tested.
+- **Nothing is saved without a check that it isn't the input.** With `--beside`, there's also a check that it isn't another figure of the run. That those checks give the right answer, and that the file saved is the one you asked for, are only tested. They can't see through a pipe, so `cat fig | strokes -o fig` does replace the figure.
+- **With `--beside`, a failure doesn't stop the run.** There are as many tries as figures, and the exit code is 0 exactly when each try saved a picture and printed a line. A path is printed only after its picture is saved, and each picture is made by the same code as a single run's. Which files are read, their order, and which failure gives the code are only tested.
+- **Every character that XML forbids counts as unprintable.** That a figure with one is refused is only tested.
 
 Only tested:
-- Which characters are taken for drawing, apart from hyphens in words. That includes a label's slash and the arrow of `p->next`. A program that wrote everything as text would meet the claims above, so this rests on the examples in src/*.tests and on the gallery.
+- Which characters are taken for drawing, apart from the hyphens, colons and letters above, and what each is drawn as. That includes a label's slash and the arrow of `p->next`. A program that wrote everything as text would meet the claims above, so this rests on the examples in src/*.tests and on the gallery.
 - That without `--styles` the output is what it was before that option. The gallery and the older tests pin it.
 - Whether a `v` between two diagonals is an arrowhead or a point.
 - Laying the text out in columns, and telling which characters are letters.
 - That every closed shape is found, that only closed ones are shaded, and that neither `-o` nor `--beside` replaces a figure.
-- That each picture of `--beside` is what its figure prints alone, and that a figure that fails keeps its older picture, whichever change to the disk fails.
+- That each picture of `--beside` is what its figure prints alone, and that a figure that fails keeps its older picture, whichever change to the disk fails. Both assume that no two figures' pictures have the same name.
 - What the finished SVG holds. test/rules.py, which needs Python 3.10, checks it on 1,300 random figures, or as many as `FIGURES` says. Some are mistyped parts of the gallery or of a net of diamonds, and they have wide characters, accents, tabs and CR LF. It checks that:
   - the SVG is well formed, and every visible character is either drawn or written in its column;
   - hyphens in words are written, and so is an arrow between two written letters;
@@ -142,6 +142,6 @@ Only tested:
   - the strokes, marks, shading, labels and roles are those of the same figure typed solid;
   - each line has its style up to the center of what it runs into, and no straight run of one style is split;
   - each dashed stroke ends with a whole dash, and no heavy one ends at its arrow's tip.
-- That the program finishes, and at what size. There's no limit but memory. A million characters take up to about 7 seconds and 550 MB, or 1 GB with `--overlay`. With `--styles` it's up to about 10 seconds, since a figure is drawn again if some of what looked dashed turns out to be text. One that's built so that each such finding leads to another takes a pass for each. `--beside` holds one figure at a time, and takes about 4 seconds for 60,000 small ones. Running out of memory ends the whole run.
+- That the program finishes, and at what size. There's no limit but memory. A million characters take up to about 7 seconds and 550 MB, or 1 GB with `--overlay`. With `--styles` it's up to about 10 seconds, since a figure is drawn again if some of what looked dashed turns out to be text. If each such finding leads to another, it's far slower: one row of `- - >- - >`, 32,000 characters long, takes about two minutes. `--beside` holds one figure at a time, and takes about 4 seconds for 60,000 small ones. Running out of memory ends the whole run.
 
 Indexes and arithmetic that the compiler couldn't prove safe are checked at run time.
