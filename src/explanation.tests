@@ -309,3 +309,33 @@ test "a dashed wall bounds a label's slash" {
        C d d d C
     `)
 }
+
+test "a label's punctuation doesn't cut a field of a packet" {
+  expect_explained(`
+    1  +-+-+-+-+-+-+-+-+-+-+-+-+-+-+-+-+
+       CSJSJSJSJSJSJSJSJSJSJSJSJSJSJSJSC
+    2  |  Src, Dst |R|  Data ...       |
+       S  tttt ttt StS  tttt ttt       S
+    3  +-+-+-+-+-+-+-+-+-+-+-+-+-+-+-+-+
+       JSJSJSJSJSJSJSJSJSJSJSJSJSJSJSJSJ
+    4  .      ...        o             .
+       J      ttt        t             J
+    5  +-+-+-+-+-+-+-+-+-+-+-+-+-+-+-+-+
+       CSJSJSJSJSJSJSJSJSJSJSJSJSJSJSJSC
+    `)
+}
+
+test "a line in and a line out don't run through a box's label" {
+  expect_explained(`
+    1     |         |
+          S         S
+    2  +--+--+  +---+---+  +-----+  +---+---+  +--+--+  ---+---
+       CSSJSSC  CSSSJSSSC  CSSSSSC  CSSSJSSSC  CSSJSSC  SSSJSSS
+    3  | C++ |  | x * y |  |  o  |  + a + b +  |  +--+     o
+       S ttt S  S t t t S  S  t  S  J t t t J  S  JSSJ     D
+    4  +--+--+  +---+---+  +--+--+  +---+---+  +--+--+
+       CSSJSSC  CSSSJSSSC  CSSJSSC  CSSSJSSSC  CSSJSSC
+    5     |         v         |
+          S         A         S
+    `)
+}
