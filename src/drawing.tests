@@ -129,3 +129,12 @@ test "a label's slash changes nothing in the drawing, in any frame" {
   plain = rows.join("\n")
   expect drawing_of([plain.replace("#", slash)]) == drawing_of([plain])
 }
+
+test "a label's punctuation changes nothing in the drawing, wherever its borders have pluses" {
+  mark = each(".", ",", "'", "`", "+", "*", "o")
+  label = each("  #   ", " a# b ", " a # b", "  #a  ", " a##  ", "# # # ").replace("#", mark)
+  top = each("+-+-+-", "-+-+-+", "==+===", "──+─┴─", "------", "______")
+  bottom = each("+-+-+-", "-+-+-+", "--+---", "------")
+  expect drawing_of(["+{top}+", "|{label}|", "+{bottom}+"])
+    == drawing_of(["+{top}+", "|      |", "+{bottom}+"])
+}

@@ -196,3 +196,16 @@ test "a slash is drawn unless it has both a word one space away and a wall" {
   inside = each("|   /   |", "|a  /   |", "| ? /   |", "| a / : |", "| a /")
   expect masked(["+-------+", inside, "+-------+"])[1][4] == '#'
 }
+
+test "punctuation is drawn between pluses unless both lines run on past it" {
+  mark = each(".", ",", "'", "`", "+", "*", "o")
+  short = each("--+", "  +--", "  +")
+  expect masked([short, "  {mark}", "--+--"])[1] == "  #"
+  expect masked(["--+--", "  {mark}", short])[1] == "  #"
+}
+
+test "what's between two borders is drawn if more than their pluses meet it" {
+  expect masked([each("--|--", "--┬--", "--*--", "--v--", `-\+--`), "  *", "--+--"])[1] == "  #"
+  expect masked(["--+--", each("--*", "--+", "--o"), "--+--"])[1] == "###"
+  expect masked(["--+--", each("  |", "  v", "  ^"), "--+--"])[1] == "  #"
+}

@@ -36,6 +36,8 @@ ALPHABETS = [
     "//\\aaa1||---+.o(│       ",
     "-----<<>>aaa1ov||/\\ ",
 ]
+BORDERS = [["+-"], ["--", "-", "+"], ["-+-", "=", "_", "|", "/", "\\", " "], [" "]]
+LABEL_PARTS = ["a", "a", "1", " ", " ", " ", "|", *".,'`+*ov"]
 
 EAST, SOUTH, WEST, NORTH = (1, 0), (0, 1), (-1, 0), (0, -1)
 RISING, FALLING = [(1, -1), (-1, 1)], [(1, 1), (-1, -1)]
@@ -416,6 +418,18 @@ def check_label_slashes(visible, drawn, roles, routes):
             assert is_side or any(meets_diagonal(cell, each) for each in DIRECTIONS), "a label's slash was drawn"
 
 
+def check_label_punctuation(drawn, routes):
+    """Punctuation between two level lines is only drawn if more than their pluses meet it."""
+    def runs_past(cell):
+        return routes.join(pixel(step(cell, WEST)), pixel(step(cell, EAST))) or all(
+            drawn.get(step(cell, EAST, count)) == "_" for count in (-1, 0, 1))
+
+    for cell, symbol in drawn.items():
+        if symbol in ".,'`+*o" and runs_past(step(cell, NORTH)) and runs_past(step(cell, SOUTH)):
+            pluses = {end for end in (NORTH, SOUTH) if drawn[step(cell, end)] == "+"}
+            assert routes.arms(cell) - pluses, "a label's punctuation cuts its box"
+
+
 def check_frame(svg, visible):
     left, top, width, height = numbers_in(svg, "viewBox")
     for cell in by_column(visible):
@@ -489,6 +503,7 @@ def check(figure):
     check_strokes(pieces, drawn, written, roles, routes)
     check_roles(pieces, drawn, roles, routes)
     check_label_slashes(visible, drawn, roles, routes)
+    check_label_punctuation(drawn, routes)
     check_marks(layer(svg, "marks"), drawn, roles, routes)
     check_merges(layer(svg, "shapes"), drawn, roles, routes)
 
@@ -548,6 +563,15 @@ def damaged_net(generator, alphabet):
              for symbol in tile[row % 4] * 6] for row in range(9)]
 
 
+def labeled_boxes(generator):
+    """Nor does it spell labels, so this strings their parts together, between borders or not."""
+    def row(parts):
+        return list("".join(generator.choices(parts, k=24))[:24])
+
+    return [row(generator.choice(BORDERS) if generator.random() < 0.8 - 0.7 * (number % 2) else LABEL_PARTS)
+            for number in range(generator.randint(1, 9))]
+
+
 def insist(check, figure):
     if fails(check, figure):
         figure = shrunk(check, figure)
@@ -563,3 +587,5 @@ if __name__ == "__main__":
         [make] = generator.choices([noise, damaged_gallery, damaged_net], weights=[8, 2, 1])
         figure = make(generator, ALPHABETS[number % len(ALPHABETS)])
         insist(check, [row + generator.choice([[], ["\r"]]) for row in figure])  # LF or CR LF
+    for _ in range(FIGURES // 3):
+        insist(check, labeled_boxes(generator))
