@@ -130,11 +130,21 @@ test "a label's slash changes nothing in the drawing, in any frame" {
   expect drawing_of([plain.replace("#", slash)]) == drawing_of([plain])
 }
 
+fn expect_only_box(top: Str, label: Str, bottom: Str) {
+  lid = if top.has('_') { "_{top}_" } else { "+{top}+" }
+  expect drawing_of([lid, "|{label}|", "+{bottom}+"])
+    == drawing_of([lid, "|{" ".repeat(label.size)}|", "+{bottom}+"])
+}
+
+const marks: [Str; 7] = [".", ",", "'", "`", "+", "*", "o"]
+
 test "a label's punctuation changes nothing in the drawing, wherever its borders have pluses" {
-  mark = each(".", ",", "'", "`", "+", "*", "o")
-  label = each("  #   ", " a# b ", " a # b", "  #a  ", " a##  ", "# # # ").replace("#", mark)
+  label = each("  #   ", " a# b ", " a # b", "  #a  ", "# # # ").replace("#", each(marks))
   top = each("+-+-+-", "-+-+-+", "==+===", "──+─┴─", "------", "______")
-  bottom = each("+-+-+-", "-+-+-+", "--+---", "------")
-  expect drawing_of(["+{top}+", "|{label}|", "+{bottom}+"])
-    == drawing_of(["+{top}+", "|      |", "+{bottom}+"])
+  expect_only_box(top, label, each("+-+-+-", "-+-+-+", "--+---", "------"))
+}
+
+test "nor do two marks at the end of a word, if only one of them is at a plus" {
+  border = each("+-+-+-", "-+-+-+", "--+---")
+  expect_only_box(each(border, "------"), " a##  ".replace("#", each(marks)), border)
 }

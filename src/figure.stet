@@ -6,6 +6,7 @@ import ./curves
 import ./geometry { Direction, Directions, Place }
 import ./glyphs { Glyph, is_box_drawing }
 import ./grid { Grid }
+import ./lookalikes
 import ./writing
 
 // A character that isn't in `glyphs` is text.
@@ -46,8 +47,9 @@ fn Figure.of(grid: Grid, take candidates: Map<Place, Glyph>) -> Figure {
     figure.glyphs[place] = glyph
   }
 
-  figure.drop_loose_joints(grid)
+  figure.drop_loose_joints(grid, figure.glyphs.keys())
   figure.drop_fragments(grid)
+  figure.give_back(grid, lookalikes.punctuation_between_borders(grid, figure))
   figure
 }
 
@@ -89,7 +91,7 @@ pub fn Figure.links(self, place: Place) -> Directions {
   })
 }
 
-fn Figure.has_link(self, place: Place, direction: Direction) -> Bool {
+pub fn Figure.has_link(self, place: Place, direction: Direction) -> Bool {
   claim result == is_linked(@glyphs, place, direction)
 
   glyph = @glyph(place)
@@ -133,7 +135,7 @@ pub fn Figure.glyph(self, place: Place) -> Glyph {
 }
 
 // The glyphs that this one links to or touches.
-fn Figure.neighbors(self, place: Place) -> List<Place> {
+pub fn Figure.neighbors(self, place: Place) -> List<Place> {
   claim every direction: Direction {
     if is_linked(@glyphs, place, direction) {
       place.can_step(direction) and result.has(place.step(direction))
@@ -153,17 +155,30 @@ fn Figure.neighbors(self, place: Place) -> List<Place> {
   })
 }
 
-// This drops the arrows in words too. Either can loosen its neighbors, so they're looked at again.
-fn Figure.drop_loose_joints(edit self, grid: Grid) {
+// Makes text of these, and of the joints that only they held.
+fn Figure.give_back(edit self, grid: Grid, written: Set<Place>) {
+  proved require joints_are_linked(@glyphs)
+
+  @drop_loose_joints(grid, written.keys(), written)
+}
+
+// This drops the arrows in words too, and what's `written`. Any of them can loosen its neighbors,
+// so they're looked at again.
+fn Figure.drop_loose_joints(
+  edit self,
+  grid: Grid,
+  take pending: List<Place>,
+  written: Set<Place> = Set(),
+) {
+  proved require every place, _ in @glyphs { pending.has(place) or is_attached(@glyphs, place) }
   claim every place, _ in @glyphs { (old @glyphs).has(place) }
   claim joints_are_linked(@glyphs)
 
-  var pending = @glyphs.keys()
   while pending.pop() is some(place) {
     invariant every kept, _ in @glyphs { (old @glyphs).has(kept) }
     invariant every kept, _ in @glyphs { pending.has(kept) or is_attached(@glyphs, kept) }
 
-    if @glyphs.has(place) and @is_loose(grid, place) {
+    if @glyphs.has(place) and (written.has(place) or @is_loose(grid, place)) {
       spec before = @glyphs
       pending.extend(@neighbors(place))
       _ = @glyphs.swap_remove(place)
