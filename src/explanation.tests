@@ -339,3 +339,20 @@ test "a line in and a line out don't run through a box's label" {
           S         A         S
     `)
 }
+
+test "a folder's name keeps its underscores and its slash" {
+  expect_explained(`
+    1  app/                +--------------+        __
+       tttt                CSSSSSSSSSSSSSSC        SS
+    2  ├── __pycache__/    | __pycache__/ |  clk__/  \__
+       JSS tttttttttttt    S tttttttttttt S  tttSSS  SSS
+    3  ├── __tests__/      +--------------+
+       JSS tttttttttt      CSSSSSSSSSSSSSSC
+    4  └── __init__.py
+       CSS ttttttttttt
+    `)
+  expect_explained(`
+    1  __eq__/__ne__   /__mocks__   a_/_b
+       ttttttttttttt   tttttttttt   ttttt
+    `)
+}
