@@ -37,7 +37,7 @@ ALPHABETS = [
     "-----<<>>aaa1ov||/\\ ",
 ]
 BORDERS = [["+-"], ["--", "-", "+"], ["-+-", "=", "_", "|", "/", "\\", " "], [" "]]
-LABEL_PARTS = ["a", "a", "1", " ", " ", " ", "|", *".,'`+*ov"]
+LABEL_PARTS = ["a", "a", "1", " ", " ", " ", "|", *".,'`+*ov", "_", "a__", "__a", "/", "/", "\\"]
 
 EAST, SOUTH, WEST, NORTH = (1, 0), (0, 1), (-1, 0), (0, -1)
 RISING, FALLING = [(1, -1), (-1, 1)], [(1, 1), (-1, -1)]
@@ -390,6 +390,19 @@ def check_arrows_in_words(visible, written):
             assert written.keys() >= set(arrow), "an arrow in a word was drawn"
 
 
+def is_diagonal(cell, drawn, roles):
+    return drawn.get(cell) == "╳" or (drawn.get(cell) in tuple("/\\╱╲") and roles[cell] == "stroke")
+
+
+def meets_diagonal(cell, direction, drawn, roles):
+    other = step(cell, direction)
+    if not is_diagonal(other, drawn, roles):
+        return False
+    if 0 in direction:
+        return ENDS[drawn[other]] != ENDS[drawn[cell]]
+    return direction in ENDS[drawn[cell]] + ENDS[drawn[other]]
+
+
 def check_label_slashes(visible, drawn, roles, routes):
     """A slash between a word and a wall is only drawn to another diagonal, or between two corners."""
     columns = by_column(visible)
@@ -400,22 +413,40 @@ def check_label_slashes(visible, drawn, roles, routes):
         return (step(cell, side) not in columns and columns.get(step(cell, side, 2), " ")[0].isalnum()
                 and (wall in tuple("|+()") or unicodedata.name(wall[-1]).startswith("BOX DRAWINGS")))
 
-    def is_diagonal(cell):
-        return drawn.get(cell) == "╳" or (drawn.get(cell) in tuple("/\\╱╲") and roles[cell] == "stroke")
-
-    def meets_diagonal(cell, direction):
-        other = step(cell, direction)
-        if not is_diagonal(other):
-            return False
-        if 0 in direction:
-            return ENDS[drawn[other]] != ENDS[drawn[cell]]
-        return direction in ENDS[drawn[cell]] + ENDS[drawn[other]]
-
     for cell, symbol in drawn.items():
         if symbol in "/\\" and (is_in_label(cell, WEST) or is_in_label(cell, EAST)):
             ends = ENDS[symbol] if roles[cell] == "stroke" else routes.arms(cell)
             is_side = sum(roles.get(step(cell, end)) in ("junction", "curve", "dot") for end in ends) >= 2
-            assert is_side or any(meets_diagonal(cell, each) for each in DIRECTIONS), "a label's slash was drawn"
+            assert is_side or any(meets_diagonal(cell, each, drawn, roles) for each in DIRECTIONS), (
+                "a label's slash was drawn")
+
+
+def matches(pattern, visible):
+    """Yields the cells of each match in a row. The pattern sees every letter and digit as an a."""
+    columns = by_column(visible)
+    for row in {row for _, row in columns}:
+        symbols = [columns.get((column, row), " ") for column in range(max(columns)[0] + 1)]
+        line = "".join("a" if each[0].isalnum() else each if len(each) == 1 else "?" for each in symbols)
+        for match in re.finditer(pattern, line):
+            yield [(column, row) for column in range(*match.span())]
+
+
+def check_names(visible, drawn, roles):
+    """A name's underscores and slash are only drawn if that's a corner, or leads on out of the name."""
+    names = [*matches(r"(?<=a)__?(?!_)[/\\╱╲]?", visible), *matches(r"[/\\╱╲]?(?<!_)__?(?=a)", visible)]
+    named = {cell for name in names for cell in name}
+
+    def leads_on(slash, direction):
+        other = step(slash, direction)
+        return other not in named and (
+            drawn.get(other) == "_" and direction[1] <= 0
+            or meets_diagonal(slash, direction, drawn, roles))
+
+    for name in names:
+        if any(drawn.get(cell) in tuple("_/\\") for cell in name):
+            slashes = [cell for cell in name if drawn.get(cell, "_") != "_"]
+            assert any(roles[slash] != "stroke" or any(leads_on(slash, each) for each in DIRECTIONS)
+                       for slash in slashes), "a part of a name was drawn"
 
 
 def check_label_punctuation(drawn, routes):
@@ -504,6 +535,7 @@ def check(figure):
     check_roles(pieces, drawn, roles, routes)
     check_label_slashes(visible, drawn, roles, routes)
     check_label_punctuation(drawn, routes)
+    check_names(visible, drawn, roles)
     check_marks(layer(svg, "marks"), drawn, roles, routes)
     check_merges(layer(svg, "shapes"), drawn, roles, routes)
 
