@@ -18,16 +18,18 @@
 12. With `--beside`, a figure that fails leaves its older picture as it was, and doesn't stop the others.
 13. A label that these rules call text is written whole, and never cuts its box:
     - A period, comma, apostrophe, backtick, `+`, `*` or `o` is text if nothing but pluses above or below meets it, and it lies right between two level lines that both run on past it on both sides.
+    - One or two underscores that touch a letter or digit are text, and so is a slash beside them, unless it's a corner, or leads on to a diagonal or underscore outside any such name.
 
 ## Other rules that a user would notice
 - Tabs stop every 8 columns, a wide character takes two, and an accent with no letter under it takes one. Lines end in LF or CR LF, and any other control character is refused.
 - Digits count as letters, so a date keeps its hyphens. So do `o` and `v`, so `o-o` is text, though `o--o` is drawn.
 - An invisible character, such as a joiner, doesn't change the one that it follows. But a `▶` that's made an emoji is text.
-- Three or more hyphens or underscores are a line even where they touch a word. One or two that touch a word are text, unless they end at a part of the drawing, as in `+-Title` or `A-->B`.
+- Three or more hyphens or underscores are a line even where they touch a word. One or two hyphens that touch a word are text, unless they end at a part of the drawing, as in `+-Title` or `A-->B`.
 - A `->` or `<-` with a letter or digit right on each side is read as if no line pointed at it. So it's text, as in `p->next` and `x<-1`, unless it's joined to one of those letters that's itself drawn, as in `o->o`.
 - A single `|`, `/` or `\` that touches no other stroke is drawn only if it leads from one character to another, and isn't in a sentence.
 - A `/` or `\` is text if a letter or digit is one space away on one side, and the next visible character on the other is a wall: `|`, `+`, a parenthesis or a box-drawing character, even a dashed one. That doesn't apply to a slash that meets another diagonal, or runs from one corner or dot to another. Any drawn `+` counts as a corner, and so does a diamond's point, but a label's punctuation doesn't.
 - For rule 13, underscores are a level line too, and only what's drawn can meet a character. So the second plus of `C++` doesn't meet the first, unless something else holds it.
+- A name's slash may be a `\` too. It doesn't lead on to a box's corner, or to another label's slash or underscore that would be text without it, so `__tests__/` and `fixtures/` may line up.
 - Any other punctuation of a label that touches a line, and could be either drawing or text, is drawn.
 - A line meets the drawn character that it points at. A diagonal has two exceptions: it doesn't join an arrowhead beside its tip, unless it continues the arrow's shaft, and the point of `/\` doesn't run on into what's beyond it, unless that's more of the same diagonal. So a `+` or an `o` above `/\` isn't joined to it, and a diagonal arrow stops half a cell short of a box's corner. An underscore meets only the lines that end on its level.
 - The bar of a T stays one segment, and the stem ends exactly on it.

@@ -27,8 +27,7 @@ pub spec fn may_be_curve(grid: Grid, candidates: Map<Place, Glyph>, place: Place
 
 fn small_curve(grid: Grid, candidates: Map<Place, Glyph>, place: Place, glyph: Glyph) -> Glyph? {
   if is_last_branch(grid, candidates, place) { return elbow(:north, :east) }
-  slash_as_corner(candidates, place, glyph, :east)
-    else slash_as_corner(candidates, place, glyph, :west)
+  slash_as_corner(candidates, place, glyph)
 }
 
 // In a listing of folders, `-- hangs from the name above it.
@@ -39,9 +38,13 @@ fn is_last_branch(grid: Grid, candidates: Map<Place, Glyph>, place: Place) -> Bo
     and grid.is_blank(place.step(:east, 3))
 }
 
+pub fn slash_as_corner(candidates: Map<Place, Glyph>, place: Place, glyph: Glyph) -> Glyph? {
+  corner_toward(candidates, place, glyph, :east) else corner_toward(candidates, place, glyph, :west)
+}
+
 // A slash is a corner if it has a line on this `side` and another above or below it, and isn't part
 // of a longer diagonal.
-fn slash_as_corner(
+fn corner_toward(
   candidates: Map<Place, Glyph>,
   place: Place,
   glyph: Glyph,

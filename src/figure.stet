@@ -41,6 +41,7 @@ fn Figure.of(grid: Grid, take candidates: Map<Place, Glyph>) -> Figure {
   claim joints_are_linked(result.glyphs)
 
   var figure = Figure { glyphs: candidates }
+  for place in lookalikes.names(grid, figure) { _ = figure.glyphs.swap_remove(place) }
   for place, glyph in curves.find(grid, figure.glyphs) {
     invariant every kept, _ in figure.glyphs { not writing.is_part_of_word(grid, kept) }
 
@@ -56,7 +57,7 @@ fn Figure.of(grid: Grid, take candidates: Map<Place, Glyph>) -> Figure {
 // Whether a slash meets another diagonal, or runs from one corner or dot to another.
 fn Figure.needs_slash(self, place: Place) -> Bool {
   glyph = @glyphs.get(place) else return false
-  @neighbors(place).any(next => @glyph(next).ends().list().any(end => end.is_diagonal()))
+  @neighbors(place).any(next => @glyph(next).has_diagonal_end())
     or glyph.ends().list().all(end => @is_corner_or_dot(place.step(end)))
 }
 

@@ -112,6 +112,9 @@ pub fn Glyph.is_line(self) -> Bool { not @ends().is_empty() }
 
 pub fn Glyph.is_diagonal(self) -> Bool { self is :slash | :backslash }
 
+// This is true of a cross too.
+pub fn Glyph.has_diagonal_end(self) -> Bool { @ends().list().any(end => end.is_diagonal()) }
+
 // Some neighbors meet at the edge of their cells, with no stroke from one center to the other, as
 // in `/\`, `__` and `|_`. This returns the end of this glyph that meets `other` in that way.
 pub fn Glyph.touching_end(self, direction: Direction, other: Glyph) -> Direction? {

@@ -180,16 +180,47 @@ fn line_resumes(grid: Grid, start: Place, heading: Direction) -> Bool {
 
 // Finds the likes of `and/or`, `a / b`, `../` and `/*`, unless a longer diagonal runs through them.
 fn is_slash_in_prose(grid: Grid, place: Place, glyph: Glyph) -> Bool {
+  is_slash_in_prose_without(grid, place, glyph, _ => false)
+}
+
+// The same, if some other slashes are known to be text.
+pub fn is_slash_in_prose_without(
+  grid: Grid,
+  place: Place,
+  glyph: Glyph,
+  is_text: fn(Place) -> Bool,
+) -> Bool {
   symbol = grid.symbol(place)
-  is_continued = glyph.ends()
-    .list()
-    .any(end => grid.symbol(place.step(end)) == symbol and not touches_word(grid, place.step(end)))
+  is_continued = glyph.ends().list().any(end => {
+    next = place.step(end)
+    grid.symbol(next) == symbol and not touches_word(grid, next) and not is_text(next)
+  })
+
   if is_continued { return false }
 
   is_in_sentence(grid, place) or sides.any(side => {
     beside = grid.symbol(place.step(side))
     beside == symbol or not (separates_words(beside) or beside is '/' | '\\')
   })
+}
+
+// Finds the underscores and the slashes of `/__mocks__/`.
+pub fn is_in_name(grid: Grid, place: Place) -> Bool {
+  glyph = glyphs.for_symbol(grid.symbol(place)) else return false
+  if glyph.is_diagonal() {
+    return sides.any(side => is_name_underscore(grid, place.step(side)))
+  }
+
+  is_name_underscore(grid, place)
+}
+
+// Whether this is one of one or two underscores that touch a letter or digit.
+pub fn is_name_underscore(grid: Grid, place: Place) -> Bool {
+  if grid.symbol(place) != '_' { return false }
+  first = end_of_run(grid, place, :west)
+  last = end_of_run(grid, place, :east)
+  last.column - first.column + 1 < min_line_length
+    and (grid.is_alphanumeric(first.step(:west)) or grid.is_alphanumeric(last.step(:east)))
 }
 
 // Finds the likes of `| GET / |`.
