@@ -356,3 +356,14 @@ test "a folder's name keeps its underscores and its slash" {
        ttttttttttttt   tttttttttt   ttttt
     `)
 }
+
+test "a comparison keeps its operator and its sign" {
+  expect_explained(`
+    1  +--------+
+       CSSSSSSSSC
+    2  | rc==-1 |  x<=-1  x==-y  A==>B
+       S tttttt S  ttttt  ttttt  tSSAt
+    3  +--------+
+       CSSSSSSSSC
+    `)
+}
