@@ -243,3 +243,26 @@ test "no other line takes a name's slash or its underscores" {
   expect masked([each("   |", "----", "    +--", "  |"), "a__/"])[1] == "a__/"
   expect masked(["a__/---", "", "a__\u{2571}"]) == ["a__/###", "", "a__#"]
 }
+
+test "a hyphen between an equals sign and a letter is writing, and changes nothing else" {
+  far = each("x", "v", "o", "x ", "x<", "x!", "|", "+", "<", "--")
+  equals = "=".repeat(each(1..=3))
+  letter = each("1", "y", "v", "o")
+  (left, right) = each(
+    (far + equals, letter),
+    (letter, equals + far.bytes.reversed().utf8_lossy().replace("<", ">")),
+  )
+
+  // A line may point at any character on either side.
+  target = each(0..=left.size + right.size)
+  line = "{" ".repeat(target)}|"
+  moved = if target < left.size { line } else { " {line}" }
+  without = masked([line, line, left + right])[2].pad_end(left.size)
+  found = masked([moved, moved, "{left}-{right}"])[2]
+  expect found[left.size] == '-'
+
+  // Two that would be joined, as in `==o`, can't be with text between them.
+  if not without[left.size - 1..].starts_with("##") {
+    expect found == "{without[..left.size]}-{without[left.size..]}"
+  }
+}

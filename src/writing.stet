@@ -12,6 +12,7 @@ const min_line_length = 3
 
 pub spec fn is_part_of_word(grid: Grid, place: Place) -> Bool {
   is_hyphen_in_word(grid, place)
+    or is_hyphen_at_equals(grid, place)
     or is_colon_at_word(grid, place)
     or is_letter_joined(grid, place, :west)
     or is_letter_joined(grid, place, :east)
@@ -30,6 +31,12 @@ spec fn is_hyphen_in_word(grid: Grid, place: Place) -> Bool {
   grid.symbol(place) == '-'
     and grid.is_alphanumeric(place.step(:west))
     and grid.is_alphanumeric(place.step(:east))
+}
+
+spec fn is_hyphen_at_equals(grid: Grid, place: Place) -> Bool {
+  grid.symbol(place) == '-'
+    and ((grid.symbol(place.step(:west)) == '=' and grid.is_alphanumeric(place.step(:east)))
+      or (grid.symbol(place.step(:east)) == '=' and grid.is_alphanumeric(place.step(:west))))
 }
 
 pub spec fn is_colon_at_word(grid: Grid, place: Place) -> Bool {
