@@ -19,6 +19,7 @@
 13. A label that these rules call text is written whole, and never cuts its box:
     - A period, comma, apostrophe, backtick, `+`, `*` or `o` is text if nothing but pluses above or below meets it, and it lies right between two level lines that both run on past it on both sides.
     - One or two underscores that touch a letter or digit are text, and so is a slash beside them, unless it's a corner, or leads on to a diagonal or underscore outside any such name.
+    - A single hyphen between `=` and a letter or digit is text, and the rest is read as it would be without it, so `x<=-1` as `x<=1`.
 
 ## Other rules that a user would notice
 - Tabs stop every 8 columns, a wide character takes two, and an accent with no letter under it takes one. Lines end in LF or CR LF, and any other control character is refused.

@@ -51,12 +51,13 @@ pub fn candidate(grid: Grid, place: Place) -> Glyph? {
   glyph = try glyphs.for_symbol(grid.symbol(place))
   if is_box_drawing(grid.symbol(place)) { return glyph }
   is_writing = match glyph {
-    :dash | :underscore => is_inside_word(grid, place) or is_short_run_in_prose(grid, place)
+    :dash | :underscore =>
+      is_inside_word(grid, place) or is_sign(grid, place) or is_short_run_in_prose(grid, place)
     :bar => false  // The walls of a table may touch its words.
     :piece(_) | :elbow(_, _) | :shoulder(_) => false
     :slash | :backslash => is_slash_in_prose(grid, place, glyph)
     :junction | :corner(_) | :arrowhead(_) | :dot | :ring => if grid.is_alphanumeric(place) {
-      touches_word(grid, place) or sides.any(side => joins_words(grid, place.step(side)))
+      touches_word(grid, place) or sides.any(side => is_joined_to_word(grid, place, side))
     } else {
       is_inside_word(grid, place)
     }
@@ -69,9 +70,22 @@ fn is_inside_word(grid: Grid, place: Place) -> Bool {
   grid.is_alphanumeric(place.step(:west)) and grid.is_alphanumeric(place.step(:east))
 }
 
-// Finds the likes of `RISC-V` and `V_in`.
-fn joins_words(grid: Grid, place: Place) -> Bool {
-  grid.symbol(place) is '-' | '_' | '=' and is_inside_word(grid, place)
+// Finds the hyphen of `x<=-1` and `x-=1`. The characters around it are read as if it weren't there.
+fn is_sign(grid: Grid, place: Place) -> Bool {
+  claim result == is_hyphen_at_equals(grid, place)
+
+  grid.symbol(place) == '-' and sides.any(side => {
+    grid.symbol(place.step(side)) == '=' and grid.is_alphanumeric(place.step(side.opposite()))
+  })
+}
+
+// Finds the V of `RISC-V`, `V_in` and `V=-1`.
+fn is_joined_to_word(grid: Grid, letter: Place, side: Direction) -> Bool {
+  first = letter.step(side)
+  second = letter.step(side, 2)
+  (grid.symbol(first) is '-' | '_' | '=' and grid.is_alphanumeric(second))
+    or ((is_sign(grid, first) or is_sign(grid, second))
+      and grid.is_alphanumeric(letter.step(side, 3)))
 }
 
 // If this character is half of a `->` or `<-` with a letter or digit on each side, where that
@@ -97,7 +111,7 @@ fn touches_word_on(grid: Grid, place: Place, side: Direction) -> Bool {
   for distance in 1..=max_punctuation + 1 {
     other = place.step(side, distance)
     if grid.is_alphanumeric(other) { return true }
-    if separates_words(grid.symbol(other)) { return false }
+    if separates_words(grid.symbol(other)) and not is_sign(grid, other) { return false }
   }
 
   false
