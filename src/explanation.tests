@@ -367,3 +367,20 @@ test "a comparison keeps its operator and its sign" {
        CSSSSSSSSC
     `)
 }
+
+test "a pattern keeps its stars and hyphens, and a graph keeps its dots" {
+  expect_explained(`
+    1  +-------------+
+       CSSSSSSSSSSSSSC
+    2  | arm-*-linux |  logs-*-*  *-*-gnu  A-*-B
+       S ttttttttttt S  tttttttt  ttttttt  ttttt
+    3  +-------------+
+       CSSSSSSSSSSSSSC
+    `)
+  expect_explained(`
+    1  A--*--B  *-*-*  o-*-o  A-*->B  A-*-B
+       tSSDSSt  DSDSD  DSDSD  tSDSAt  tSDSt
+    2                                   |
+                                        S
+    `)
+}
