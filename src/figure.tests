@@ -266,3 +266,29 @@ test "a hyphen between an equals sign and a letter is writing, and changes nothi
     expect found == "{without[..left.size]}-{without[left.size..]}"
   }
 }
+
+const patterns: [Str; 9] = [
+  "a-*-*", "*-*-1", "é-*-b", "a*-*-*", "v-*-*", "a-*-o", "a-*-*.c", "a-*-**", "a-*-*, b",
+]
+
+test "stars and hyphens that alternate are writing if they touch a word" {
+  expect_writing(each(patterns).replace("a-", each("a-", "a-*-*-")))
+}
+
+test "patterns are writing however they line up with each other" {
+  rows = ["     {each(patterns)}", " ".repeat(each(0..10)) + each(patterns)]
+  expect masked([rows[0], rows[1]]) == rows
+}
+
+test "a pattern is writing between borders that have pluses" {
+  label = " {each(patterns)}".pad_end(11)
+  border = each("+-+-+-+-+-+-+", "++-+-+-+-+-++", "+---+-------+")
+  expect masked([border, "|{label}|", border])[1] == "#{label}#"
+}
+
+test "a pattern is drawn if a line or an arrowhead meets it, even through a joint" {
+  expect masked([each(" |", "  |", `\`, "--+--", "--*--"), "a-*-b"])[1] == "a###b"
+  expect masked(["|", "v", "*-*-b"])[2] == "####b"
+  expect masked(["a-*{each("---o", "-o--", "-->|", "-+--")}"]) == ["a######"]
+  expect masked(["    +--+", "a-*-+  |", "    +--+"])[1] == "a####  #"
+}

@@ -37,7 +37,7 @@ ALPHABETS = [
     "-----<<>>aaa1ov||/\\ ",
 ]
 BORDERS = [["+-"], ["--", "-", "+"], ["-+-", "=", "_", "|", "/", "\\", " "], [" "]]
-LABEL_PARTS = ["a", "a", "1", " ", " ", " ", "|", *".,'`+*ov", "_", "a__", "__a", "/", "/", "\\"]
+LABEL_PARTS = ["a", "a", "1", " ", " ", " ", "|", *".,'`+*ov", "_", "a__", "__a", "/", "/", "\\", "-*", "-*-", "-", "="]
 
 EAST, SOUTH, WEST, NORTH = (1, 0), (0, 1), (-1, 0), (0, -1)
 RISING, FALLING = [(1, -1), (-1, 1)], [(1, 1), (-1, -1)]
@@ -449,6 +449,15 @@ def check_names(visible, drawn, roles):
                        for slash in slashes), "a part of a name was drawn"
 
 
+def check_patterns(visible, written, drawn, routes):
+    """Stars and single hyphens that touch a written letter are only drawn if something else meets them."""
+    letters = {cell for cell, symbol in by_column(written).items() if symbol[0].isalnum()}
+    for pattern in matches(r"((?<!-)-)?\*(-\*)*(-(?!-))?", visible):
+        if len(pattern) > 1 and letters & {step(pattern[0], WEST), step(pattern[-1], EAST)}:
+            met = {step(cell, arm) for cell in pattern for arm in routes.arms(cell)} & drawn.keys()
+            assert met - set(pattern) or not drawn.keys() & pattern, "a pattern was drawn"
+
+
 def check_label_punctuation(drawn, routes):
     """Punctuation between two level lines is only drawn if more than their pluses meet it."""
     def runs_past(cell):
@@ -536,6 +545,7 @@ def check(figure):
     check_label_slashes(visible, drawn, roles, routes)
     check_label_punctuation(drawn, routes)
     check_names(visible, drawn, roles)
+    check_patterns(visible, written, drawn, routes)
     check_marks(layer(svg, "marks"), drawn, roles, routes)
     check_merges(layer(svg, "shapes"), drawn, roles, routes)
 
