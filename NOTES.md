@@ -20,6 +20,7 @@
     - A period, comma, apostrophe, backtick, `+`, `*` or `o` is text if nothing but pluses above or below meets it, and it lies right between two level lines that both run on past it on both sides.
     - One or two underscores that touch a letter or digit are text, and so is a slash beside them, unless it's a corner, or leads on to a diagonal or underscore outside any such name.
     - A single hyphen between `=` and a letter or digit is text, and the rest is read as it would be without it, so `x<=-1` as `x<=1`.
+    - Stars that alternate with single hyphens are text, hyphens included, if either end touches a written letter or digit, and no other line or arrowhead meets them.
 
 ## Other rules that a user would notice
 - Tabs stop every 8 columns, a wide character takes two, and an accent with no letter under it takes one. Lines end in LF or CR LF, and any other control character is refused.
@@ -31,6 +32,7 @@
 - A `/` or `\` is text if a letter or digit is one space away on one side, and the next visible character on the other is a wall: `|`, `+`, a parenthesis or a box-drawing character, even a dashed one. That doesn't apply to a slash that meets another diagonal, or runs from one corner or dot to another. Any drawn `+` counts as a corner, and so does a diamond's point, but a label's punctuation doesn't.
 - For rule 13, underscores are a level line too, and only what's drawn can meet a character. So the second plus of `C++` doesn't meet the first, unless something else holds it.
 - A name's slash may be a `\` too. It doesn't lead on to a box's corner, or to another label's slash or underscore that would be text without it, so `__tests__/` and `fixtures/` may line up.
+- A line meets a pattern's stars and hyphens through a joint too, as in `A-*-o--o`. Another pattern doesn't count, and nor do the pluses of two level lines that it lies between.
 - Any other punctuation of a label that touches a line, and could be either drawing or text, is drawn.
 - A line meets the drawn character that it points at. A diagonal has two exceptions: it doesn't join an arrowhead beside its tip, unless it continues the arrow's shaft, and the point of `/\` doesn't run on into what's beyond it, unless that's more of the same diagonal. So a `+` or an `o` above `/\` isn't joined to it, and a diagonal arrow stops half a cell short of a box's corner. An underscore meets only the lines that end on its level.
 - The bar of a T stays one segment, and the stem ends exactly on it.

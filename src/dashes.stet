@@ -4,7 +4,7 @@ import ./figure { Figure }
 import ./geometry { Direction, Place, sides, uprights }
 import ./glyphs
 import ./grid { Grid }
-import ./writing
+import ./writing { is_single_hyphen }
 
 const min_periods = 4
 const min_hyphens = 3
@@ -186,10 +186,6 @@ spec fn HyphenRun.is_in(self, grid: Grid) -> Bool {
 
 spec fn HyphenRun.covers(self, place: Place) -> Bool {
   place.row == @first.row and 0 <= place.column - @first.column < 2 * @count - 1
-}
-
-fn is_single_hyphen(grid: Grid, place: Place) -> Bool {
-  grid.symbol(place) == '-' and sides.all(side => grid.symbol(place.step(side)) != '-')
 }
 
 fn has_next_hyphen(grid: Grid, place: Place, side: Direction) -> Bool {

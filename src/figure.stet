@@ -50,6 +50,7 @@ fn Figure.of(grid: Grid, take candidates: Map<Place, Glyph>) -> Figure {
 
   figure.drop_loose_joints(grid, figure.glyphs.keys())
   figure.drop_fragments(grid)
+  figure.give_back(grid, lookalikes.patterns(grid, figure))
   figure.give_back(grid, lookalikes.punctuation_between_borders(grid, figure))
   figure
 }

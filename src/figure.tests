@@ -267,12 +267,13 @@ test "a hyphen between an equals sign and a letter is writing, and changes nothi
   }
 }
 
-const patterns: [Str; 9] = [
-  "a-*-*", "*-*-1", "é-*-b", "a*-*-*", "v-*-*", "a-*-o", "a-*-*.c", "a-*-**", "a-*-*, b",
+const patterns: [Str; 8] = [
+  "a-*-*", "*-*-1", "é-*-b", "a*-*-*", "a-*-o", "a-*-*.c", "a-*-**", "a-*-*, b",
 ]
 
 test "stars and hyphens that alternate are writing if they touch a word" {
   expect_writing(each(patterns).replace("a-", each("a-", "a-*-*-")))
+  expect_writing("v-*-*")
 }
 
 test "patterns are writing however they line up with each other" {

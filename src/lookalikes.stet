@@ -2,7 +2,7 @@
 import ./curves
 import ./figure { Figure }
 import ./geometry { Direction, Place, sides, uprights }
-import ./glyphs { is_box_drawing }
+import ./glyphs { Glyph, is_box_drawing }
 import ./grid { Grid }
 import ./writing
 
@@ -55,20 +55,91 @@ fn is_word_slash(grid: Grid, draft: Figure, place: Place, is_text: fn(Place) -> 
     and writing.is_slash_in_prose_without(grid, place, draft.glyph(place), is_text)
 }
 
+// Finds the stars and hyphens of `logs-*-*`, but not those of `o-*-o` or `A-*->B`.
+pub fn patterns(grid: Grid, figure: Figure) -> Set<Place> {
+  var in_words = Set<Place>()
+  for run in runs_of_stars(grid) {
+    ends = [run[0].step(:west), run[run.size - 1].step(:east)]
+    if ends.any(end => grid.is_alphanumeric(end) and not figure.glyphs.has(end)) {
+      in_words.extend(run.filter(place => figure.glyphs.has(place)))
+    }
+  }
+
+  // A line may meet them through a joint, or through a pattern in the next row. Without one, those
+  // are all text.
+  var reached = Set<Place>(), found = Set<Place>()
+  for start in in_words {
+    if not reached.add(start) { continue }
+    var group = List<Place>(), pending: List<Place> = [start], is_met = false
+    while pending.pop() is some(place) {
+      group.push(place)
+      for next in firmly_linked(grid, figure, place) {
+        if not in_words.has(next) and not is_punctuation(figure.glyph(next)) {
+          is_met = true
+        } else if reached.add(next) {
+          pending.push(next)
+        }
+      }
+    }
+
+    if not is_met { found.extend(group) }
+  }
+
+  found
+}
+
+// Each stretch of a row where stars and single hyphens alternate.
+fn runs_of_stars(grid: Grid) -> List<List<Place>> {
+  grid.characters.filter_map(character => {
+    var end = character.place
+    if not alternates(grid, end, :east) or alternates(grid, end, :west) { return none }
+    var run: List<Place> = [end]
+    while alternates(grid, end, :east) {
+      end = end.step(:east)
+      run.push(end)
+    }
+
+    some(run)
+  })
+}
+
+fn alternates(grid: Grid, place: Place, side: Direction) -> Bool {
+  next = place.step(side)
+  match (grid.symbol(place), grid.symbol(next)) {
+    ('*', '-') => writing.is_single_hyphen(grid, next)
+    ('-', '*') => writing.is_single_hyphen(grid, place)
+    else => false
+  }
+}
+
 // Finds the comma of `| Src, Dst |`, which the pluses of its borders would make a wall.
 pub fn punctuation_between_borders(grid: Grid, figure: Figure) -> Set<Place> {
   Set.of(figure.glyphs.filter_map((place, glyph) => {
-    is_found = glyph is :junction | :corner(_) | :dot | :ring
+    is_found = is_punctuation(glyph)
       and not sides.any(side => figure.has_link(place, side))  // This settles most, and quickly.
       and figure.links(place).list().all(link => is_plus_of_border(grid, figure, place, link))
     if is_found { some(place) } else { none }
   }))
 }
 
-// Whether this link leads up or down to a plus, from right between two level lines.
+// Whether it's neither a line nor an arrowhead.
+fn is_punctuation(glyph: Glyph) -> Bool { glyph is :junction | :corner(_) | :dot | :ring }
+
+// What a glyph links to, apart from the links between a label and the pluses of its borders.
+fn firmly_linked(grid: Grid, figure: Figure, place: Place) -> List<Place> {
+  figure.links(place).list().filter_map(link => {
+    next = place.step(link)
+    is_slight = is_plus_of_border(grid, figure, place, link)
+      or is_plus_of_border(grid, figure, next, link.opposite())
+    if is_slight { none } else { some(next) }
+  })
+}
+
+// Whether this link leads up or down to a plus, from punctuation right between two level lines.
 fn is_plus_of_border(grid: Grid, figure: Figure, place: Place, link: Direction) -> Bool {
   link.dx == 0
     and grid.symbol(place.step(link)) == '+'
+    and is_punctuation(figure.glyph(place))
     and uprights.all(end => is_on_level_line(figure, place.step(end)))
 }
 

@@ -180,6 +180,10 @@ fn is_anchored(grid: Grid, end: Place, side: Direction) -> Bool {
   }
 }
 
+pub fn is_single_hyphen(grid: Grid, place: Place) -> Bool {
+  grid.symbol(place) == '-' and sides.all(side => grid.symbol(place.step(side)) != '-')
+}
+
 fn is_double_hyphen(grid: Grid, start: Place, heading: Direction) -> Bool {
   grid.symbol(start) == '-' and grid.symbol(start.step(heading)) == '-'
 }
