@@ -240,10 +240,26 @@ test "no picture replaces its own figure or another" with scenarios {
   })
 }
 
-test "of two figures whose pictures have one name, the later one's is kept" with scenarios {
-  with_files([("a.txt", box), ("a.art", sample)], () => {
-    expect run_command("--beside a.txt a.art") == CommandResult { stdout: "a.svg\na.svg\n" }
-    expect read_file("a.svg") == picture_of("a.art")
+test "two figures whose pictures have one name both fail, and the rest are done" with scenarios {
+  with_files(
+    [("step.1", "A-->B\n"), ("step.2", "C-->D\n"), ("intro.txt", sample), ("step.svg", "older\n")],
+    () => {
+      expect run_command("--beside step.1 intro.txt ./step.2") == CommandResult {
+        exit_code: 2,
+        stdout: "intro.svg\n",
+        stderr: "strokes: step.1: another figure's picture would be the same file\n"
+          + "strokes: ./step.2: another figure's picture would be the same file\n",
+      }
+
+      expect read_file("step.svg") == "older\n"
+    },
+  )
+}
+
+test "one figure may be named twice, and pictures in two folders may have one name" with scenarios {
+  with_files([("a.txt", "A-->B\n"), ("d/a.art", "C-->D\n")], () => {
+    expect run_command("--beside a.txt ./a.txt d/a.art")
+      == CommandResult { stdout: "a.svg\n./a.svg\nd/a.svg\n" }
   })
 }
 
