@@ -1,4 +1,5 @@
 // These tests run the real main on a simulated machine.
+import file_details
 import tasks
 import server/scenarios { CommandResult, main_host, read_file, run_command, write_file }
 
@@ -260,6 +261,100 @@ test "one figure may be named twice, and pictures in two folders may have one na
   with_files([("a.txt", "A-->B\n"), ("d/a.art", "C-->D\n")], () => {
     expect run_command("--beside a.txt ./a.txt d/a.art")
       == CommandResult { stdout: "a.svg\n./a.svg\nd/a.svg\n" }
+  })
+}
+
+// Ways to name a figure among the files of `with_links`, and where it and its picture really are.
+table Naming     | path: Str     | figure: Str | picture: Str {
+  plain          | "a.txt"       | "a.txt"     | "a.svg"
+  roundabout     | "d/../a.txt"  | "a.txt"     | "a.svg"
+  linked         | "a.soft"      | "a.txt"     | "a.svg"
+  hard_linked    | "a.hard"      | "a.txt"     | "a.svg"
+  linked_away    | "z.soft"      | "a.txt"     | "z.svg"
+  same_stem      | "a.art"       | "a.art"     | "a.svg"
+  not_text       | "a.bad"       | "a.bad"     | "a.svg"
+  missing        | "a.gone"      | "a.gone"    | "a.svg"
+  linked_picture | "b.txt"       | "b.txt"     | "a.svg"
+  two_links      | "c.txt"       | "c.txt"     | "z.svg"
+  in_folder      | "d/a.txt"     | "d/a.txt"   | "d/a.svg"
+  folder_alias   | "alias/a.txt" | "d/a.txt"   | "d/a.svg"
+  aliased_stem   | "alias/a.art" | "d/a.art"   | "d/a.svg"
+}
+
+fn with_links(scene: fn()) {
+  with_files([("a.bad", not_text)], () => {
+    for name in ["a.txt", "a.art", "b.txt", "c.txt", "d/a.txt", "d/a.art"] {
+      write_file(name, "{name} --> out")
+    }
+
+    main_host().edit_disk(disk => {
+      with Fs, Disk, FileInfo, FileControl = edit disk {
+        file_details.make_symlink("a.txt", "a.soft")
+        file_details.make_hard_link("a.txt", "a.hard")
+        file_details.make_symlink("a.txt", "z.soft")
+        file_details.make_symlink("a.svg", "b.svg")
+        file_details.make_symlink("alias/hop", "c.svg")
+        file_details.make_symlink("../z.svg", "d/hop")
+        file_details.make_symlink("d", "alias")
+      }
+    })
+
+    scene()
+  })
+}
+
+test "a picture is saved just if no other figure's would be the same file, by any path or link" (
+  first: Naming,
+  rest: List<Naming>,
+  has_older: Bool,
+) with scenarios {
+  run = [first] + rest
+  pictures = ["a.svg", "z.svg", "d/a.svg"]
+  saved = run.filter(
+    one => one is not :not_text | :missing
+      and run.all(other => other.picture != one.picture or other.figure == one.figure)
+  )
+  with_links(() => {
+    if has_older {
+      for picture in pictures { write_file(picture, "older") }
+    }
+
+    result = run_command("--beside {run.map(one => one.path).join(" ")}")
+    expect result.stdout == saved.map(one => "{one.path.cut_last('.').0}.svg\n").join("")
+
+    failed = run.filter(one => not saved.has(one))
+    messages = result.stderr.lines()
+    expect messages.size == failed.size
+    for index, one in failed { expect messages[index].contains(one.path) }
+    is_only_bad = failed.first() == :not_text
+      and run.all(other => other.picture != "a.svg" or other is :not_text)
+    expect result.exit_code == (if failed.is_empty() { 0 } else if is_only_bad { 1 } else { 2 })
+
+    for picture in pictures {
+      if saved.first_where(one => one.picture == picture) is some(one) {
+        expect read_file(picture) == picture_of(one.path)
+      } else {
+        expect read_file(picture) == (if has_older { some("older") } else { none })
+      }
+    }
+  })
+}
+
+test "no picture replaces another on a disk that ignores case" with scenarios {
+  has_older = each(false, true)
+  with_files([("Step.1", box), ("step.2", sample)], () => {
+    main_host().edit_disk(disk => { disk.ignores_case = true })
+    if has_older { write_file("step.svg", "older") }
+
+    // With no older picture, nothing shows that the two names are one until the first is saved.
+    run = run_command("--beside Step.1 step.2")
+    expect run.exit_code == 2 and run.stderr.contains("strokes: step.2: another figure's")
+    expect run.stdout == (if has_older { "" } else { "Step.svg\n" })
+    if has_older {
+      expect read_file("step.svg") == "older"
+    } else {
+      expect read_file("Step.svg") == picture_of("Step.1")
+    }
   })
 }
 

@@ -74,6 +74,28 @@ for link in 'ln -sf' 'ln -f'; do
   done
 done
 
+# Nor does one lead two figures' pictures to one file, even one that isn't there yet.
+cp in one.txt
+cp original two.txt
+expect_both_refused() {
+  expect_exit 2 "$PROGRAM" --beside one.txt there/a.txt two.txt
+  echo there/a.svg | cmp - out
+  expect_text err 'one.txt: another figure'
+  expect_text err 'two.txt: another figure'
+}
+
+ln -s "$PWD/there/../one.svg" two.svg
+expect_both_refused
+[ ! -e one.svg ]
+echo old | tee one.svg > older
+for link in 'ln -sf' 'ln -f'; do
+  rm two.svg
+  $link one.svg two.svg
+  expect_both_refused
+  diff older one.svg
+  diff older two.svg
+done
+
 # Any other link is followed, and a pipe holds up nothing.
 echo old > target
 ln -sf target in.svg
