@@ -1,7 +1,7 @@
 # Notes
 
 ## Open questions
-- Should `--beside` refuse two figures whose pictures have one name, as `a.txt` and `a.art` do? The ticket says to go in order and replace an older picture, so the later one's is kept, and the path is printed twice. If just one of them fails, the other still replaces their picture.
+- Should two marks side by side be text between pluses, as in `| x ** y |` and `| C++, Go |`? The ticket's rule is for a mark that nothing but pluses above or below meets, and these meet each other, so they're drawn as before.
 
 ## Rules that must always hold
 1. Every character that I can see in my figure is in the picture, as drawing or as text, and never as both.
@@ -21,6 +21,7 @@
     - One or two underscores that touch a letter or digit are text, and so is a slash beside them, unless it's a corner, or leads on to a diagonal or underscore outside any such name.
     - A single hyphen between `=` and a letter or digit is text, and the rest is read as it would be without it, so `x<=-1` as `x<=1`.
     - Stars that alternate with single hyphens are text, hyphens included, if either end touches a written letter or digit, and no other line or arrowhead meets them.
+14. With `--beside`, no figure's picture ever replaces another's from the same run.
 
 ## Other rules that a user would notice
 - Tabs stop every 8 columns, a wide character takes two, and an accent with no letter under it takes one. Lines end in LF or CR LF, and any other control character is refused.
@@ -54,6 +55,8 @@ With `--styles`:
 
 With `--beside`:
 - Rule 7 covers every file that's named as a figure, earlier or later, and by whatever link. A figure whose picture would replace one fails with 2, as it does when `-o` is the input.
+- Different figures that would be saved in one file each fail with 2, before they're read. A name that's missing or is a folder counts as a figure, so that rule 12 holds for it. Two names for one file, hard links included, are one figure or one picture.
+- On a disk that ignores case, `Step.1` and `step.2` both fail if there's an older picture. If there's none, the first is saved, and the second fails with 2.
 - A figure that's a link gets its picture beside the link. An older picture that's a link stays one, and the file that it leads to is replaced. One that's a pipe can't be written.
 - If a path can't be printed, its picture stays saved and the rest are still done. That counts as a failure with the code 3.
 - A picture is replaced whole, but isn't synced to the disk, so a power cut just after the run may leave it incomplete. Running again mends it.

@@ -1,9 +1,12 @@
 // The `strokes` command. This is the only module that reads or writes anything.
 import cli
+import file_details
 import io
+import system { Setting }
 import ./drawing { Drawing }
 import ./explanation
 import ./grid { Grid, Unreadable }
+import ./plans { FileId, Plan }
 import ./styles { Styles }
 import ./svg
 
@@ -33,12 +36,14 @@ type Failure =
   | not_text(Unreadable)
   | cannot_read(io.Error)
   | replaces_figure
+  | shares_picture
   | cannot_write(io.Error)
 
 table exit_code(failure: Failure) -> u8 {
   :not_text(_)     => 1
   :cannot_read(_)  => 2
   :replaces_figure => 2
+  :shares_picture  => 2
   :cannot_write(_) => 3
 }
 
@@ -103,47 +108,104 @@ fn report(failure: Failure) -> u8 {
     :not_text(e) => io.report(code, "strokes: {e}")
     :cannot_read(e) | :cannot_write(e) => io.report(code, "strokes: {e}")
     :replaces_figure => cli.report(cli.invalid("strokes", "--out is the input"))
+    :shares_picture => panic("a single run has one figure")
   }
 }
 
-// The device and the inode of each figure, which are the same by any name or link.
-type Figures { identities: Set<(Int, Int)> }
+fn id_of(stat: io.Stat) -> FileId { FileId { device: stat.device, inode: stat.inode } }
+
+// Returns none if the path can't be looked at, or has no folder to be in.
+fn identify(path: Path) -> FileId? {
+  {
+    var target = path
+    if io.stat_no_follow(path) is some(entry) {
+      if entry.kind is not :link { return id_of(entry) }
+      if io.stat(path) is some(found) { return id_of(found) }
+
+      // A save follows a link even if there's nothing at its end.
+      target = file_details.resolve_link(path)
+    }
+
+    folder = try io.stat(target.parent() else ".")
+    name = try target.name()
+    some(FileId { ..id_of(folder), name_inside: name.bytes })
+  } catch _ {
+    none
+  }
+}
+
+fn picture_name(figure: cli.File) -> Setting? { figure.setting().with_extension("svg") }
+
+// The files of a run with --beside.
+type Figures {
+  identities: Set<FileId>,
+  rivals: Set<List<u8>>,              // the arguments whose picture is a different figure's too
+  saved: Map<FileId, Saved> = Map(),  // by picture
+}
+
+type Saved { figure: Path, picture: Path }
 
 fn Figures.of(files: [cli.File]) -> Figures {
-  var identities = Set<(Int, Int)>()
+  var identities = Set<FileId>(), planned = List<Plan>()
   for file in files {
-    // One that can't be looked at can't be read either, which is reported in its turn.
-    found = io.stat(file.path()) catch _ { continue }
-    if found is some(stat) and stat.kind is :file { identities.add((stat.device, stat.inode)) }
+    // What can't be looked at can't be read or written either, which is reported in its turn.
+    figure = identify(file.path())
+    if figure is some(identity) { identities.add(identity) }
+    name = picture_name(file) else continue
+    picture = identify("{name}") else continue
+    planned.push(Plan { argument: file.setting().exact_bytes(), figure, picture })
   }
 
-  Figures { identities }
+  Figures { identities, rivals: plans.rivals(planned) }
 }
 
-fn Figures.has(self, path: Path) -> Bool {
-  stat = io.stat(path) else return false
-  @identities.has((stat.device, stat.inode))
+fn Figures.has_rival(self, figure: cli.File) -> Bool { @rivals.has(figure.setting().exact_bytes()) }
+
+// Why this figure's picture mustn't replace the file that's at `out` now.
+fn Figures.objection(self, figure: Path, out: Path) -> Failure? {
+  stat = try io.stat(out)
+  if stat.kind is :file and @identities.has(id_of(stat)) { return :replaces_figure }
+
+  // A rival can't always be foreseen, since a disk that ignores case takes two new names for one.
+  // The path is compared too, in case that picture was replaced, and its inode used again.
+  earlier = try @saved.get(id_of(stat))
+  if io.is_same_file(earlier.picture, out) and not io.is_same_file(earlier.figure, figure) {
+    return :shares_picture
+  }
+
+  none
 }
 
 // Returns the picture's path, as it's to be printed.
-fn save_beside(figure: cli.File, figures: Figures, options: Options) -> List<u8> {
+fn save_beside(figure: cli.File, edit figures: Figures, options: Options) -> List<u8> {
   // What's saved is what `convert` made with these options, and a saved figure hasn't failed.
   claim before io.save(_, picture, _) {
     any convert(_, _, used) returned output { used == options and output.bytes == picture }
   }
 
+  claim before io.save(_, _, _) { Figures.has_rival(_, figure) returned false }
   claim succeeds == (io.save returned _)
 
-  name = figure.setting().with_extension("svg")
-    else fail Failure.cannot_read(io.error(figure.path(), :is_folder))
+  name = picture_name(figure) else fail Failure.cannot_read(io.error(figure.path(), :is_folder))
   out: Path = "{name}"
+
+  // This comes before the figure is read, so that it's refused whatever it holds.
+  if figures.has_rival(figure) {
+    reason = figures.objection(figure.path(), out) catch _ { none }
+    fail reason else Failure.shares_picture
+  }
+
   picture = convert(figure.path(), out, options)
 
-  is_figure = figures.has(out) catch e { fail Failure.cannot_write(e) }
-  if is_figure { fail Failure.replaces_figure }
+  objection = figures.objection(figure.path(), out) catch e { fail Failure.cannot_write(e) }
+  if objection is some(failure) { fail failure }
 
   // A durable save syncs after its rename, so it can fail with the older picture already gone.
   io.save(out, picture, durable: false) catch e { fail Failure.cannot_write(e) }
+  if identify(out) is some(identity) {
+    figures.saved[identity] = Saved { figure: figure.path(), picture: out }
+  }
+
   name.exact_bytes()
 }
 
@@ -153,16 +215,18 @@ fn report_figure(figure: cli.File, failure: Failure) -> u8 {
     :not_text(e) => io.report(code, "strokes: {figure}: {e}")
     :cannot_read(e) => io.report(code, "strokes: {e}")
     :replaces_figure => io.report(code, "strokes: {figure}: its picture would replace a figure")
+    :shares_picture =>
+      io.report(code, "strokes: {figure}: another figure's picture would be the same file")
     :cannot_write(e) => io.report(code, "strokes: {figure}: can't write {e}")
   }
 }
 
 // Returns the exit code that this figure would give by itself.
-fn run_figure(figure: cli.File, figures: Figures, options: Options) -> u8 {
+fn run_figure(figure: cli.File, edit figures: Figures, options: Options) -> u8 {
   claim before io.write_stdout(_) { save_beside returned _ }
   claim (result == 0) == (io.write_stdout returned _)
 
-  saved = save_beside(figure, figures, options) catch e { return report_figure(figure, e) }
+  saved = save_beside(figure, edit figures, options) catch e { return report_figure(figure, e) }
   io.write_stdout(concat([saved, "\n"])) catch e {
     return io.report(exit_code(:cannot_write(e)), "strokes: {figure}: saved, but not listed: {e}")
   }
@@ -175,10 +239,9 @@ fn run_beside(files: [cli.File], options: Options) -> u8 {
   claim run_figure.calls.size == files.size
   claim (result == 0) == (every run_figure(_, _, _) returned code { code == 0 })
 
-  figures = Figures.of(files)
-  var first_code: u8 = 0
+  var figures = Figures.of(files), first_code: u8 = 0
   for figure in files {
-    code = run_figure(figure, figures, options)
+    code = run_figure(figure, edit figures, options)
     if first_code == 0 { first_code = code }
   }
 
@@ -189,7 +252,7 @@ fn main() -> u8 {
   // Nothing is written but the output, and only to a path that was found not to be the input.
   claim before io.save_or_print(path, _) { Source.is_at(_, path) returned false }
   claim before io.save(path, _, _) {
-    Source.is_at(_, path) returned false and Figures.has(_, path) returned false
+    Source.is_at(_, path) returned false and Figures.objection(_, _, path) returned none
   }
 
   claim never uses files except [files.read, io.save_or_print, io.save]
