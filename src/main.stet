@@ -116,6 +116,8 @@ fn id_of(stat: io.Stat) -> FileId { FileId { device: stat.device, inode: stat.in
 
 // Returns none if the path can't be looked at, or has no folder to be in.
 fn identify(path: Path) -> FileId? {
+  claim never uses files except [files.read]
+
   {
     var target = path
     if io.stat_no_follow(path) is some(entry) {
@@ -163,6 +165,8 @@ fn Figures.has_rival(self, figure: cli.File) -> Bool { @rivals.has(figure.settin
 
 // Why this figure's picture mustn't replace the file that's at `out` now.
 fn Figures.objection(self, figure: Path, out: Path) -> Failure? {
+  claim never uses files except [files.read]
+
   stat = try io.stat(out)
   if stat.kind is :file and @identities.has(id_of(stat)) { return :replaces_figure }
 
@@ -255,7 +259,15 @@ fn main() -> u8 {
     Source.is_at(_, path) returned false and Figures.objection(_, _, path) returned none
   }
 
-  claim never uses files except [files.read, io.save_or_print, io.save]
+  // Only these four read a file or look at one, and each claims to change none.
+  claim never uses files except [
+    read_source,
+    Source.is_at,
+    identify,
+    Figures.objection,
+    io.save_or_print,
+    io.save,
+  ]
 
   options = cli.read<Options>("strokes") catch e { return cli.report(e) }
   if options.beside {
