@@ -384,3 +384,14 @@ test "a pattern keeps its stars and hyphens, and a graph keeps its dots" {
                                         S
     `)
 }
+
+test "a dashed line reaches a round corner that stands on a junction" {
+  expect_styled(`
+    1  / - - - \
+       C d d d C
+    2  |       + - - ->
+       S       J d d dA
+    3  \-------/
+       CSSSSSSSC
+    `)
+}
