@@ -84,3 +84,26 @@ test "a colon may hang from the space that a line crosses" {
   expect solid_of(["+", ": - - -", " : - - -"]) == ["+", "|------", " |------"]
   expect solid_of([": - - -", " : - - -"]) == [": -----", " : -----"]
 }
+
+test "a dashed box is read as the solid one, whatever its corners and its walls" {
+  (top, bottom) = each((`/#\`, `\#/`), ("+#+", "+#+"), (".#.", "'#'"), ("╭#╮", "╰#╯"))
+  edges = each(
+    [" - - - ", "-------"],
+    ["-------", " - - - "],
+    [" - - - ", " - - - "],
+    ["- - - -", "......."],
+  )
+
+  left = each("|", "+", ":", "╎")
+  right = each("|", "+", ":", "+ - - ->", "+--")
+  solid =
+    solid_of([top.replace("#", edges[0]), "{left} label {right}", bottom.replace("#", edges[1])])
+  expect [solid[0], solid[2]] == [top, bottom].map(row => row.replace("#", "-------"))
+}
+
+test "a line crosses a space to a slash only if that makes it a corner of something" {
+  below = each("", "a + b", "C++", "  *", "    +--", "-----")
+  expect solid_of([each("a / - - -", "a_/ - - -"), below])[0].ends_with("/ -----")
+  expect solid_of([`  \ - - -`, "--+"])[0] == `  \ -----`
+  expect solid_of(["a_/ - - -", each("  |", "  +")])[0] == "a_/------"
+}

@@ -23,6 +23,7 @@ VOCABULARIES = [
     ["==", "=", "--", "┃", "┃", "╎", "╌", "|", "+", ".", "'", ">", "<", "^", "v", "*", "/", " ", " "],
     [*BOX_DRAWING, *DASHED_BOX * 3, *"=+>v:      " * 6],
 ]
+CORNERS = ["/ - - - \\", "\\ - - - /", "+", "+", "+", " ", " ", "|", ":", "a", "a_", "--"]
 
 
 def heavy_ends(symbol):
@@ -115,6 +116,18 @@ def typed_solid(source, dashed):
     return "\n".join(lines)
 
 
+def check_corners(source, visible, dashed):
+    """No dashed line stops one space short of a slash that it would make the corner of a drawn wall."""
+    for cell, symbol in visible.items():
+        for side in (WEST, EAST) if symbol in "/\\" else ():
+            gap, end = step(cell, side), step(cell, side, 2)
+            if end in dashed and visible.get(end) == "-" and gap not in dashed | by_column(visible).keys():
+                roles = roles_in(typed_solid(source, dashed | {gap}))
+                wall = step(cell, SOUTH if (symbol == "/") == (side == EAST) else NORTH)
+                assert roles[cell] not in ("curve", "junction") or roles.get(wall, "text") == "text", (
+                    "a dashed line stops short of its corner")
+
+
 def ink_of(paths):
     return Counter(each for path in paths for piece in pieces_of(path) for each in steps_of(piece.points))
 
@@ -185,6 +198,8 @@ def check(figure):
     dashed = dashed_cells(visible, roles)
     assert dashed & visible.keys() == {cell for cell in roles if roles[cell] == "dashed"}, "the wrong lines are dashed"
 
+    check_corners(source, visible, dashed)
+
     solid = typed_solid(source, dashed)
     check_same_places(svg, ElementTree.fromstring(run(solid)))
     for cell, role in roles_in(solid).items():
@@ -230,3 +245,5 @@ generator = random.Random(1)
 for number in range(FIGURES):
     [make] = generator.choices([noise, restyled_gallery], weights=[3, 1])
     insist(check, make(generator, VOCABULARIES[number % len(VOCABULARIES)]))
+for _ in range(FIGURES // 6):
+    insist(check, noise(generator, CORNERS))
