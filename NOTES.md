@@ -47,7 +47,7 @@
 
 With `--styles`:
 - A character counts as a line, a corner, a junction or an arrowhead if it's drawn as one once the dashed line is solid. So `- -v`, `- - - +1` and a colon under `done.` take nothing from their labels.
-- A dashed line crosses a space to a junction too, but not to a dot. A `-`, `=`, `_`, `/` or `\` across the space is a label unless it's drawn anyway, as in `--verbose` and `GET /`. So is a `>` or `<` that has text right at its tip, as in `>5`.
+- A dashed line crosses a space to a junction too, but not to a dot. A `-`, `=`, `_`, `/` or `\` across the space is a label unless it's drawn anyway, as in `--verbose` and `GET /`, or is a slash that the line makes the corner of a drawn wall. So is a `>` or `<` that has text right at its tip, as in `>5`.
 - A colon beside a letter or digit cuts its column in two, and each part is judged by itself. A dot, a diagonal or the blank cell of a wide curve doesn't make a column dashed, but a dashed line's gap does.
 - A dashed box-drawing character is never heavy. Each arm of a solid one has its own weight, unless it's a corner's or a junction's and a line runs into it. `╼` and the like are shown as heavy in the overlays.
 - A curve between two styles is dashed if either is, and otherwise plain.

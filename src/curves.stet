@@ -51,11 +51,16 @@ fn corner_toward(
   side: Direction,
 ) -> Glyph? {
   if not glyph.is_diagonal() { return none }
-  opening = side.turned(if glyph is :slash { 2 } else { -2 })
+  opening = opening_of(glyph, side)
   is_corner = candidates.get(place.step(side)) is some(:dash | :junction)
     and candidates.get(place.step(opening)) is some(:bar | :junction)
     and not glyph.ends().list().any(end => candidates.get(place.step(end)) == glyph)
   if is_corner { elbow(side, opening) } else { none }
+}
+
+// Whether a slash opens up or down, as a corner with its level line on this `side`.
+pub fn opening_of(slash: Glyph, side: Direction) -> Direction {
+  side.turned(if slash is :slash { 2 } else { -2 })
 }
 
 // The blank cell between a period or an apostrophe and the wall that's diagonally next to it. The

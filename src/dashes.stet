@@ -1,4 +1,5 @@
 // Finds the dashed lines, and reads them as if they had been typed solid.
+import ./curves
 import ./drawing { Drawing }
 import ./figure { Figure }
 import ./geometry { Direction, Place, sides, uprights }
@@ -220,11 +221,20 @@ fn HyphenRun.end_gaps(self, grid: Grid) -> List<Gap> {
 fn Gap.target(self) -> Place { @place.step(@side) }
 
 // `apart` and `figure` have no such gap filled. Any line would take in the signs of `--verbose` and
-// `GET /`, so those have to be drawn already. A wall or a joint may need this line.
+// `GET /`, so those have to be drawn already. A wall, a joint or a corner may need this line.
 fn Gap.may_be_crossed(self, apart: Grid, figure: Figure) -> Bool {
   figure.glyphs.has(@target())
     or apart.symbol(@target()) is '(' | ')'
     or writing.candidate(apart, @target()) is some(:bar | :junction | :corner(_) | :arrowhead(_))
+    or (@wall_of_slash(apart) is some(wall)
+      and writing.candidate(apart, wall) is some(:bar | :junction))
+}
+
+// If the target is a slash, where the wall has to be for this line to make it a corner.
+fn Gap.wall_of_slash(self, grid: Grid) -> Place? {
+  if grid.symbol(@target()) is not '/' | '\\' { return none }
+  slash = try writing.candidate(grid, @target())
+  @target().step(curves.opening_of(slash, @side.opposite()))
 }
 
 fn Gap.leads_to_drawing(self, grid: Grid, draft: Drawing) -> Bool {
@@ -233,5 +243,10 @@ fn Gap.leads_to_drawing(self, grid: Grid, draft: Drawing) -> Bool {
   is_sign = (grid.symbol(@target()), @side) is ('>', :east) | ('<', :west)
     and not grid.is_blank(beyond)
     and draft.role(beyond) == :text
-  not is_sign and draft.role(@target()) is not :text | :dot
+
+  // And it would make a corner of a slash above the plus of `a + b`.
+  is_bare_corner = draft.role(@target()) == :curve
+    and @wall_of_slash(grid) is some(wall)
+    and draft.role(wall) == :text
+  not is_sign and not is_bare_corner and draft.role(@target()) is not :text | :dot
 }

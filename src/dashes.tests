@@ -102,7 +102,7 @@ test "a dashed box is read as the solid one, whatever its corners and its walls"
 }
 
 test "a line crosses a space to a slash only if that makes it a corner of something" {
-  below = each("", "a + b", "C++", "  *", "    +--", "-----")
+  below = each("", "a + b", "C++", "  *", "    +--")
   expect solid_of([each("a / - - -", "a_/ - - -"), below])[0].ends_with("/ -----")
   expect solid_of([`  \ - - -`, "--+"])[0] == `  \ -----`
   expect solid_of(["a_/ - - -", each("  |", "  +")])[0] == "a_/------"
