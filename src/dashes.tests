@@ -107,3 +107,10 @@ test "a line crosses a space to a slash only if that makes it a corner of someth
   expect solid_of([`  \ - - -`, "--+"])[0] == `  \ -----`
   expect solid_of(["a_/ - - -", each("  |", "  +")])[0] == "a_/------"
 }
+
+test "a line crosses a space to a slash that's drawn only because of another such line" {
+  expect solid_of(["- - - / - - -", "      +"])[0] == "------/------"
+  expect solid_of([" |/ - - -", "/ - - -"]) == [" |/------", "/------"]
+  expect solid_of(["- - - /", "- - - /", "- - - /", "- - - |"]).all(row => not row.has(' '))
+  expect solid_of(["GET / - - -", "C++ - - -"]) == ["GET / -----", "C++ -----"]
+}
