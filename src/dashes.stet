@@ -3,7 +3,7 @@ import ./curves
 import ./drawing { Drawing }
 import ./figure { Figure }
 import ./geometry { Direction, Place, sides, uprights }
-import ./glyphs
+import ./glyphs { Glyph }
 import ./grid { Grid }
 import ./writing { is_single_hyphen }
 
@@ -14,8 +14,6 @@ const lifeline_clearance = 2  // blank columns on each side
 // `dashed` has the cells of every dashed line, gaps included. They're solid lines in `solid`.
 pub data Reading { dashed: Set<Place>, solid: Grid, drawing: Drawing }
 
-// Only a finished drawing shows what's a corner or an arrowhead, and it may be one only because of
-// the dashed line. So this draws all that may be dashed, and then again without what wasn't.
 pub fn read(grid: Grid) -> Reading {
   // A word's hyphens, letters and colons stay text, whatever is dashed around them.
   claim every place: Place {
@@ -29,13 +27,31 @@ pub fn read(grid: Grid) -> Reading {
       == if result.dashed.has(place) { solid_twin(grid.symbol(place)) } else { grid.symbol(place) }
   }
 
-  var dashed = possible(grid)
+  reading = settle(grid, possible(grid), late: Set())
+  late = gaps_to_drawn_slashes(grid, reading)
+  if late.is_empty() { reading } else { settle(grid, possible(grid).union(late), late) }
+}
+
+// Only a finished drawing shows what's a corner or an arrowhead, and it may be one only because of
+// the dashed line. So this draws all that may be dashed, and then again without what wasn't.
+fn settle(grid: Grid, take dashed: Set<Place>, late: Set<Place>) -> Reading {
+  proved require every place in dashed { may_be_dashed(grid, place) }
+  claim every place: Place {
+    if writing.is_part_of_word(grid, place) { result.drawing.role(place) == :text }
+  }
+
+  claim Drawing.of(result.solid) returned result.drawing
+  claim every place: Place {
+    result.solid.symbol(place)
+      == if result.dashed.has(place) { solid_twin(grid.symbol(place)) } else { grid.symbol(place) }
+  }
+
   loop {
     invariant every place in dashed { may_be_dashed(grid, place) }
 
     solid = grid.retyped(dashed, solid_twin)
     drawing = Drawing.of(solid)
-    kept = confirmed(grid, dashed, drawing)
+    kept = confirmed(grid, dashed, drawing, late)
     if kept.size == dashed.size { return Reading { dashed, solid, drawing } }
     dashed = kept
   }
@@ -78,8 +94,9 @@ fn possible(grid: Grid) -> Set<Place> {
   dashed
 }
 
-// Those of `proposed` that `draft` bears out. It has them all as lines.
-fn confirmed(grid: Grid, proposed: Set<Place>, draft: Drawing) -> Set<Place> {
+// Those of `proposed` that `draft` bears out. It has them all as lines. The gaps in `late` lead to
+// slashes that are drawn without them.
+fn confirmed(grid: Grid, proposed: Set<Place>, draft: Drawing, late: Set<Place>) -> Set<Place> {
   claim every place in result { proposed.has(place) }
 
   var pending = proposed.keys()
@@ -91,7 +108,8 @@ fn confirmed(grid: Grid, proposed: Set<Place>, draft: Drawing) -> Set<Place> {
     for gap in run.end_gaps(grid) {
       if grid.symbol(gap.target()) == ':' {
         gaps_to_colons.add(gap.place)
-      } else if gap.leads_to_drawing(grid, draft) {
+      } else if gap.leads_to_drawing(grid, draft)
+          and (late.has(gap.place) or not gap.makes_bare_corner(grid, draft)) {
         pending.push(gap.place)
       }
     }
@@ -114,6 +132,37 @@ fn confirmed(grid: Grid, proposed: Set<Place>, draft: Drawing) -> Set<Place> {
   }
 
   dashed
+}
+
+// The gaps that are still open, though their slash has turned out to be drawn without them.
+fn gaps_to_drawn_slashes(grid: Grid, reading: Reading) -> Set<Place> {
+  claim every place in result { grid.is_blank(place) }
+
+  var open = Set<Place>(), pending = List<Place>()
+  for run in hyphen_runs(grid) {
+    if not reading.dashed.has(run.first) { continue }
+    for gap in run.end_gaps(grid) {
+      if reading.dashed.has(gap.place) or gap.slash(grid) is none { continue }
+      open.add(gap.place)
+      if reading.drawing.role(gap.target()) != :text { pending.push(gap.target()) }
+    }
+  }
+
+  // Another slash may end in such a gap, and so on. Following that here saves a draft for each.
+  var found = Set<Place>()
+  while pending.pop() is some(slash) {
+    for side in sides {
+      gap = slash.step(side)
+      if not open.has(gap) or not found.add(gap) { continue }
+      for end in Direction.all.filter(each => each.is_diagonal()) {
+        if writing.candidate(reading.solid, gap.step(end)) is some(next) and next.ends().has(end) {
+          pending.push(gap.step(end))
+        }
+      }
+    }
+  }
+
+  found
 }
 
 fn is_always_dashed(grid: Grid, place: Place) -> Bool {
@@ -227,14 +276,18 @@ fn Gap.may_be_crossed(self, apart: Grid, figure: Figure) -> Bool {
     or apart.symbol(@target()) is '(' | ')'
     or writing.candidate(apart, @target()) is some(:bar | :junction | :corner(_) | :arrowhead(_))
     or (@wall_of_slash(apart) is some(wall)
+      and writing.candidate(apart, @target()) is not none
       and writing.candidate(apart, wall) is some(:bar | :junction))
 }
 
 // If the target is a slash, where the wall has to be for this line to make it a corner.
 fn Gap.wall_of_slash(self, grid: Grid) -> Place? {
-  if grid.symbol(@target()) is not '/' | '\\' { return none }
-  slash = try writing.candidate(grid, @target())
-  @target().step(curves.opening_of(slash, @side.opposite()))
+  @target().step(curves.opening_of(try @slash(grid), @side.opposite()))
+}
+
+fn Gap.slash(self, grid: Grid) -> Glyph? {
+  symbol = grid.symbol(@target())
+  if symbol is '/' | '\\' { glyphs.for_symbol(symbol) } else { none }
 }
 
 fn Gap.leads_to_drawing(self, grid: Grid, draft: Drawing) -> Bool {
@@ -243,10 +296,12 @@ fn Gap.leads_to_drawing(self, grid: Grid, draft: Drawing) -> Bool {
   is_sign = (grid.symbol(@target()), @side) is ('>', :east) | ('<', :west)
     and not grid.is_blank(beyond)
     and draft.role(beyond) == :text
+  not is_sign and draft.role(@target()) is not :text | :dot
+}
 
-  // And it would make a corner of a slash above the plus of `a + b`.
-  is_bare_corner = draft.role(@target()) == :curve
-    and @wall_of_slash(grid) is some(wall)
+// Finds the likes of `GET /` above the plus of `a + b`, which is a corner with no wall.
+fn Gap.makes_bare_corner(self, grid: Grid, draft: Drawing) -> Bool {
+  @wall_of_slash(grid) is some(wall)
+    and draft.role(@target()) == :curve
     and draft.role(wall) == :text
-  not is_sign and not is_bare_corner and draft.role(@target()) is not :text | :dot
 }

@@ -111,6 +111,12 @@ test "a line crosses a space to a slash only if that makes it a corner of someth
 test "a line crosses a space to a slash that's drawn only because of another such line" {
   expect solid_of(["- - - / - - -", "      +"])[0] == "------/------"
   expect solid_of([" |/ - - -", "/ - - -"]) == [" |/------", "/------"]
+  expect solid_of(["- - - /--", "   :/ - - -"]) == ["------/--", "   |/------"]
   expect solid_of(["- - - /", "- - - /", "- - - /", "- - - |"]).all(row => not row.has(' '))
   expect solid_of(["GET / - - -", "C++ - - -"]) == ["GET / -----", "C++ -----"]
+}
+
+test "a slash that's drawn anyway is reached, even if that makes it a corner with no wall" {
+  expect solid_of(["+a", `\ - - -`, " -"])[1] == `\------`
+  expect solid_of(["a+:", ` \ - - -`, "  a"])[..2] == ["a+|", ` \------`]
 }
