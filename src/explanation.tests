@@ -395,3 +395,14 @@ test "a dashed line reaches a round corner that stands on a junction" {
        CSSSSSSSC
     `)
 }
+
+test "an equals sign that's drawn only with plain strokes isn't called heavy" {
+  expect_styled(`
+    1    =     a   b
+         S     t   t
+    2   / \     \ /    A===B
+        S S     S S    thhht
+    3  a   b     =
+       t   t     S
+    `)
+}
