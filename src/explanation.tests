@@ -406,3 +406,14 @@ test "an equals sign that's drawn only with plain strokes isn't called heavy" {
        t   t     S
     `)
 }
+
+test "nor is any other line shown in a style that the picture doesn't give it" {
+  expect_styled(`
+    1   ━    ╌   \    .=.   .=.   .==.  .=.
+        S    S   S    CSC   CSC   ChhC  ChC
+    2  / \  / \   ┃   | |  (   )  |  |  ┃ ┃
+       S S  S S   S   S S  C   C  S  S  h h
+    3            /    '-'   '-'
+                 S    CSC   CSC
+    `)
+}

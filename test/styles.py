@@ -196,15 +196,18 @@ def check(figure):
     svg = ElementTree.fromstring(run(source, "--styles"))
     paths, marks = layer(svg, "strokes"), layer(svg, "marks")
     dashed = dashed_cells(visible, roles)
-    assert dashed & visible.keys() == {cell for cell in roles if roles[cell] == "dashed"}, "the wrong lines are dashed"
+    inked = {style: Routes([piece for path in paths if path.get("class") == style for piece in pieces_of(path)])
+             for style in ("dashed", "heavy")}
+    assert {cell for cell in roles if roles[cell] == "dashed"} <= dashed, "the wrong lines are dashed"
 
     check_corners(source, visible, dashed)
 
     solid = typed_solid(source, dashed)
     check_same_places(svg, ElementTree.fromstring(run(solid)))
     for cell, role in roles_in(solid).items():
-        is_heavy = role == "stroke" and cell not in dashed and heavy_ends(visible[cell])
-        assert roles.get(cell, "dashed") == ("dashed" if cell in dashed else "heavy" if is_heavy else role)
+        style = "dashed" if cell in dashed else "heavy" if role == "stroke" and heavy_ends(visible[cell]) else None
+        shown = style if style and inked[style].arms(cell) else role
+        assert roles.get(cell, shown) == shown, f"the overlays don't show what was drawn at {cell}"
         assert role == "stroke" or cell not in dashed
 
     check_paths(paths)
