@@ -51,6 +51,7 @@ With `--styles`:
 - A colon beside a letter or digit cuts its column in two, and each part is judged by itself. A dot, a diagonal or the blank cell of a wide curve doesn't make a column dashed, but a dashed line's gap does.
 - A dashed box-drawing character is never heavy. Each arm of a solid one has its own weight, unless it's a corner's or a junction's and a line runs into it. `╼` and the like are shown as heavy in the overlays.
 - A curve between two styles is dashed if either is, and otherwise plain.
+- The overlays call a character heavy or dashed only if the picture has that style in its cell. Otherwise it's a stroke, as any line is at the top of `/ \`, or when lighter curves take all of it, as in `.=.` over two bars.
 - An arrow's style lasts to its tip. A heavy one is plain for the last half cell, under its head, unless it's a head in the middle of a heavy line, as in `==>==`.
 
 With `--beside`:

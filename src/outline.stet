@@ -41,6 +41,24 @@ pub fn stretches(drawing: Drawing, styles: Styles, stroke: Stroke) -> List<Stret
   })
 }
 
+// A wide curve reaches this many cells from its corner.
+const max_cells_to_corner = Bend.wide.radius / cell_width
+
+// The style in which the picture has a stroke leave the center of a cell. That's the style of any
+// curve that reaches so far.
+pub fn style_of_arm(drawing: Drawing, styles: Styles, center: Point, arm: Direction) -> Style {
+  back = arm.opposite()
+  for cells in 1..=max_cells_to_corner {
+    vertex = center.step(arm, 2 * cells)
+    bend = drawing.bend(vertex) else continue
+    [ahead] = drawing.mesh.arms(vertex).list().filter(other => other != back) else continue
+    curve = Curve.around(drawing, vertex, bend, back, ahead)
+    if curve.radius >= 2 * cells * pixels.step_length(arm) { return curve.style(styles, vertex) }
+  }
+
+  styles.of_edge(center, arm)
+}
+
 type Course = line(from: Pixel, to: Pixel) | curve(Curve)
 type Piece { style: Style, course: Course }
 
@@ -56,12 +74,8 @@ fn pieces_of(drawing: Drawing, styles: Styles, stroke: Stroke) -> List<Piece> {
   count = stroke.vertices.size
   curves = List.filled_by(count, index => curve_at(drawing, stroke, index))
   for index, vertex in stroke.vertices {
-    // The lighter style can't blunt a tip that the curve leads to.
     if curves[index] is some(curve) {
-      back = styles.of_edge(vertex, curve.back)
-      ahead = styles.of_edge(vertex, curve.ahead)
-      style = if Int(back) < Int(ahead) { back } else { ahead }
-      pieces.push(Piece { style, course: :curve(curve) })
+      pieces.push(Piece { style: curve.style(styles, vertex), course: :curve(curve) })
     }
 
     if index + 1 == count and not stroke.is_closed { break }
@@ -137,6 +151,13 @@ fn Curve.around(
     ahead,
     radius,
   }
+}
+
+// The lighter style can't blunt a tip that the curve leads to.
+fn Curve.style(self, styles: Styles, vertex: Point) -> Style {
+  back = styles.of_edge(vertex, @back)
+  ahead = styles.of_edge(vertex, @ahead)
+  if Int(back) < Int(ahead) { back } else { ahead }
 }
 
 fn Curve.is_square(self) -> Bool { not @back.is_diagonal() and not @ahead.is_diagonal() }

@@ -4,6 +4,7 @@ import ./drawing { Arrowhead, Drawing, Role }
 import ./geometry { Direction, Place, Point, sides }
 import ./glyphs
 import ./grid { Grid }
+import ./outline
 
 // These are in order of weight. `role` is that of a stroke in this style.
 pub table Style | role: Role {
@@ -122,7 +123,15 @@ pub fn Styles.of_edge(self, from: Point, heading: Direction) -> Style {
 
 pub fn Styles.are_all_plain(self) -> Bool { @arms.is_empty() }
 
-// The role that the overlays show.
+// The role that the overlays show. A line may have none of its own style left, as when it's only
+// drawn as the point of two diagonals.
 pub fn Styles.role(self, drawing: Drawing, place: Place) -> Role {
-  @strokes.get(place)?.role else drawing.role(place)
+  style = @strokes.get(place) else return drawing.role(place)
+  center = place.center()
+  arms = drawing.mesh.arms(center)
+  is_shown = Direction.all.any(
+    arm => arms.has(arm) and outline.style_of_arm(drawing, self, center, arm) == style
+  )
+
+  if is_shown { style.role } else { :stroke }
 }
