@@ -140,6 +140,8 @@ fn gaps_to_drawn_slashes(grid: Grid, reading: Reading) -> Set<Place> {
 
   var open = Set<Place>(), pending = List<Place>()
   for run in hyphen_runs(grid) {
+    invariant every place in open { grid.is_blank(place) }
+
     if not reading.dashed.has(run.first) { continue }
     for gap in run.end_gaps(grid) {
       if reading.dashed.has(gap.place) or gap.slash(grid) is none { continue }
@@ -151,6 +153,8 @@ fn gaps_to_drawn_slashes(grid: Grid, reading: Reading) -> Set<Place> {
   // Another slash may end in such a gap, and so on. Following that here saves a draft for each.
   var found = Set<Place>()
   while pending.pop() is some(slash) {
+    invariant every place in found { open.has(place) }
+
     for side in sides {
       gap = slash.step(side)
       if not open.has(gap) or not found.add(gap) { continue }

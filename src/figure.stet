@@ -41,7 +41,12 @@ fn Figure.of(grid: Grid, take candidates: Map<Place, Glyph>) -> Figure {
   claim joints_are_linked(result.glyphs)
 
   var figure = Figure { glyphs: candidates }
-  for place in lookalikes.names(grid, figure) { _ = figure.glyphs.swap_remove(place) }
+  for place in lookalikes.names(grid, figure) {
+    invariant every kept, _ in figure.glyphs { not writing.is_part_of_word(grid, kept) }
+
+    _ = figure.glyphs.swap_remove(place)
+  }
+
   for place, glyph in curves.find(grid, figure.glyphs) {
     invariant every kept, _ in figure.glyphs { not writing.is_part_of_word(grid, kept) }
 
@@ -160,6 +165,8 @@ pub fn Figure.neighbors(self, place: Place) -> List<Place> {
 // Makes text of these, and of the joints that only they held.
 fn Figure.give_back(edit self, grid: Grid, written: Set<Place>) {
   proved require joints_are_linked(@glyphs)
+  claim every place, _ in @glyphs { (old @glyphs).has(place) }
+  claim joints_are_linked(@glyphs)
 
   @drop_loose_joints(grid, written.keys(), written)
 }
