@@ -202,16 +202,16 @@ fn Figure.is_loose(self, grid: Grid, place: Place) -> Bool {
   claim result or is_attached(@glyphs, place)
 
   if @is_arrow_in_word(grid, place) { return true }
+  glyph = @glyph(place)
+  if glyph.is_line() { return false }
 
   // The last plus of `C++` may happen to be above a line.
   needed = if writing.is_in_sentence(grid, place) { 2 } else { 1 }
   links = @links(place)
-  match @glyph(place) {
-    :dash | :bar | :slash | :backslash | :underscore | :piece(_) | :elbow(_, _) | :shoulder(_) =>
-      false
-    :junction | :dot | :ring => links.count() < needed
+  match glyph {
     :arrowhead(front) => shafts(front, links).is_empty()
     :corner(opening) => links.count() < 2 or not links.list().any(link => link.dy == opening.dy)
+    else => links.count() < needed
   }
 }
 

@@ -115,8 +115,10 @@ fn alternates(grid: Grid, place: Place, side: Direction) -> Bool {
 // Finds the comma of `| Src, Dst |`, which the pluses of its borders would make a wall.
 pub fn punctuation_between_borders(grid: Grid, figure: Figure) -> Set<Place> {
   Set.of(figure.glyphs.filter_map((place, glyph) => {
+    // The last test would do alone, but the others settle most glyphs far more quickly.
     is_found = is_punctuation(glyph)
-      and not sides.any(side => figure.has_link(place, side))  // This settles most, and quickly.
+      and uprights.any(end => grid.symbol(place.step(end)) == '+')
+      and not sides.any(side => figure.has_link(place, side))
       and figure.links(place).list().all(link => is_plus_of_border(grid, figure, place, link))
     if is_found { some(place) } else { none }
   }))
