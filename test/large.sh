@@ -28,6 +28,11 @@ repeat 1000 "$(repeat_in_row 500 +-)+" | expect_paths 'a table' $((999 * 500 + 1
 timeout 120 "$PROGRAM" chain -o out.svg
 [ "$(grep -c '^<polygon' out.svg)" = 40000 ] || { echo 'a chain of merges lost a head'; exit 1; }
 
+{ printf a; repeat_in_row 500000 '-*'; } | expect_paths 'a long pattern' 0
+repeat 250000 'a__/' | expect_paths 'a tall listing' 0
+repeat 1000 "$(repeat_in_row 500 +-)+$(printf '\n|')$(repeat_in_row 499 ' ,') |" \
+  | head -n 999 | expect_paths 'a packet full of commas' $((499 + 1 + 498))
+
 { repeat_in_row 500000 '- '; echo '>'; } | expect_paths 'a long dashed arrow' 1 --styles
 repeat 500000 ':' | expect_paths 'a tall dashed line' 1 --styles
 repeat_in_row 250000 '==--' | expect_paths 'a line of many styles' 500000 --styles
@@ -38,3 +43,8 @@ zigzag() { repeat 80000 "$(printf '%s\n' '       : - - -' '  - - - :')"; }
 timeout 120 "$PROGRAM" chain --styles -o out.svg
 ! grep -q '^<text' out.svg || { echo 'a chain of colons has text'; exit 1; }
 zigzag | expect_paths 'a chain of colons that hangs from nothing' 80000 --styles
+
+# Each slash is drawn only because it ends in the gap of the next row.
+{ repeat 100000 '- - - /'; echo '- - - |'; } > chain
+timeout 120 "$PROGRAM" chain --styles -o out.svg
+! grep -q '^<text' out.svg || { echo 'a chain of slashes has text'; exit 1; }
