@@ -144,7 +144,8 @@ test "a label's punctuation changes nothing in the drawing, wherever its borders
   expect_only_box(top, label, each("+-+-+-", "-+-+-+", "--+---", "------"))
 }
 
-test "nor do two marks at the end of a word, if only one of them is at a plus" {
-  border = each("+-+-+-", "-+-+-+", "--+---")
-  expect_only_box(each(border, "------"), " a##  ".replace("#", each(marks)), border)
+test "nor do several marks that touch a word, though each may have a plus" {
+  label = each(" a##  ", " a##, ", "  ##a ", "a#.#b ").replace("#", each(marks))
+  borders: [Str; 4] = ["+-+-+-", "-+-+-+", "--++--", "------"]
+  expect_only_box(each(borders), label, each(borders))
 }
