@@ -1,7 +1,7 @@
 # Notes
 
 ## Open questions
-- Should two marks side by side be text between pluses, as in `| x ** y |` and `| C++, Go |`? The ticket's rule is for a mark that nothing but pluses above or below meets, and these meet each other, so they're drawn as before.
+- Should marks that are side by side be text between pluses? The rule is for a mark that nothing but pluses above or below meets. I took those that touch a word, as in `C++,`, not to meet each other, so they're text. Others do, so `| x ** y |` is drawn as before.
 
 ## Rules that must always hold
 1. Every character that I can see in my figure is in the picture, as drawing or as text, and never as both.
@@ -31,7 +31,7 @@
 - A `->` or `<-` with a letter or digit right on each side is read as if no line pointed at it. So it's text, as in `p->next` and `x<-1`, unless it's joined to one of those letters that's itself drawn, as in `o->o`.
 - A single `|`, `/` or `\` that touches no other stroke is drawn only if it leads from one character to another, and isn't in a sentence.
 - A `/` or `\` is text if a letter or digit is one space away on one side, and the next visible character on the other is a wall: `|`, `+`, a parenthesis or a box-drawing character, even a dashed one. That doesn't apply to a slash that meets another diagonal, or runs from one corner or dot to another. Any drawn `+` counts as a corner, and so does a diamond's point, but a label's punctuation doesn't.
-- For rule 13, underscores are a level line too, and only what's drawn can meet a character. So the second plus of `C++` doesn't meet the first, unless something else holds it.
+- For rule 13, underscores are a level line too, and only what's drawn can meet a character.
 - A name's slash may be a `\` too. It doesn't lead on to a box's corner, or to another label's slash or underscore that would be text without it, so `__tests__/` and `fixtures/` may line up.
 - A line meets a pattern's stars and hyphens through a joint too, as in `A-*-o--o`. Another pattern doesn't count, and nor do the pluses of two level lines that it lies between.
 - Any other punctuation of a label that touches a line, and could be either drawing or text, is drawn.

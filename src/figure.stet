@@ -98,7 +98,7 @@ pub fn Figure.links(self, place: Place) -> Directions {
   })
 }
 
-pub fn Figure.has_link(self, place: Place, direction: Direction) -> Bool {
+fn Figure.has_link(self, place: Place, direction: Direction) -> Bool {
   claim result == is_linked(@glyphs, place, direction)
 
   glyph = @glyph(place)

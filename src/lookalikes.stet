@@ -114,14 +114,41 @@ fn alternates(grid: Grid, place: Place, side: Direction) -> Bool {
 
 // Finds the comma of `| Src, Dst |`, which the pluses of its borders would make a wall.
 pub fn punctuation_between_borders(grid: Grid, figure: Figure) -> Set<Place> {
-  Set.of(figure.glyphs.filter_map((place, glyph) => {
-    // The last test would do alone, but the others settle most glyphs far more quickly.
-    is_found = is_punctuation(glyph)
+  var found = Set<Place>()
+  for place, glyph in figure.glyphs {
+    // This only saves time, since it settles most glyphs without their links.
+    may_be_found = is_punctuation(glyph)
       and uprights.any(end => grid.symbol(place.step(end)) == '+')
-      and not sides.any(side => figure.has_link(place, side))
-      and figure.links(place).list().all(link => is_plus_of_border(grid, figure, place, link))
-    if is_found { some(place) } else { none }
-  }))
+      and not sides.any(side => figure.glyphs.get(place.step(side)) is some(:dash))
+    if not may_be_found { continue }
+
+    marks = marks_of_word(grid, figure, place)
+    is_found = marks.all(
+      mark => is_between_level_lines(figure, mark)
+        and firmly_linked(grid, figure, mark).all(next => marks.has(next))
+    )
+    if is_found { found.extend(marks) }
+  }
+
+  found
+}
+
+// The marks of `C++,` are judged together, so that they don't hold each other. One that touches no
+// word is judged alone.
+fn marks_of_word(grid: Grid, figure: Figure, place: Place) -> List<Place> {
+  var marks: List<Place> = [place]
+  if not writing.touches_word(grid, place) { return marks }
+  for side in sides {
+    var next = place.step(side)
+    while figure.glyphs.get(next) is some(glyph)
+        and is_punctuation(glyph)
+        and writing.touches_word(grid, next) {
+      marks.push(next)
+      next = next.step(side)
+    }
+  }
+
+  marks
 }
 
 // Whether it's neither a line nor an arrowhead.
@@ -142,7 +169,11 @@ fn is_plus_of_border(grid: Grid, figure: Figure, place: Place, link: Direction) 
   link.dx == 0
     and grid.symbol(place.step(link)) == '+'
     and is_punctuation(figure.glyph(place))
-    and uprights.all(end => is_on_level_line(figure, place.step(end)))
+    and is_between_level_lines(figure, place)
+}
+
+fn is_between_level_lines(figure: Figure, place: Place) -> Bool {
+  uprights.all(end => is_on_level_line(figure, place.step(end)))
 }
 
 // Whether a line comes to this cell from both sides.
