@@ -2,6 +2,7 @@
 
 ## Open questions
 - Should marks that are side by side be text between pluses? The rule is for a mark that nothing but pluses above or below meets. I took those that touch a word, as in `C++,`, not to meet each other, so they're text. Others do, so `| x ** y |` is drawn as before.
+- Should two older pictures that are hard links of each other count as one file? I took "by whatever path or link" to say so, as it does for rule 7, so both figures fail. A save would part them, and lose nothing.
 
 ## Rules that must always hold
 1. Every character that I can see in my figure is in the picture, as drawing or as text, and never as both.
@@ -56,8 +57,7 @@ With `--styles`:
 
 With `--beside`:
 - Rule 7 covers every file that's named as a figure, earlier or later, and by whatever link. A figure whose picture would replace one fails with 2, as it does when `-o` is the input.
-- Different figures that would be saved in one file each fail with 2, before they're read. A name that's missing or is a folder counts as a figure, so that rule 12 holds for it. Two names for one file, hard links included, are one figure or one picture.
-- On a disk that ignores case, `Step.1` and `step.2` both fail if there's an older picture. If there's none, the first is saved, and the second fails with 2.
+- Different figures that would be saved in one file each fail with 2, before they're read. A name that's missing or is a folder counts as a figure, so that rule 12 holds for it. Two names for one file are one figure, even by a hard link.
 - A figure that's a link gets its picture beside the link. An older picture that's a link stays one, and the file that it leads to is replaced. One that's a pipe can't be written.
 - If a path can't be printed, its picture stays saved and the rest are still done. That counts as a failure with the code 3.
 - A picture is replaced whole, but isn't synced to the disk, so a power cut just after the run may leave it incomplete. Running again mends it.
