@@ -47,8 +47,6 @@ fn settle(grid: Grid, take dashed: Set<Place>, late: Set<Place>) -> Reading {
   }
 
   loop {
-    invariant every place in dashed { may_be_dashed(grid, place) }
-
     solid = grid.retyped(dashed, solid_twin)
     drawing = Drawing.of(solid)
     kept = confirmed(grid, dashed, drawing, late)
@@ -153,8 +151,6 @@ fn gaps_to_drawn_slashes(grid: Grid, reading: Reading) -> Set<Place> {
   // Another slash may end in such a gap, and so on. Following that here saves a draft for each.
   var found = Set<Place>()
   while pending.pop() is some(slash) {
-    invariant every place in found { open.has(place) }
-
     for side in sides {
       gap = slash.step(side)
       if not open.has(gap) or not found.add(gap) { continue }

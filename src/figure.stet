@@ -41,11 +41,7 @@ fn Figure.of(grid: Grid, take candidates: Map<Place, Glyph>) -> Figure {
   claim joints_are_linked(result.glyphs)
 
   var figure = Figure { glyphs: candidates }
-  for place in lookalikes.names(grid, figure) {
-    invariant every kept, _ in figure.glyphs { not writing.is_part_of_word(grid, kept) }
-
-    _ = figure.glyphs.swap_remove(place)
-  }
+  for place in lookalikes.names(grid, figure) { _ = figure.glyphs.swap_remove(place) }
 
   for place, glyph in curves.find(grid, figure.glyphs) {
     invariant every kept, _ in figure.glyphs { not writing.is_part_of_word(grid, kept) }

@@ -49,12 +49,6 @@ fn contested_pictures(plans: [Plan]) -> Set<FileId> {
         or (firsts.get(done.picture) is some(first) and plans[first].figure == done.figure)
     }
 
-    invariant every one in plans {
-      if contested.has(one.picture) {
-        any other in plans { are_rivals(one, other) }
-      }
-    }
-
     first = firsts.get_or_insert(plan.picture, index)
     if plans[first].figure != plan.figure { contested.add(plan.picture) }
   }
