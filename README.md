@@ -82,7 +82,7 @@ The text can't always settle how a character should be read.
 
 | What happens | A way round |
 |-|-|
-| A slash in a box is drawn unless a word touches it, or is one space away with a word or a wall on its other side. So it cuts `\| / \|`, `\| Path: / \|`, `\| / (root) \|`, `\| mount = / \|` and `\| GET / -> home \|`. | Put it in quotes: `"/"`. |
+| In a box, a slash between two spaces is drawn, unless it has a word on one side and a word or a wall on the other. So it cuts `\| / \|`, `\| Path: / \|`, `\| / (root) \|`, `\| mount = / \|` and `\| GET / -> home \|`. | Put it in quotes: `"/"`. |
 | Two labels' slashes are drawn if they line up as a diagonal, as when `POST /` is above `GET /`, or two rows begin with `//`. | Indent one label, or leave a blank row between them. |
 | A name's slash is drawn if it touches a line of underscores, as in a box that's drawn with them. | Draw the box with hyphens, or leave a blank row. |
 | A label's bar is a wall, as in `\| a \| wc \|`. | Use `¦`. |
