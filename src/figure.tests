@@ -293,3 +293,7 @@ test "a pattern is drawn if a line or an arrowhead meets it, even through a join
   expect masked(["a-*{each("---o", "-o--", "-->|", "-+--")}"]) == ["a######"]
   expect masked(["    +--+", "a-*-+  |", "    +--+"])[1] == "a####  #"
 }
+
+test "a word's mark isn't held by one beside it that it doesn't meet" {
+  expect masked(["-+-/", "a..", "-++-"])[1] == "a.#"
+}

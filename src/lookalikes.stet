@@ -133,18 +133,17 @@ pub fn punctuation_between_borders(grid: Grid, figure: Figure) -> Set<Place> {
   found
 }
 
-// The marks of `C++,` are judged together, so that they don't hold each other. One that touches no
-// word is judged alone.
+// The linked marks of `C++,` are judged together, so that they don't hold each other. One that
+// touches no word is judged alone.
 fn marks_of_word(grid: Grid, figure: Figure, place: Place) -> List<Place> {
   var marks: List<Place> = [place]
   if not writing.touches_word(grid, place) { return marks }
   for side in sides {
-    var next = place.step(side)
-    while figure.glyphs.get(next) is some(glyph)
-        and is_punctuation(glyph)
-        and writing.touches_word(grid, next) {
-      marks.push(next)
-      next = next.step(side)
+    var end = place
+    while figure.links(end).has(side) {
+      end = end.step(side)
+      if not is_punctuation(figure.glyph(end)) or not writing.touches_word(grid, end) { break }
+      marks.push(end)
     }
   }
 
