@@ -1,5 +1,5 @@
 import unicode
-import ./helpers { show }
+import ./helpers { frames_around, show }
 import ./strokes
 
 fn drawing_of(rows: [Str]) -> Drawing { Drawing.of(Grid.parse(rows.join("\n"))) }
@@ -111,21 +111,16 @@ test "the last branch of a listing hangs from its folder" {
 test "a label's slash changes nothing in the drawing, in any frame" {
   label = each("GET #", "# 1", "日 #  ", "   # é", " o # ", " cd # (up) ", " a # + b ")
   slash = each("/", `\`)
-  blank = " ".repeat(unicode.display_width(label))
-  long = "-".repeat(blank.size)
-  short = long[2..]
-  rows = each(
-    ["+{long}+", "|{label}|", "+{long}+"],
-    [".{long}.", "|{label}|", "'{long}'"],
-    ["/{long}\\", "|{label}|", "\\{long}/"],
-    ["┌{long}┐", "│{label}│", "└{long}┘"],
-    [" .{short}.", "({label})", " '{short}'"],
-    ["+{long}+", "+{label}+", "+{long}+"],
-    [" {long.replace("-", "_")}", "|{label}|", "|{long.replace("-", "_")}|"],
-    ["|{blank}|", "|{label}|", "|<{short}>|"],
-    ["┆{blank}┆", "┆{label}┆", "┆<{short}>┆"],
-  )
+  width = unicode.display_width(label)
+  (blank, line, floor) = (" ".repeat(width), "-".repeat(width), "_".repeat(width))
+  other_walls: List<List<Text>> = [
+    ["+{line}+", "+{label}+", "+{line}+"],
+    [" {floor}", "|{label}|", "|{floor}|"],
+    ["|{blank}|", "|{label}|", "|<{line[2..]}>|"],
+    ["┆{blank}┆", "┆{label}┆", "┆<{line[2..]}>┆"],
+  ]
 
+  rows = each(frames_around(label, width) + other_walls)
   plain = rows.join("\n")
   expect drawing_of([plain.replace("#", slash)]) == drawing_of([plain])
 }

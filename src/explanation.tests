@@ -1,3 +1,5 @@
+import ./helpers { expect_explained }
+
 test "each character has its code below it" {
   grid = Grid.parse("o-+-.\n  | v\n\n日 a-b")
   expect render(grid, Drawing.of(grid), Styles.off()) == """
@@ -12,28 +14,8 @@ test "each character has its code below it" {
     """
 }
 
-// `expected` quotes each row of its figure, so this takes the figure from there.
-fn figure_in(expected: Str) -> Text {
-  lines = expected.lines()
-  gutter = "{lines.size / 2}  ".size
-  lines.chunks(2).map(pair => pair[0][gutter..]).join("\n")
-}
-
-fn expect_explained(expected: Str) {
-  source = figure_in(expected)
-  grid = Grid.parse(source)
-  expect render(grid, Drawing.of(grid), Styles.off()).cut_text("\n\n").0 == expected
-}
-
-fn expect_styled(expected: Str) {
-  source = figure_in(expected)
-  grid = Grid.parse(source)
-  (drawing, looks) = styles.draw(grid)
-  expect render(grid, drawing, looks).cut_text("\n\n").0 == expected
-}
-
 test "a label's slash doesn't cut its box" {
-  expect_explained(`
+  expect_explained(:plain, `
     1  ┌────────┐  +---------+  +------+
        CSSSSSSSSC  CSSSSSSSSSC  CSSSSSSC
     2  │ / root │  | GET /   |  | cd \ |
@@ -46,7 +28,7 @@ test "a label's slash doesn't cut its box" {
 }
 
 test "a label's slash doesn't grow out of an arrow, a junction or a pill" {
-  expect_explained(`
+  expect_explained(:plain, `
     1  |  GET /   |  +-------+       .-----.
        S  ttt t   S  CSSSSSSSC       CSSSSSC
     2  |--------->|  | GET / +--->  ( GET / )
@@ -59,7 +41,7 @@ test "a label's slash doesn't grow out of an arrow, a junction or a pill" {
 }
 
 test "a slash beside a label is drawn between two corners or dots, or with no wall" {
-  expect_explained(`
+  expect_explained(:plain, `
     1  |    +-------+  |     +-----+     ---o---o---
        S    CSSSSSSSC  S     CSSSSSC     SSSDSSSDSSS
     2  |   / input /   |     | ok? |   |       / merge
@@ -78,7 +60,7 @@ test "a slash beside a label is drawn between two corners or dots, or with no wa
 }
 
 test "two arrows that merge have a head" {
-  expect_explained(`
+  expect_explained(:plain, `
     1  +---+ +---+
        CSSSC CSSSC
     2  | a | | b |
@@ -101,7 +83,7 @@ test "two arrows that merge have a head" {
 }
 
 test "a v is a point on a diamond or a triangle, but not for lying in a box" {
-  expect_explained(`
+  expect_explained(:plain, `
     1    ^    +-----+  +-------+    C
          C    CSSSSSC  CSSSSSSSC    t
     2   / \    \   /   | a   b |    ^
@@ -118,7 +100,7 @@ test "a v is a point on a diamond or a triangle, but not for lying in a box" {
 }
 
 test "a loop that has another arrow in it ends in an arrowhead" {
-  expect_explained(`
+  expect_explained(:plain, `
      1      +---+
             CSSSC
      2      | s |
@@ -145,7 +127,7 @@ test "a loop that has another arrow in it ends in an arrowhead" {
 }
 
 test "a line that points at an arrow in a word ends above the word" {
-  expect_explained(`
+  expect_explained(:plain, `
     1  +---+    +---+
        CSSSC    CSSSC
     2  | a |    | b |
@@ -160,7 +142,7 @@ test "a line that points at an arrow in a word ends above the word" {
 }
 
 test "a heavy stroke has its own role, and all else keeps its own" {
-  expect_styled(`
+  expect_explained(:styled, `
     1  +==+==>  x == y  ╔═╤━┓
        ChhJhhA  t tt t  ChJhC
     2  |  *=o   a=b     ║ │ ┃
@@ -169,7 +151,7 @@ test "a heavy stroke has its own role, and all else keeps its own" {
 }
 
 test "without styles, dashed lines are text and heavy ones are strokes" {
-  expect_explained(`
+  expect_explained(:plain, `
     1  + - - - +   |<......|
        t t t t t   StttttttS
     2  : later :   |======>|
@@ -180,7 +162,7 @@ test "without styles, dashed lines are text and heavy ones are strokes" {
 }
 
 test "dashed box-drawing characters make a box and an arrow" {
-  expect_styled(`
+  expect_explained(:styled, `
     1  ┏━━━━━━┓     ╭╌╌╌╌╌╮
        ChhhhhhC     CdddddC
     2  ┃ live ┠┄┄┄┄►╎ new ╎
@@ -188,21 +170,21 @@ test "dashed box-drawing characters make a box and an arrow" {
     3  ┗━━━━━━┛     ╰╌╌╌╌╌╯
        ChhhhhhC     CdddddC
     `)
-  expect_styled(`
+  expect_explained(:styled, `
     1  ╌ ╍ ┄ ┅ ┈ ┉ ╎ ╏ ┆ ┇ ┊ ┋
        d d d d d d d d d d d d
     `)
 }
 
 test "four periods are a dashed line, and three are text" {
-  expect_styled(`
+  expect_explained(:styled, `
     1  a...b  a....b  <...>  <....>  .. ..
        ttttt  tddddt  ttttt  AddddA  tt tt
     `)
 }
 
 test "the messages of a sequence diagram have their styles" {
-  expect_styled(`
+  expect_explained(:styled, `
     1  |---- query ------>|
        SSSSS ttttt SSSSSSAS
     2  |<- - - rows - - - |
@@ -215,7 +197,7 @@ test "the messages of a sequence diagram have their styles" {
 }
 
 test "a dashed box has corners, and arrows meet it" {
-  expect_styled(`
+  expect_explained(:styled, `
     1       |
             S
     2       v
@@ -230,7 +212,7 @@ test "a dashed box has corners, and arrows meet it" {
 }
 
 test "a table may have a heavy rule and a dashed wall" {
-  expect_styled(`
+  expect_explained(:styled, `
     1  +======+======+
        ChhhhhhJhhhhhhC
     2  | type | size |
@@ -247,7 +229,7 @@ test "a table may have a heavy rule and a dashed wall" {
 }
 
 test "a lifeline hangs from a plain border" {
-  expect_styled(`
+  expect_explained(:styled, `
     1  +---+      +---+
        CSSSC      CSSSC
     2  | a |      | b |
@@ -266,7 +248,7 @@ test "a lifeline hangs from a plain border" {
 }
 
 test "punctuation stays text with styles" {
-  expect_styled(`
+  expect_explained(:styled, `
     1  +------------+  Loading...  <...>
        CSSSSSSSSSSSSC  tttttttttt  ttttt
     2  | id   : int |  a - - b   x == y
@@ -285,7 +267,7 @@ test "punctuation stays text with styles" {
 }
 
 test "a dashed box may have round corners, or none" {
-  expect_styled(`
+  expect_explained(:styled, `
     1  .- - - -.   ---====- - - --->
        Cd d d dC   SSShhhhd d d SSSA
     2  : cache :
@@ -300,7 +282,7 @@ test "a dashed box may have round corners, or none" {
 }
 
 test "a dashed wall bounds a label's slash" {
-  expect_styled(`
+  expect_explained(:styled, `
     1  + - - - +
        C d d d C
     2  : GET / :
@@ -311,7 +293,7 @@ test "a dashed wall bounds a label's slash" {
 }
 
 test "a label's punctuation doesn't cut a field of a packet" {
-  expect_explained(`
+  expect_explained(:plain, `
     1  +-+-+-+-+-+-+-+-+-+-+-+-+-+-+-+-+
        CSJSJSJSJSJSJSJSJSJSJSJSJSJSJSJSC
     2  |  Src, Dst |R|  Data ...       |
@@ -326,7 +308,7 @@ test "a label's punctuation doesn't cut a field of a packet" {
 }
 
 test "a line in and a line out don't run through a box's label" {
-  expect_explained(`
+  expect_explained(:plain, `
     1     |         |
           S         S
     2  +--+--+  +---+---+  +-----+  +---+---+  +--+--+  ---+---
@@ -341,7 +323,7 @@ test "a line in and a line out don't run through a box's label" {
 }
 
 test "a folder's name keeps its underscores and its slash" {
-  expect_explained(`
+  expect_explained(:plain, `
     1  app/                +--------------+        __
        tttt                CSSSSSSSSSSSSSSC        SS
     2  ├── __pycache__/    | __pycache__/ |  clk__/  \__
@@ -351,14 +333,14 @@ test "a folder's name keeps its underscores and its slash" {
     4  └── __init__.py
        CSS ttttttttttt
     `)
-  expect_explained(`
+  expect_explained(:plain, `
     1  __eq__/__ne__   /__mocks__   a_/_b
        ttttttttttttt   tttttttttt   ttttt
     `)
 }
 
 test "a comparison keeps its operator and its sign" {
-  expect_explained(`
+  expect_explained(:plain, `
     1  +--------+
        CSSSSSSSSC
     2  | rc==-1 |  x<=-1  x==-y  A==>B
@@ -369,7 +351,7 @@ test "a comparison keeps its operator and its sign" {
 }
 
 test "a pattern keeps its stars and hyphens, and a graph keeps its dots" {
-  expect_explained(`
+  expect_explained(:plain, `
     1  +-------------+
        CSSSSSSSSSSSSSC
     2  | arm-*-linux |  logs-*-*  *-*-gnu  A-*-B
@@ -377,7 +359,7 @@ test "a pattern keeps its stars and hyphens, and a graph keeps its dots" {
     3  +-------------+
        CSSSSSSSSSSSSSC
     `)
-  expect_explained(`
+  expect_explained(:plain, `
     1  A--*--B  *-*-*  o-*-o  A-*->B  A-*-B
        tSSDSSt  DSDSD  DSDSD  tSDSAt  tSDSt
     2                                   |
@@ -386,7 +368,7 @@ test "a pattern keeps its stars and hyphens, and a graph keeps its dots" {
 }
 
 test "a dashed line reaches a round corner that stands on a junction" {
-  expect_styled(`
+  expect_explained(:styled, `
     1  / - - - \
        C d d d C
     2  |       + - - ->
@@ -397,7 +379,7 @@ test "a dashed line reaches a round corner that stands on a junction" {
 }
 
 test "an equals sign that's drawn only with plain strokes isn't called heavy" {
-  expect_styled(`
+  expect_explained(:styled, `
     1    =     a   b
          S     t   t
     2   / \     \ /    A===B
@@ -408,7 +390,7 @@ test "an equals sign that's drawn only with plain strokes isn't called heavy" {
 }
 
 test "nor is any other line shown in a style that the picture doesn't give it" {
-  expect_styled(`
+  expect_explained(:styled, `
     1   ━    ╌   \    .=.   .=.   .==.  .=.
         S    S   S    CSC   CSC   ChhC  ChC
     2  / \  / \   ┃   | |  (   )  |  |  ┃ ┃

@@ -1,3 +1,5 @@
+import ./helpers { frames_around }
+
 // The rows, with a # in place of each character that's drawing.
 fn masked(rows: [Str]) -> List<Text> {
   source = rows.join("\n")
@@ -141,17 +143,7 @@ const punctuation: [Str; 11] = ["", ".", ",", "'", "`", "+", "*", "<", ">", "^",
 
 test "every kind of frame stays whole around a word with any punctuation" {
   label = "{each(punctuation)}word{each(punctuation)}"
-  long = "-".repeat(label.size)
-  short = "-".repeat(label.size - 2)
-  rows = each(
-    ["+{long}+", "|{label}|", "+{long}+"],
-    [".{long}.", "|{label}|", "'{long}'"],
-    ["/{long}\\", "|{label}|", "\\{long}/"],
-    ["┌{long}┐", "│{label}│", "└{long}┘"],
-    [" .{short}.", "({label})", " '{short}'"],
-    [" .{short}.", "|{label}|", " '{short}'"],
-  )
-
+  rows = each(frames_around(label, label.size))
   border = "#".repeat(rows[0].trim().char_count()).pad_start(rows[0].char_count())
   expect masked([rows[0], rows[1], rows[2]]) == [border, "#{label}#", border]
 }

@@ -1,6 +1,43 @@
+import ./drawing { Drawing }
+import ./explanation
 import ./geometry { Direction, Point }
+import ./grid { Grid }
 import ./mesh { Mesh }
 import ./strokes { Stroke }
+import ./styles { Styles }
+
+// Whether a figure is drawn with --styles.
+pub type Mode = plain | styled
+
+// `expected` is what --explain prints above its legend. That quotes each row of its figure, so this
+// takes the figure from there.
+pub fn expect_explained(mode: Mode, expected: Str) {
+  lines = expected.lines()
+  gutter = "{lines.size / 2}  ".size
+  source = lines.chunks(2).map(pair => pair[0][gutter..]).join("\n")
+  grid = Grid.parse(source)
+  (drawn, looks) = if mode is :styled {
+    styles.draw(grid)
+  } else {
+    (Drawing.of(grid), Styles.off())
+  }
+
+  expect explanation.render(grid, drawn, looks).cut_text("\n\n").0 == expected
+}
+
+// The three rows of each kind of frame, around a label that's this many columns wide.
+pub fn frames_around(label: Str, width: Int) -> List<List<Text>> {
+  long = "-".repeat(width)
+  short = "-".repeat(width - 2)
+  [
+    ["+{long}+", "|{label}|", "+{long}+"],
+    [".{long}.", "|{label}|", "'{long}'"],
+    ["/{long}\\", "|{label}|", "\\{long}/"],
+    ["┌{long}┐", "│{label}│", "└{long}┘"],
+    [" .{short}.", "({label})", " '{short}'"],
+    [" .{short}.", "|{label}|", " '{short}'"],
+  ]
+}
 
 // The range is small so that generated lines often cross and close.
 pub type Small = Int where 0 <= it <= 3

@@ -5,8 +5,8 @@ import server/scenarios { CommandResult, main_host, read_file, run_command, writ
 
 const sample = "a --> b\n"
 
-fn with_tool(scene: fn()) {
-  scenarios.run(main, autostart: false, files: [("in", sample)], scene)
+fn with_tool(files: [(Str, [u8])] = [("in", sample)], scene: fn()) {
+  scenarios.run(main, autostart: false, files: files, scene)
 }
 
 test "a file and standard input give the same picture, printed or saved" with scenarios {
@@ -142,10 +142,6 @@ test "the dashed and the heavy example are up to date" with scenarios {
 const box = "+---+\n| a |\n+---+\n"
 const not_text = "bell \u{7}\n"
 
-fn with_files(files: [(Str, [u8])], scene: fn()) {
-  scenarios.run(main, autostart: false, files: files, scene)
-}
-
 fn picture_of(figure: Str, options: Str = "") -> Text {
   alone = run_command("{options} {figure}")
   expect alone.exit_code == 0
@@ -153,7 +149,7 @@ fn picture_of(figure: Str, options: Str = "") -> Text {
 }
 
 test "--beside saves each picture in its figure's folder" with scenarios {
-  with_files([("docs/login.txt", sample), ("docs/net/layers.txt", box)], () => {
+  with_tool([("docs/login.txt", sample), ("docs/net/layers.txt", box)], () => {
     expect run_command("--beside docs/login.txt docs/net/layers.txt")
       == CommandResult { stdout: "docs/login.svg\ndocs/net/layers.svg\n" }
     expect read_file("docs/login.svg") == picture_of("docs/login.txt")
@@ -162,7 +158,7 @@ test "--beside saves each picture in its figure's folder" with scenarios {
 }
 
 test "a picture's name has .svg in place of the last extension" with scenarios {
-  with_files(
+  with_tool(
     [
       ("v1.2.txt", box),
       ("flow", sample),
@@ -186,7 +182,7 @@ test "a picture's name has .svg in place of the last extension" with scenarios {
 
 test "the options apply to every figure, and an older picture is replaced" with scenarios {
   options = each("", "--styles", "--overlay", "--styles --overlay")
-  with_files([("a.txt", "<- - - reply\n"), ("b.txt", heavy_text), ("a.svg", "old")], () => {
+  with_tool([("a.txt", "<- - - reply\n"), ("b.txt", heavy_text), ("a.svg", "old")], () => {
     expect run_command("{options} --beside b.txt a.txt")
       == CommandResult { stdout: "b.svg\na.svg\n" }
     expect read_file("a.svg") == picture_of("a.txt", options)
@@ -196,7 +192,7 @@ test "the options apply to every figure, and an older picture is replaced" with 
 
 test "a figure that fails is named, keeps its older picture and doesn't stop the rest"
     with scenarios {
-  with_files([("a.txt", box), ("bad.txt", not_text), ("b.txt", sample)], () => {
+  with_tool([("a.txt", box), ("bad.txt", not_text), ("b.txt", sample)], () => {
     for name in ["bad.svg", "gone.svg"] { write_file(name, "old") }
     expect run_command("--beside a.txt bad.txt gone.txt b.txt") == CommandResult {
       exit_code: 1,
@@ -211,7 +207,7 @@ test "a figure that fails is named, keeps its older picture and doesn't stop the
 }
 
 test "the exit code is the first failure's" with scenarios {
-  with_files(
+  with_tool(
     [("a.txt", box), ("a.svg/keep.txt", "kept"), ("b.txt", sample), ("bad.txt", not_text)],
     () => {
       unread = run_command("--beside gone.txt a.txt b.txt")
@@ -228,7 +224,7 @@ test "the exit code is the first failure's" with scenarios {
 
 test "no picture replaces its own figure or another" with scenarios {
   order = each("a.txt a.svg", "a.svg a.txt", "./a.svg a.txt")
-  with_files([("a.txt", box), ("a.svg", sample), ("b.txt", box)], () => {
+  with_tool([("a.txt", box), ("a.svg", sample), ("b.txt", box)], () => {
     expect run_command("--beside a.svg") == CommandResult {
       exit_code: 2,
       stderr: "strokes: a.svg: its picture would replace a figure\n",
@@ -242,7 +238,7 @@ test "no picture replaces its own figure or another" with scenarios {
 }
 
 test "two figures whose pictures have one name both fail, and the rest are done" with scenarios {
-  with_files(
+  with_tool(
     [("step.1", "A-->B\n"), ("step.2", "C-->D\n"), ("intro.txt", sample), ("step.svg", "older\n")],
     () => {
       expect run_command("--beside step.1 intro.txt ./step.2") == CommandResult {
@@ -258,7 +254,7 @@ test "two figures whose pictures have one name both fail, and the rest are done"
 }
 
 test "one figure may be named twice, and pictures in two folders may have one name" with scenarios {
-  with_files([("a.txt", "A-->B\n"), ("d/a.art", "C-->D\n")], () => {
+  with_tool([("a.txt", "A-->B\n"), ("d/a.art", "C-->D\n")], () => {
     expect run_command("--beside a.txt ./a.txt d/a.art")
       == CommandResult { stdout: "a.svg\n./a.svg\nd/a.svg\n" }
   })
@@ -282,7 +278,7 @@ table Naming     | path: Str     | figure: Str | picture: Str {
 }
 
 fn with_links(scene: fn()) {
-  with_files([("a.bad", not_text)], () => {
+  with_tool([("a.bad", not_text)], () => {
     for name in ["a.txt", "a.art", "b.txt", "c.txt", "d/a.txt", "d/a.art"] {
       write_file(name, "{name} --> out")
     }
@@ -342,7 +338,7 @@ test "a picture is saved just if no other figure's would be the same file, by an
 
 test "no picture replaces another on a disk that ignores case" with scenarios {
   has_older = each(false, true)
-  with_files([("Step.1", box), ("step.2", sample)], () => {
+  with_tool([("Step.1", box), ("step.2", sample)], () => {
     main_host().edit_disk(disk => { disk.ignores_case = true })
     if has_older { write_file("step.svg", "older") }
 
@@ -360,7 +356,7 @@ test "no picture replaces another on a disk that ignores case" with scenarios {
 
 test "a wrong command line with --beside writes nothing" with scenarios {
   rest = each("a.txt -o out.svg", "a.txt -o -", "a.txt --explain", "a.txt -", "- a.txt", "-", "")
-  with_files([("a.txt", box)], () => {
+  with_tool([("a.txt", box)], () => {
     refused = run_command("--beside {rest}", input: sample)
     expect refused.exit_code == 2 and refused.stdout == ""
     expect refused.stderr.ends_with("(see --help)\n")
@@ -380,7 +376,7 @@ test "a second file is refused without --beside" with scenarios {
 test "whichever change to the disk fails, a figure is saved and listed, or keeps its older picture"
     with scenarios {
   passing = each(0..16)
-  with_files([("a.txt", box), ("b.txt", sample), ("a.svg", "old"), ("b.svg", "old")], () => {
+  with_tool([("a.txt", box), ("b.txt", sample), ("a.svg", "old"), ("b.svg", "old")], () => {
     main_host().edit_disk(disk => { disk.failing_changes = [passing] })
     run = run_command("--beside a.txt b.txt")
     listed = run.stdout.lines()
@@ -397,7 +393,7 @@ test "whichever change to the disk fails, a figure is saved and listed, or keeps
 }
 
 test "two runs at once both save whole pictures" with scenarios {
-  with_files([("a.txt", box), ("b.txt", sample)], () => {
+  with_tool([("a.txt", box), ("b.txt", sample)], () => {
     runs = tasks.map_index(2, _ => run_command("--beside a.txt b.txt"))
     for run in runs { expect run == CommandResult { stdout: "a.svg\nb.svg\n" } }
     expect read_file("a.svg") == picture_of("a.txt") and read_file("b.svg") == picture_of("b.txt")
