@@ -14,6 +14,20 @@ test "each character has its code below it" {
     """
 }
 
+test "a tab is shown as spaces, and a carriage return not at all" {
+  grid = Grid.parse("+------+\r\n| 日本 |\t--> x\r\n+------+\r\n")
+  expect render(grid, Drawing.of(grid), Styles.off()) == """
+    1  +------+
+       CSSSSSSC
+    2  | 日本 |        --> x
+       S tttt S        SSA t
+    3  +------+
+       CSSSSSSC
+
+    t text, S stroke, J junction, C curve, A arrowhead, D dot\n
+    """
+}
+
 test "a label's slash doesn't cut its box" {
   expect_explained(:plain, `
     1  ┌────────┐  +---------+  +------+
@@ -397,5 +411,47 @@ test "nor is any other line shown in a style that the picture doesn't give it" {
        S S  S S   S   S S  C   C  S  S  h h
     3            /    '-'   '-'
                  S    CSC   CSC
+    `)
+}
+
+test "marks side by side at a border's plus are text only if they touch a word" {
+  expect_explained(:plain, `
+    1  +-+-+-+-+-+   +---+----+
+       CSJSJSJSJSC   CSSSJSSSSC
+    2  | C++, C# |   | x ** y |
+       S tttt tt S   S t DD t S
+    3  +-+-+-+-+-+   +---+----+
+       CSJSJSJSJSC   CSSSJSSSSC
+    `)
+}
+
+test "names, patterns and signs stay text beside the lines that resemble them" {
+  expect_explained(:plain, `
+    1  __tests__/   logs-*-*   |      a___/
+       tttttttttt   tttttttt   S      tSSSS
+    2  fixtures/    data-*-*   |
+       ttttttttt    tttttttt   S
+    3                          V=-1   A-*-o--o
+                               tttt   tSDSDSSD
+    `)
+}
+
+test "a dashed line crosses a space to a slash that's drawn, and not to a label's" {
+  expect_explained(:styled, `
+    1  - - - / - - -    - - - /    GET / - - -
+       d d d J d d d    d d d S    ttt t d d d
+    2        +          - - - /    C++ - - -
+             J          d d d S    ttt d d d
+    3                   - - - |
+                        d d d S
+    `)
+}
+
+test "an equals sign is heavy unless plain curves take all of it" {
+  expect_explained(:styled, `
+    1  .=.  .==.  .=.   ━    ==>==
+       CSC  ChhC  ChC   S    hhAhh
+    2  | |  |  |  ┃ ┃  / \
+       S S  S  S  h h  S S
     `)
 }

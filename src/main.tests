@@ -9,6 +9,12 @@ fn with_tool(files: [(Str, [u8])] = [("in", sample)], scene: fn()) {
   scenarios.run(main, autostart: false, files: files, scene)
 }
 
+fn file_names() -> List<Text> {
+  var names = List<Text>()
+  main_host().edit_disk(disk => { names = disk.files.keys().sorted() })
+  names
+}
+
 test "a file and standard input give the same picture, printed or saved" with scenarios {
   with_tool(() => {
     picture = run_command("in").stdout
@@ -25,6 +31,14 @@ test "the picture never replaces its source" with scenarios {
     refused = run_command("in -o ./in")
     expect refused.exit_code == 2 and refused.stderr.contains("--out is the input")
     expect read_file("in") == sample
+  })
+}
+
+test "a refused output makes no file" with scenarios {
+  with_tool([("a.txt", box)], () => {
+    expect run_command("a.txt -o ./a.txt")
+      == CommandResult { exit_code: 2, stderr: "strokes: --out is the input (see --help)\n" }
+    expect file_names() == ["a.txt"] and read_file("a.txt") == box
   })
 }
 
@@ -251,6 +265,36 @@ test "two figures whose pictures have one name both fail, and the rest are done"
       expect read_file("step.svg") == "older\n"
     },
   )
+}
+
+test "a missing figure keeps another from replacing the picture that they'd share" with scenarios {
+  with_tool([("a.txt", box), ("a.svg", "older\n"), ("b.txt", "A-->B\n")], () => {
+    expect run_command("--beside a.txt a.gone b.txt") == CommandResult {
+      exit_code: 2,
+      stdout: "b.svg\n",
+      stderr: "strokes: a.txt: another figure's picture would be the same file\n"
+        + "strokes: a.gone: another figure's picture would be the same file\n",
+    }
+
+    expect file_names() == ["a.svg", "a.txt", "b.svg", "b.txt"]
+    expect read_file("a.txt") == box and read_file("a.svg") == "older\n"
+    expect read_file("b.txt") == "A-->B\n"
+  })
+}
+
+test "figures whose shared picture is a figure are told that it would be replaced" with scenarios {
+  with_tool([("a.txt", box), ("a.svg", "C-->D\n"), ("b.txt", "A-->B\n")], () => {
+    expect run_command("--beside a.txt a.svg b.txt") == CommandResult {
+      exit_code: 2,
+      stdout: "b.svg\n",
+      stderr: "strokes: a.txt: its picture would replace a figure\n"
+        + "strokes: a.svg: its picture would replace a figure\n",
+    }
+
+    expect file_names() == ["a.svg", "a.txt", "b.svg", "b.txt"]
+    expect read_file("a.txt") == box and read_file("a.svg") == "C-->D\n"
+    expect read_file("b.txt") == "A-->B\n"
+  })
 }
 
 test "one figure may be named twice, and pictures in two folders may have one name" with scenarios {
