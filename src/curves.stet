@@ -6,7 +6,7 @@
 import ./geometry { Direction, Directions, Place, sides }
 import ./glyphs { Glyph, elbow }
 import ./grid { Grid }
-import ./writing
+import ./writing/words
 
 // The glyphs that take the place of these candidates, or are added to them.
 pub fn find(grid: Grid, candidates: Map<Place, Glyph>) -> Map<Place, Glyph> {
@@ -113,7 +113,7 @@ fn Shoulder.is_bypassed(self, grid: Grid, candidates: Map<Place, Glyph>) -> Bool
   wall = @place.step(@opening)
   inside = wall.step(@inward)
   glyph = candidates.get(inside) else return false
-  glyph.is_line() or not (grid.symbol(wall) is '(' | ')' or writing.touches_word(grid, inside))
+  glyph.is_line() or not (grid.symbol(wall) is '(' | ')' or words.touches_word(grid, inside))
 }
 
 // The parentheses in the wall that starts at this shoulder, or none if there's no wall. They only

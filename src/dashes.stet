@@ -5,7 +5,7 @@ import ./figure { Figure }
 import ./geometry { Direction, Place, sides, uprights }
 import ./glyphs { Glyph }
 import ./grid { Grid }
-import ./writing { is_single_hyphen }
+import ./writing/words { is_single_hyphen }
 
 const min_periods = 4
 const min_hyphens = 3
@@ -17,7 +17,7 @@ pub data Reading { dashed: Set<Place>, solid: Grid, drawing: Drawing }
 pub fn read(grid: Grid) -> Reading {
   // A word's hyphens, letters and colons stay text, whatever is dashed around them.
   claim every place: Place {
-    if writing.is_part_of_word(grid, place) { result.drawing.role(place) == :text }
+    if words.is_part_of_word(grid, place) { result.drawing.role(place) == :text }
   }
 
   // What's drawn is the figure with its dashed lines retyped, and with no other change.
@@ -37,7 +37,7 @@ pub fn read(grid: Grid) -> Reading {
 fn settle(grid: Grid, take dashed: Set<Place>, late: Set<Place>) -> Reading {
   proved require every place in dashed { may_be_dashed(grid, place) }
   claim every place: Place {
-    if writing.is_part_of_word(grid, place) { result.drawing.role(place) == :text }
+    if words.is_part_of_word(grid, place) { result.drawing.role(place) == :text }
   }
 
   claim Drawing.of(result.solid) returned result.drawing
@@ -57,7 +57,7 @@ fn settle(grid: Grid, take dashed: Set<Place>, late: Set<Place>) -> Reading {
 
 spec fn may_be_dashed(grid: Grid, place: Place) -> Bool {
   grid.symbol(place) is ' ' | '-' | '.' | ':' | '┄'..='┋' | '╌'..='╏'
-    and not writing.is_colon_at_word(grid, place)
+    and not words.is_colon_at_word(grid, place)
 }
 
 table solid_twin(symbol: Char) -> Char {
@@ -155,7 +155,7 @@ fn gaps_to_drawn_slashes(grid: Grid, reading: Reading) -> Set<Place> {
       gap = slash.step(side)
       if not open.has(gap) or not found.add(gap) { continue }
       for end in Direction.all.filter(each => each.is_diagonal()) {
-        if writing.candidate(reading.solid, gap.step(end)) is some(next) and next.ends().has(end) {
+        if words.candidate(reading.solid, gap.step(end)) is some(next) and next.ends().has(end) {
           pending.push(gap.step(end))
         }
       }
@@ -274,10 +274,10 @@ fn Gap.target(self) -> Place { @place.step(@side) }
 fn Gap.may_be_crossed(self, apart: Grid, figure: Figure) -> Bool {
   figure.glyphs.has(@target())
     or apart.symbol(@target()) is '(' | ')'
-    or writing.candidate(apart, @target()) is some(:bar | :junction | :corner(_) | :arrowhead(_))
+    or words.candidate(apart, @target()) is some(:bar | :junction | :corner(_) | :arrowhead(_))
     or (@wall_of_slash(apart) is some(wall)
-      and writing.candidate(apart, @target()) is not none
-      and writing.candidate(apart, wall) is some(:bar | :junction))
+      and words.candidate(apart, @target()) is not none
+      and words.candidate(apart, wall) is some(:bar | :junction))
 }
 
 // If the target is a slash, where the wall has to be for this line to make it a corner.

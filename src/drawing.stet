@@ -5,7 +5,7 @@ import ./glyphs { Bend, Glyph }
 import ./grid { Grid }
 import ./merges
 import ./mesh { Edge, Mesh, edge_from, one_if }
-import ./writing
+import ./writing/words
 
 // How a character was interpreted, with its code in an explanation and its color in an overlay.
 // A Drawing calls every line a stroke, and leaves its style to `Styles`.
@@ -40,7 +40,7 @@ pub type Drawing {
 pub fn Drawing.of(grid: Grid) -> Drawing {
   // A word's hyphens and letters stay text, whatever else is around them.
   claim every place: Place {
-    if writing.is_part_of_word(grid, place) { result.role(place) == :text }
+    if words.is_part_of_word(grid, place) { result.role(place) == :text }
   }
 
   // A character that isn't text leaves ink, and no stroke passes through one that is.

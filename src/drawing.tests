@@ -1,8 +1,7 @@
 import unicode
-import ./helpers { frames_around, show }
+import ./helpers { drawing_of, frames_around, show }
 import ./strokes
 
-fn drawing_of(rows: [Str]) -> Drawing { Drawing.of(Grid.parse(rows.join("\n"))) }
 fn strokes_of(rows: [Str]) -> List<Text> { strokes.join(drawing_of(rows).mesh).map(show) }
 
 test "a straight run is one segment, whatever it's made of" {
@@ -123,24 +122,4 @@ test "a label's slash changes nothing in the drawing, in any frame" {
   rows = each(frames_around(label, width) + other_walls)
   plain = rows.join("\n")
   expect drawing_of([plain.replace("#", slash)]) == drawing_of([plain])
-}
-
-fn expect_only_box(top: Str, label: Str, bottom: Str) {
-  lid = if top.has('_') { "_{top}_" } else { "+{top}+" }
-  expect drawing_of([lid, "|{label}|", "+{bottom}+"])
-    == drawing_of([lid, "|{" ".repeat(label.size)}|", "+{bottom}+"])
-}
-
-const marks: [Str; 7] = [".", ",", "'", "`", "+", "*", "o"]
-
-test "a label's punctuation changes nothing in the drawing, wherever its borders have pluses" {
-  label = each("  #   ", " a# b ", " a # b", "  #a  ", "# # # ").replace("#", each(marks))
-  top = each("+-+-+-", "-+-+-+", "==+===", "──+─┴─", "------", "______")
-  expect_only_box(top, label, each("+-+-+-", "-+-+-+", "--+---", "------"))
-}
-
-test "nor do several marks that touch a word, though each may have a plus" {
-  label = each(" a##  ", " a##, ", "  ##a ", "a#.#b ").replace("#", each(marks))
-  borders: [Str; 4] = ["+-+-+-", "-+-+-+", "--++--", "------"]
-  expect_only_box(each(borders), label, each(borders))
 }

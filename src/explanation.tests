@@ -306,53 +306,6 @@ test "a dashed wall bounds a label's slash" {
     `)
 }
 
-test "a label's punctuation doesn't cut a field of a packet" {
-  expect_explained(:plain, `
-    1  +-+-+-+-+-+-+-+-+-+-+-+-+-+-+-+-+
-       CSJSJSJSJSJSJSJSJSJSJSJSJSJSJSJSC
-    2  |  Src, Dst |R|  Data ...       |
-       S  tttt ttt StS  tttt ttt       S
-    3  +-+-+-+-+-+-+-+-+-+-+-+-+-+-+-+-+
-       JSJSJSJSJSJSJSJSJSJSJSJSJSJSJSJSJ
-    4  .      ...        o             .
-       J      ttt        t             J
-    5  +-+-+-+-+-+-+-+-+-+-+-+-+-+-+-+-+
-       CSJSJSJSJSJSJSJSJSJSJSJSJSJSJSJSC
-    `)
-}
-
-test "a line in and a line out don't run through a box's label" {
-  expect_explained(:plain, `
-    1     |         |
-          S         S
-    2  +--+--+  +---+---+  +-----+  +---+---+  +--+--+  ---+---
-       CSSJSSC  CSSSJSSSC  CSSSSSC  CSSSJSSSC  CSSJSSC  SSSJSSS
-    3  | C++ |  | x * y |  |  o  |  + a + b +  |  +--+     o
-       S ttt S  S t t t S  S  t  S  J t t t J  S  JSSJ     D
-    4  +--+--+  +---+---+  +--+--+  +---+---+  +--+--+
-       CSSJSSC  CSSSJSSSC  CSSJSSC  CSSSJSSSC  CSSJSSC
-    5     |         v         |
-          S         A         S
-    `)
-}
-
-test "a folder's name keeps its underscores and its slash" {
-  expect_explained(:plain, `
-    1  app/                +--------------+        __
-       tttt                CSSSSSSSSSSSSSSC        SS
-    2  ├── __pycache__/    | __pycache__/ |  clk__/  \__
-       JSS tttttttttttt    S tttttttttttt S  tttSSS  SSS
-    3  ├── __tests__/      +--------------+
-       JSS tttttttttt      CSSSSSSSSSSSSSSC
-    4  └── __init__.py
-       CSS ttttttttttt
-    `)
-  expect_explained(:plain, `
-    1  __eq__/__ne__   /__mocks__   a_/_b
-       ttttttttttttt   tttttttttt   ttttt
-    `)
-}
-
 test "a comparison keeps its operator and its sign" {
   expect_explained(:plain, `
     1  +--------+
@@ -361,23 +314,6 @@ test "a comparison keeps its operator and its sign" {
        S tttttt S  ttttt  ttttt  tSSAt
     3  +--------+
        CSSSSSSSSC
-    `)
-}
-
-test "a pattern keeps its stars and hyphens, and a graph keeps its dots" {
-  expect_explained(:plain, `
-    1  +-------------+
-       CSSSSSSSSSSSSSC
-    2  | arm-*-linux |  logs-*-*  *-*-gnu  A-*-B
-       S ttttttttttt S  tttttttt  ttttttt  ttttt
-    3  +-------------+
-       CSSSSSSSSSSSSSC
-    `)
-  expect_explained(:plain, `
-    1  A--*--B  *-*-*  o-*-o  A-*->B  A-*-B
-       tSSDSSt  DSDSD  DSDSD  tSDSAt  tSDSt
-    2                                   |
-                                        S
     `)
 }
 
@@ -411,17 +347,6 @@ test "nor is any other line shown in a style that the picture doesn't give it" {
        S S  S S   S   S S  C   C  S  S  h h
     3            /    '-'   '-'
                  S    CSC   CSC
-    `)
-}
-
-test "marks side by side at a border's plus are text only if they touch a word" {
-  expect_explained(:plain, `
-    1  +-+-+-+-+-+   +---+----+
-       CSJSJSJSJSC   CSSSJSSSSC
-    2  | C++, C# |   | x ** y |
-       S tttt tt S   S t DD t S
-    3  +-+-+-+-+-+   +---+----+
-       CSJSJSJSJSC   CSSSJSSSSC
     `)
 }
 

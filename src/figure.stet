@@ -6,26 +6,28 @@ import ./curves
 import ./geometry { Direction, Directions, Place }
 import ./glyphs { Glyph, is_box_drawing }
 import ./grid { Grid }
-import ./lookalikes
-import ./writing
+import ./writing/borders
+import ./writing/names
+import ./writing/patterns
+import ./writing/words
 
 // A character that isn't in `glyphs` is text.
 pub type Figure { pub readonly glyphs: Map<Place, Glyph> }
 
 pub fn Figure.find(grid: Grid) -> Figure {
-  claim every place, _ in result.glyphs { not writing.is_part_of_word(grid, place) }
+  claim every place, _ in result.glyphs { not words.is_part_of_word(grid, place) }
 
   // A joint is drawn only as its links, so one with none would vanish.
   claim joints_are_linked(result.glyphs)
 
   var candidates = Map<Place, Glyph>()
   for place in grid.places() {
-    if writing.candidate(grid, place) is some(glyph) { candidates[place] = glyph }
+    if words.candidate(grid, place) is some(glyph) { candidates[place] = glyph }
   }
 
   // Only a finished figure shows what a slash meets. A label's slash may have kept a curve from
   // forming, so the figure is then made again without it.
-  doubtful = candidates.keys().filter(place => writing.is_slash_between_word_and_wall(grid, place))
+  doubtful = candidates.keys().filter(place => words.is_slash_between_word_and_wall(grid, place))
   if doubtful.is_empty() { return Figure.of(grid, candidates) }
   draft = Figure.of(grid, candidates)
   for place in doubtful {
@@ -36,23 +38,23 @@ pub fn Figure.find(grid: Grid) -> Figure {
 }
 
 fn Figure.of(grid: Grid, take candidates: Map<Place, Glyph>) -> Figure {
-  proved require every place, _ in candidates { not writing.is_part_of_word(grid, place) }
-  claim every place, _ in result.glyphs { not writing.is_part_of_word(grid, place) }
+  proved require every place, _ in candidates { not words.is_part_of_word(grid, place) }
+  claim every place, _ in result.glyphs { not words.is_part_of_word(grid, place) }
   claim joints_are_linked(result.glyphs)
 
   var figure = Figure { glyphs: candidates }
-  for place in lookalikes.names(grid, figure) { _ = figure.glyphs.swap_remove(place) }
+  for place in names.find(grid, figure) { _ = figure.glyphs.swap_remove(place) }
 
   for place, glyph in curves.find(grid, figure.glyphs) {
-    invariant every kept, _ in figure.glyphs { not writing.is_part_of_word(grid, kept) }
+    invariant every kept, _ in figure.glyphs { not words.is_part_of_word(grid, kept) }
 
     figure.glyphs[place] = glyph
   }
 
   figure.drop_loose_joints(grid, figure.glyphs.keys())
   figure.drop_fragments(grid)
-  figure.give_back(grid, lookalikes.patterns(grid, figure))
-  figure.give_back(grid, lookalikes.punctuation_between_borders(grid, figure))
+  figure.give_back(grid, patterns.find(grid, figure))
+  figure.give_back(grid, borders.find_punctuation(grid, figure))
   figure
 }
 
@@ -202,7 +204,7 @@ fn Figure.is_loose(self, grid: Grid, place: Place) -> Bool {
   if glyph.is_line() { return false }
 
   // The last plus of `C++` may happen to be above a line.
-  needed = if writing.is_in_sentence(grid, place) { 2 } else { 1 }
+  needed = if words.is_in_sentence(grid, place) { 2 } else { 1 }
   links = @links(place)
   match glyph {
     :arrowhead(front) => shafts(front, links).is_empty()
@@ -214,7 +216,7 @@ fn Figure.is_loose(self, grid: Grid, place: Place) -> Bool {
 // Only its own letters can hold such an arrow in the drawing, as those of `o->o` do. So a line that
 // points at `p->next` doesn't.
 fn Figure.is_arrow_in_word(self, grid: Grid, place: Place) -> Bool {
-  start = writing.arrow_between_letters(grid, place) else return false
+  start = words.arrow_between_letters(grid, place) else return false
   before = start.step(:west)
   after = start.step(:east, 2)
   not (@glyphs.has(before) and @has_link(before, :east))
@@ -292,7 +294,7 @@ fn Figure.is_drawing(self, grid: Grid, group: [Place]) -> Bool {
     [first, second] if first.row == second.row => {
       left = if first.column < second.column { first } else { second }
       is_short_line(grid.symbol(left), grid.symbol(left.step(:east)))
-        and not group.any(place => writing.touches_word(grid, place))
+        and not group.any(place => words.touches_word(grid, place))
     }
     else => true
   }
@@ -308,7 +310,7 @@ table is_short_line(left: Char, right: Char) -> Bool {
 
 // A line of one character is drawn if it leads from a label in one row to a label in another.
 fn Figure.connects_labels(self, grid: Grid, place: Place) -> Bool {
-  not writing.is_in_sentence(grid, place)
+  not words.is_in_sentence(grid, place)
     and @glyph(place).ends().list().all(end => end.dy != 0 and not grid.is_blank(place.step(end)))
 }
 

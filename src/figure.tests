@@ -1,28 +1,4 @@
-import ./helpers { frames_around }
-
-// The rows, with a # in place of each character that's drawing.
-fn masked(rows: [Str]) -> List<Text> {
-  source = rows.join("\n")
-  grid = Grid.parse(source)
-  figure = Figure.find(grid)
-  var shown: List<Text> = List.filled(rows.size, "")
-  for character in grid.characters {
-    edit row = shown[character.place.row]
-    row = row.pad_end(character.place.column)
-    row.add(if figure.glyphs.has(character.place) { "#" } else { character.text })
-  }
-
-  shown
-}
-
-// Tries the text by itself, and in a box both with and without padding.
-fn expect_writing(text: Str) {
-  expect masked([text]) == [text]
-  for inside in ["{text}", " {text} "] {
-    border = "+{"-".repeat(inside.char_count())}+"
-    expect masked([border, "|{inside}|", border])[1] == "#{inside}#"
-  }
-}
+import ./helpers { expect_writing, frames_around, masked }
 
 test "hyphens and signs in prose are writing" {
   expect_writing(each("well-known", "é-ü", "2027-01-06", "a--b", "--verbose", "-5", "-.5", "pre-"))
@@ -189,53 +165,6 @@ test "a slash is drawn unless it has both a word one space away and a wall" {
   expect masked(["+-------+", inside, "+-------+"])[1][4] == '#'
 }
 
-test "punctuation is drawn between pluses unless both lines run on past it" {
-  mark = each(".", ",", "'", "`", "+", "*", "o")
-  short = each("--+", "  +--", "  +")
-  expect masked([short, "  {mark}", "--+--"])[1] == "  #"
-  expect masked(["--+--", "  {mark}", short])[1] == "  #"
-}
-
-test "what's between two borders is drawn if more than their pluses meet it" {
-  expect masked([each("--|--", "--┬--", "--*--", "--v--", `-\+--`), "  *", "--+--"])[1] == "  #"
-  expect masked(["--+--", each("--*", "--+", "--o"), "--+--"])[1] == "###"
-  expect masked(["--+--", each("  |", "  v", "  ^"), "--+--"])[1] == "  #"
-}
-
-test "a name's underscores are writing, and so is a slash beside them" {
-  before = each("", "__", "/_", "/__", `\__`)
-  after = each("_/", "__/", `__\`, "_/_b", "__/__b__/")
-  expect_writing("{before}{each("a", "7", "é", "o")}{after}")
-}
-
-test "names are writing however they line up with each other, and with other labels" {
-  name = each("__abc__/", "/__abc__", `abc_\`, `\_abc`)
-  other = each("__abc__/", "/__abc__", `abc_\`, "abc/", "/abc", `a\b`, "a_b", "a _ b")
-  rows = [" ".repeat(8) + name, " ".repeat(each(0..16)) + other]
-  inside = each([0, 1], [1, 0]).map(index => rows[index].pad_end(24))
-  border = "+{"-".repeat(24)}+"
-  expect masked([border, "|{inside[0]}|", "|{inside[1]}|", border])[1..3]
-    == inside.map(row => "#{row}#")
-}
-
-test "a name's slash doesn't lead on to the corner of its box" {
-  name = each("/_ab_/", `\_ab_\`)
-  expect masked([`/------\`, "|{name}|", `\------/`])[1] == "#{name}#"
-}
-
-test "a name's slash is drawn if it's a corner, or leads on to a diagonal or an underscore" {
-  expect masked(["a__/--", each("   |", "   +")])[0] == "a#####"
-  expect masked([each("    _", "    /", "    \u{2571}", `   \`, "____"), "a__/"])[1] == "a###"
-  expect masked([each(`a__/\`, "a__/_")]) == ["a####"]
-  expect masked(["    /", "a__/", "no/"]) == ["    #", "a###", "no#"]
-  expect masked(["a___/"]) == ["a####"]
-}
-
-test "no other line takes a name's slash or its underscores" {
-  expect masked([each("   |", "----", "    +--", "  |"), "a__/"])[1] == "a__/"
-  expect masked(["a__/---", "", "a__\u{2571}"]) == ["a__/###", "", "a__#"]
-}
-
 test "a hyphen between an equals sign and a letter is writing, and changes nothing else" {
   far = each("x", "v", "o", "x ", "x<", "x!", "|", "+", "<", "--")
   equals = "=".repeat(each(1..=3))
@@ -257,35 +186,4 @@ test "a hyphen between an equals sign and a letter is writing, and changes nothi
   if not without[left.size - 1..].starts_with("##") {
     expect found == "{without[..left.size]}-{without[left.size..]}"
   }
-}
-
-const patterns: [Str; 8] = [
-  "a-*-*", "*-*-1", "é-*-b", "a*-*-*", "a-*-o", "a-*-*.c", "a-*-**", "a-*-*, b",
-]
-
-test "stars and hyphens that alternate are writing if they touch a word" {
-  expect_writing(each(patterns).replace("a-", each("a-", "a-*-*-")))
-  expect_writing("v-*-*")
-}
-
-test "patterns are writing however they line up with each other" {
-  rows = ["     {each(patterns)}", " ".repeat(each(0..10)) + each(patterns)]
-  expect masked([rows[0], rows[1]]) == rows
-}
-
-test "a pattern is writing between borders that have pluses" {
-  label = " {each(patterns)}".pad_end(11)
-  border = each("+-+-+-+-+-+-+", "++-+-+-+-+-++", "+---+-------+")
-  expect masked([border, "|{label}|", border])[1] == "#{label}#"
-}
-
-test "a pattern is drawn if a line or an arrowhead meets it, even through a joint" {
-  expect masked([each(" |", "  |", `\`, "--+--", "--*--"), "a-*-b"])[1] == "a###b"
-  expect masked(["|", "v", "*-*-b"])[2] == "####b"
-  expect masked(["a-*{each("---o", "-o--", "-->|", "-+--")}"]) == ["a######"]
-  expect masked(["    +--+", "a-*-+  |", "    +--+"])[1] == "a####  #"
-}
-
-test "a word's mark isn't held by one beside it that it doesn't meet" {
-  expect masked(["-+-/", "a..", "-++-"])[1] == "a.#"
 }

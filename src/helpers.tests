@@ -1,10 +1,35 @@
 import ./drawing { Drawing }
 import ./explanation
+import ./figure { Figure }
 import ./geometry { Direction, Point }
 import ./grid { Grid }
 import ./mesh { Mesh }
 import ./strokes { Stroke }
 import ./styles { Styles }
+
+// The rows, with a # in place of each character that's drawing.
+pub fn masked(rows: [Str]) -> List<Text> {
+  source = rows.join("\n")
+  grid = Grid.parse(source)
+  figure = Figure.find(grid)
+  var shown: List<Text> = List.filled(rows.size, "")
+  for character in grid.characters {
+    edit row = shown[character.place.row]
+    row = row.pad_end(character.place.column)
+    row.add(if figure.glyphs.has(character.place) { "#" } else { character.text })
+  }
+
+  shown
+}
+
+// Tries the text by itself, and in a box both with and without padding.
+pub fn expect_writing(text: Str) {
+  expect masked([text]) == [text]
+  for inside in ["{text}", " {text} "] {
+    border = "+{"-".repeat(inside.char_count())}+"
+    expect masked([border, "|{inside}|", border])[1] == "#{inside}#"
+  }
+}
 
 // Whether a figure is drawn with --styles.
 pub type Mode = plain | styled
@@ -24,6 +49,8 @@ pub fn expect_explained(mode: Mode, expected: Str) {
 
   expect explanation.render(grid, drawn, looks).cut_text("\n\n").0 == expected
 }
+
+pub fn drawing_of(rows: [Str]) -> Drawing { Drawing.of(Grid.parse(rows.join("\n"))) }
 
 // The three rows of each kind of frame, around a label that's this many columns wide.
 pub fn frames_around(label: Str, width: Int) -> List<List<Text>> {

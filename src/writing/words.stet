@@ -1,14 +1,14 @@
 // Tells punctuation from drawing by the words around it.
-import ./geometry { Direction, Place, sides }
-import ./glyphs { Glyph, is_box_drawing }
-import ./grid { Grid }
+import ../geometry { Direction, Place, sides }
+import ../glyphs { Glyph, is_box_drawing }
+import ../grid { Grid }
 
 // How much punctuation may stand between a character and the word that it's part of, as in
 // `file:///` or `f(x));`.
 const max_punctuation = 3
 
 // The shortest run of dashes that's a line even where it touches a word, as in `A---B`.
-const min_line_length = 3
+internal const min_line_length = 3
 
 pub spec fn is_part_of_word(grid: Grid, place: Place) -> Bool {
   is_hyphen_in_word(grid, place)
@@ -151,7 +151,7 @@ fn is_short_run_in_prose(grid: Grid, place: Place) -> Bool {
 }
 
 // This looks only as far as it takes to tell that a run is a line.
-fn end_of_run(grid: Grid, place: Place, side: Direction) -> Place {
+internal fn end_of_run(grid: Grid, place: Place, side: Direction) -> Place {
   var end = place
   for _ in 1..min_line_length {
     if grid.symbol(end.step(side)) == grid.symbol(place) { end = end.step(side) }
@@ -227,25 +227,6 @@ pub fn is_slash_in_prose_without(
     beside = grid.symbol(place.step(side))
     beside == symbol or not (separates_words(beside) or beside is '/' | '\\')
   })
-}
-
-// Finds the underscores and the slashes of `/__mocks__/`.
-pub fn is_in_name(grid: Grid, place: Place) -> Bool {
-  glyph = glyphs.for_symbol(grid.symbol(place)) else return false
-  if glyph.is_diagonal() {
-    return sides.any(side => is_name_underscore(grid, place.step(side)))
-  }
-
-  is_name_underscore(grid, place)
-}
-
-// Whether this is one of one or two underscores that touch a letter or digit.
-pub fn is_name_underscore(grid: Grid, place: Place) -> Bool {
-  if grid.symbol(place) != '_' { return false }
-  first = end_of_run(grid, place, :west)
-  last = end_of_run(grid, place, :east)
-  last.column - first.column + 1 < min_line_length
-    and (grid.is_alphanumeric(first.step(:west)) or grid.is_alphanumeric(last.step(:east)))
 }
 
 // Finds the likes of `| GET / |`.
