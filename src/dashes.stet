@@ -5,6 +5,7 @@ import ./figure { Figure }
 import ./geometry { Direction, Place, sides, uprights }
 import ./glyphs { Glyph }
 import ./grid { Grid }
+import ./writing/sieve
 import ./writing/words { is_single_hyphen }
 
 const min_periods = 4
@@ -87,7 +88,7 @@ fn possible(grid: Grid) -> Set<Place> {
 
   if gaps.is_empty() { return dashed }
   apart = grid.retyped(dashed, solid_twin)
-  figure = Figure.find(apart)
+  figure = sieve.sift(apart)
   dashed.extend(gaps.filter(gap => gap.may_be_crossed(apart, figure)).map(gap => gap.place))
   dashed
 }

@@ -5,6 +5,7 @@ import ./glyphs { Bend, Glyph }
 import ./grid { Grid }
 import ./merges
 import ./mesh { Edge, Mesh, edge_from, one_if }
+import ./writing/sieve
 import ./writing/words
 
 // How a character was interpreted, with its code in an explanation and its color in an overlay.
@@ -50,7 +51,7 @@ pub fn Drawing.of(grid: Grid) -> Drawing {
   }
 
   // Two characters that link are joined by a stroke from one's center to the other's.
-  claim if Figure.find(grid) returns found {
+  claim if sieve.sift(grid) returns found {
     every place: Place { result.has_links(found, place) }
   }
 
@@ -58,7 +59,7 @@ pub fn Drawing.of(grid: Grid) -> Drawing {
   claim every place: Place { result.has_marks_of(result.role(place), place) }
 
   // Whether a `v` closes a shape only shows once the figure is drawn.
-  figure = Figure.find(grid)
+  figure = sieve.sift(grid)
   draft = Drawing.of_figure(figure, merged: Set())
   merged = merges.find(figure, draft)
   if merged.is_empty() { draft } else { Drawing.of_figure(figure, merged) }

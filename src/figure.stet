@@ -1,78 +1,11 @@
-// Decides which characters are drawing. It starts with all that the words around them allow, and
-// gives back to the text those that aren't connected to enough.
+// The characters that are drawing, and how they're joined. writing/sieve.stet picks them.
 part proofs/figure
 
-import ./curves
 import ./geometry { Direction, Directions, Place }
-import ./glyphs { Glyph, is_box_drawing }
-import ./grid { Grid }
-import ./writing/borders
-import ./writing/names
-import ./writing/patterns
-import ./writing/words
+import ./glyphs { Glyph }
 
 // A character that isn't in `glyphs` is text.
-pub type Figure { pub readonly glyphs: Map<Place, Glyph> }
-
-pub fn Figure.find(grid: Grid) -> Figure {
-  claim every place, _ in result.glyphs { not words.is_part_of_word(grid, place) }
-
-  // A joint is drawn only as its links, so one with none would vanish.
-  claim joints_are_linked(result.glyphs)
-
-  var candidates = Map<Place, Glyph>()
-  for place in grid.places() {
-    if words.candidate(grid, place) is some(glyph) { candidates[place] = glyph }
-  }
-
-  // Only a finished figure shows what a slash meets. A label's slash may have kept a curve from
-  // forming, so the figure is then made again without it.
-  doubtful = candidates.keys().filter(place => words.is_slash_between_word_and_wall(grid, place))
-  if doubtful.is_empty() { return Figure.of(grid, candidates) }
-  draft = Figure.of(grid, candidates)
-  for place in doubtful {
-    if not draft.needs_slash(place) { _ = candidates.swap_remove(place) }
-  }
-
-  Figure.of(grid, candidates)
-}
-
-fn Figure.of(grid: Grid, take candidates: Map<Place, Glyph>) -> Figure {
-  proved require every place, _ in candidates { not words.is_part_of_word(grid, place) }
-  claim every place, _ in result.glyphs { not words.is_part_of_word(grid, place) }
-  claim joints_are_linked(result.glyphs)
-
-  var figure = Figure { glyphs: candidates }
-  for place in names.find(grid, figure) { _ = figure.glyphs.swap_remove(place) }
-
-  for place, glyph in curves.find(grid, figure.glyphs) {
-    invariant every kept, _ in figure.glyphs { not words.is_part_of_word(grid, kept) }
-
-    figure.glyphs[place] = glyph
-  }
-
-  figure.drop_loose_joints(grid, figure.glyphs.keys())
-  figure.drop_fragments(grid)
-  figure.give_back(grid, patterns.find(grid, figure))
-  figure.give_back(grid, borders.find_punctuation(grid, figure))
-  figure
-}
-
-// Whether a slash meets another diagonal, or runs from one corner or dot to another.
-fn Figure.needs_slash(self, place: Place) -> Bool {
-  glyph = @glyphs.get(place) else return false
-  @neighbors(place).any(next => @glyph(next).has_diagonal_end())
-    or glyph.ends().list().all(end => @is_corner_or_dot(place.step(end)))
-}
-
-fn Figure.is_corner_or_dot(self, place: Place) -> Bool {
-  glyph = @glyphs.get(place) else return false
-  match glyph {
-    :junction | :corner(_) | :piece(_) | :elbow(_, _) | :dot | :ring => true
-    :arrowhead(_) => @is_between_diagonals(place)
-    :dash | :bar | :slash | :backslash | :underscore | :shoulder(_) => false
-  }
-}
+pub data Figure { glyphs: Map<Place, Glyph> }
 
 // Whether two diagonals, and nothing else, lead into an arrowhead, as at the point of a diamond.
 pub fn Figure.is_between_diagonals(self, place: Place) -> Bool {
@@ -96,7 +29,7 @@ pub fn Figure.links(self, place: Place) -> Directions {
   })
 }
 
-fn Figure.has_link(self, place: Place, direction: Direction) -> Bool {
+pub fn Figure.has_link(self, place: Place, direction: Direction) -> Bool {
   claim result == is_linked(@glyphs, place, direction)
 
   glyph = @glyph(place)
@@ -160,23 +93,9 @@ pub fn Figure.neighbors(self, place: Place) -> List<Place> {
   })
 }
 
-// Makes text of these, and of the joints that only they held.
-fn Figure.give_back(edit self, grid: Grid, written: Set<Place>) {
-  proved require joints_are_linked(@glyphs)
-  claim every place, _ in @glyphs { (old @glyphs).has(place) }
-  claim joints_are_linked(@glyphs)
-
-  @drop_loose_joints(grid, written.keys(), written)
-}
-
-// This drops the arrows in words too, and what's `written`. Any of them can loosen its neighbors,
-// so they're looked at again.
-fn Figure.drop_loose_joints(
-  edit self,
-  grid: Grid,
-  take pending: List<Place>,
-  written: Set<Place> = Set(),
-) {
+// Removes each of `pending` that `is_text` picks in what's left of the figure. It may have held its
+// neighbors, so they're then looked at too.
+pub fn Figure.unravel(edit self, take pending: List<Place>, is_text: fn(Figure, Place) -> Bool) {
   proved require every place, _ in @glyphs { pending.has(place) or is_attached(@glyphs, place) }
   claim every place, _ in @glyphs { (old @glyphs).has(place) }
   claim joints_are_linked(@glyphs)
@@ -185,7 +104,7 @@ fn Figure.drop_loose_joints(
     invariant every kept, _ in @glyphs { (old @glyphs).has(kept) }
     invariant every kept, _ in @glyphs { pending.has(kept) or is_attached(@glyphs, kept) }
 
-    if @glyphs.has(place) and (written.has(place) or @is_loose(grid, place)) {
+    if @glyphs.has(place) and is_text(self, place) {
       spec before = @glyphs
       pending.extend(@neighbors(place))
       _ = @glyphs.swap_remove(place)
@@ -196,39 +115,13 @@ fn Figure.drop_loose_joints(
   }
 }
 
-fn Figure.is_loose(self, grid: Grid, place: Place) -> Bool {
-  claim result or is_attached(@glyphs, place)
-
-  if @is_arrow_in_word(grid, place) { return true }
-  glyph = @glyph(place)
-  if glyph.is_line() { return false }
-
-  // The last plus of `C++` may happen to be above a line.
-  needed = if words.is_in_sentence(grid, place) { 2 } else { 1 }
-  links = @links(place)
-  match glyph {
-    :arrowhead(front) => shafts(front, links).is_empty()
-    :corner(opening) => links.count() < 2 or not links.list().any(link => link.dy == opening.dy)
-    else => links.count() < needed
-  }
-}
-
-// Only its own letters can hold such an arrow in the drawing, as those of `o->o` do. So a line that
-// points at `p->next` doesn't.
-fn Figure.is_arrow_in_word(self, grid: Grid, place: Place) -> Bool {
-  start = words.arrow_between_letters(grid, place) else return false
-  before = start.step(:west)
-  after = start.step(:east, 2)
-  not (@glyphs.has(before) and @has_link(before, :east))
-    and not (@glyphs.has(after) and @has_link(after, :west))
-}
-
 // The links that come into an arrowhead from behind.
 pub fn shafts(front: Direction, links: Directions) -> List<Direction> {
   links.list().filter(link => front.eighths_to(link) > 2)
 }
 
-fn Figure.drop_fragments(edit self, grid: Grid) {
+// Removes each group of connected glyphs that `is_text` picks.
+pub fn Figure.remove_groups(edit self, is_text: fn(Figure, [Place]) -> Bool) {
   proved require joints_are_linked(@glyphs)
   claim every place, _ in @glyphs { (old @glyphs).has(place) }
   claim joints_are_linked(@glyphs)
@@ -239,7 +132,7 @@ fn Figure.drop_fragments(edit self, grid: Grid) {
 
     if is_kept.has(place) { continue }
     group = @group_of(place)
-    is_drawing = @is_drawing(grid, group)
+    is_drawing = not is_text(self, group)
     spec before = is_kept
     for index, member in group {
       invariant every other: Place {
@@ -283,35 +176,6 @@ fn Figure.group_of(self, place: Place) -> List<Place> {
   }
 
   reached.keys()
-}
-
-// Whether a group of connected glyphs is more than an accident of punctuation.
-fn Figure.is_drawing(self, grid: Grid, group: [Place]) -> Bool {
-  if group.any(place => is_box_drawing(grid.symbol(place))) { return true }
-  if not group.any(place => @glyph(place).is_line()) { return false }
-  match group {
-    [only] => @connects_labels(grid, only)
-    [first, second] if first.row == second.row => {
-      left = if first.column < second.column { first } else { second }
-      is_short_line(grid.symbol(left), grid.symbol(left.step(:east)))
-        and not group.any(place => words.touches_word(grid, place))
-    }
-    else => true
-  }
-}
-
-table is_short_line(left: Char, right: Char) -> Bool {
-  '-' | '-' => true
-  '_' | '_' => true
-  '-' | '>' => true
-  '<' | '-' => true
-  _   | _   => false
-}
-
-// A line of one character is drawn if it leads from a label in one row to a label in another.
-fn Figure.connects_labels(self, grid: Grid, place: Place) -> Bool {
-  not words.is_in_sentence(grid, place)
-    and @glyph(place).ends().list().all(end => end.dy != 0 and not grid.is_blank(place.step(end)))
 }
 
 pub spec fn joints_are_linked(present: Map<Place, Glyph>) -> Bool {

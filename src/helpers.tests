@@ -1,17 +1,17 @@
 import ./drawing { Drawing }
 import ./explanation
-import ./figure { Figure }
 import ./geometry { Direction, Point }
 import ./grid { Grid }
 import ./mesh { Mesh }
 import ./strokes { Stroke }
 import ./styles { Styles }
+import ./writing/sieve
 
 // The rows, with a # in place of each character that's drawing.
 pub fn masked(rows: [Str]) -> List<Text> {
   source = rows.join("\n")
   grid = Grid.parse(source)
-  figure = Figure.find(grid)
+  figure = sieve.sift(grid)
   var shown: List<Text> = List.filled(rows.size, "")
   for character in grid.characters {
     edit row = shown[character.place.row]

@@ -88,21 +88,6 @@ fn is_joined_to_word(grid: Grid, letter: Place, side: Direction) -> Bool {
       and grid.is_alphanumeric(letter.step(side, 3)))
 }
 
-// If this character is half of a `->` or `<-` with a letter or digit on each side, where that
-// starts.
-pub fn arrow_between_letters(grid: Grid, place: Place) -> Place? {
-  start = if grid.symbol(place) == '>' or grid.symbol(place.step(:west)) == '<' {
-    place.step(:west)
-  } else {
-    place
-  }
-
-  is_found = (grid.symbol(start), grid.symbol(start.step(:east))) is ('-', '>') | ('<', '-')
-    and grid.is_alphanumeric(start.step(:west))
-    and grid.is_alphanumeric(start.step(:east, 2))
-  if is_found { start } else { none }
-}
-
 pub fn touches_word(grid: Grid, place: Place) -> Bool {
   sides.any(side => touches_word_on(grid, place, side))
 }
@@ -228,16 +213,3 @@ pub fn is_slash_in_prose_without(
     beside == symbol or not (separates_words(beside) or beside is '/' | '\\')
   })
 }
-
-// Finds the likes of `| GET / |`.
-pub fn is_slash_between_word_and_wall(grid: Grid, place: Place) -> Bool {
-  grid.symbol(place) is '/' | '\\' and sides.any(side => {
-    grid.is_blank(place.step(side))
-      and grid.is_alphanumeric(place.step(side, 2))
-      and grid.next_symbol(place, side.opposite()) is some(next)
-      and is_wall(next)
-  })
-}
-
-// The range is all of Unicode's box-drawing characters, since a dashed wall bounds a label too.
-fn is_wall(symbol: Char) -> Bool { symbol is '|' | '+' | '(' | ')' | '─'..='╿' }
