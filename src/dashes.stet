@@ -294,10 +294,10 @@ fn Gap.slash(self, grid: Grid) -> Glyph? {
 fn Gap.leads_to_drawing(self, grid: Grid, draft: Drawing) -> Bool {
   // Any line would make an arrowhead of the sign in `>5`, too.
   beyond = @target().step(@side)
-  is_sign = (grid.symbol(@target()), @side) is ('>', :east) | ('<', :west)
+  is_comparison = (grid.symbol(@target()), @side) is ('>', :east) | ('<', :west)
     and not grid.is_blank(beyond)
     and draft.role(beyond) == :text
-  not is_sign and draft.role(@target()) is not :text | :dot
+  not is_comparison and draft.role(@target()) is not :text | :dot
 }
 
 // Finds the likes of `GET /` above the plus of `a + b`, which is a corner with no wall.

@@ -71,5 +71,9 @@ fn leads_out_of_name(grid: Grid, draft: Figure, place: Place) -> Bool {
 fn is_word_slash(grid: Grid, draft: Figure, place: Place, is_text: fn(Place) -> Bool) -> Bool {
   grid.symbol(place) is '/' | '\\'
     and not is_in_name(grid, place)
-    and words.is_slash_in_prose_without(grid, place, draft.glyph(place), is_text)
+    and draft.glyph(place)
+      .ends()
+      .list()
+      .all(end => not words.continues_slash(grid, place, end) or is_text(place.step(end)))
+    and words.has_prose_beside(grid, place)
 }

@@ -51,8 +51,9 @@ pub fn candidate(grid: Grid, place: Place) -> Glyph? {
   glyph = try glyphs.for_symbol(grid.symbol(place))
   if is_box_drawing(grid.symbol(place)) { return glyph }
   is_writing = match glyph {
-    :dash | :underscore =>
-      is_inside_word(grid, place) or is_sign(grid, place) or is_short_run_in_prose(grid, place)
+    :dash | :underscore => is_inside_word(grid, place)
+      or is_operator_hyphen(grid, place)
+      or is_short_run_in_prose(grid, place)
     :bar => false  // The walls of a table may touch its words.
     :piece(_) | :elbow(_, _) | :shoulder(_) => false
     :slash | :backslash => is_slash_in_prose(grid, place, glyph)
@@ -71,7 +72,7 @@ fn is_inside_word(grid: Grid, place: Place) -> Bool {
 }
 
 // Finds the hyphen of `x<=-1` and `x-=1`. The characters around it are read as if it weren't there.
-fn is_sign(grid: Grid, place: Place) -> Bool {
+fn is_operator_hyphen(grid: Grid, place: Place) -> Bool {
   claim result == is_hyphen_at_equals(grid, place)
 
   grid.symbol(place) == '-' and sides.any(side => {
@@ -84,7 +85,7 @@ fn is_joined_to_word(grid: Grid, letter: Place, side: Direction) -> Bool {
   first = letter.step(side)
   second = letter.step(side, 2)
   (grid.symbol(first) is '-' | '_' | '=' and grid.is_alphanumeric(second))
-    or ((is_sign(grid, first) or is_sign(grid, second))
+    or ((is_operator_hyphen(grid, first) or is_operator_hyphen(grid, second))
       and grid.is_alphanumeric(letter.step(side, 3)))
 }
 
@@ -96,7 +97,7 @@ fn touches_word_on(grid: Grid, place: Place, side: Direction) -> Bool {
   for distance in 1..=max_punctuation + 1 {
     other = place.step(side, distance)
     if grid.is_alphanumeric(other) { return true }
-    if separates_words(grid.symbol(other)) and not is_sign(grid, other) { return false }
+    if separates_words(grid.symbol(other)) and not is_operator_hyphen(grid, other) { return false }
   }
 
   false
@@ -190,26 +191,19 @@ fn line_resumes(grid: Grid, start: Place, heading: Direction) -> Bool {
 
 // Finds the likes of `and/or`, `a / b`, `../` and `/*`, unless a longer diagonal runs through them.
 fn is_slash_in_prose(grid: Grid, place: Place, glyph: Glyph) -> Bool {
-  is_slash_in_prose_without(grid, place, glyph, _ => false)
+  not glyph.ends().list().any(end => continues_slash(grid, place, end))
+    and has_prose_beside(grid, place)
 }
 
-// The same, if some other slashes are known to be text.
-pub fn is_slash_in_prose_without(
-  grid: Grid,
-  place: Place,
-  glyph: Glyph,
-  is_text: fn(Place) -> Bool,
-) -> Bool {
-  symbol = grid.symbol(place)
-  is_continued = glyph.ends().list().any(end => {
-    next = place.step(end)
-    grid.symbol(next) == symbol and not touches_word(grid, next) and not is_text(next)
-  })
+// Whether the character at this end of a slash is more of the same diagonal.
+internal fn continues_slash(grid: Grid, slash: Place, end: Direction) -> Bool {
+  next = slash.step(end)
+  grid.symbol(next) == grid.symbol(slash) and not touches_word(grid, next)
+}
 
-  if is_continued { return false }
-
-  is_in_sentence(grid, place) or sides.any(side => {
-    beside = grid.symbol(place.step(side))
-    beside == symbol or not (separates_words(beside) or beside is '/' | '\\')
+internal fn has_prose_beside(grid: Grid, slash: Place) -> Bool {
+  is_in_sentence(grid, slash) or sides.any(side => {
+    beside = grid.symbol(slash.step(side))
+    beside == grid.symbol(slash) or not (separates_words(beside) or beside is '/' | '\\')
   })
 }
