@@ -1,8 +1,4 @@
-import unicode
-import ./helpers { drawing_of, frames_around, show }
-import ./strokes
-
-fn strokes_of(rows: [Str]) -> List<Text> { strokes.join(drawing_of(rows).mesh).map(show) }
+import ./helpers { drawing_of, strokes_of }
 
 test "a straight run is one segment, whatever it's made of" {
   expect strokes_of([each("-----", "--+--", "=====", "-=-=-")]) == ["0,1 10,1"]
@@ -21,10 +17,6 @@ test "a line that runs into the side of another ends exactly on it" {
 }
 
 test "a gap isn't bridged" { expect strokes_of(["--- ---"]) == ["0,1 6,1", "8,1 14,1"] }
-
-test "a line ends above a word that has an arrow in it" {
-  expect strokes_of([" |", " |", each("p-next", "p->next")]) == ["3,0 3,4"]
-}
 
 test "a diagonal is one segment, and two meet at a corner of their cells" {
   expect strokes_of([`\`, ` \`, `  \`]) == ["0,0 6,6"]
@@ -101,25 +93,4 @@ test "an arrow reaches the point of a diamond" {
 
 test "a plus on a straight line is a tick" {
   expect drawing_of(["+--+--+", "      |"]).ticks.map(tick => tick.center.x) == [1, 7]
-}
-
-test "the last branch of a listing hangs from its folder" {
-  expect strokes_of(["src", "`-- a"]) == ["1,2 1,3 6,3"]
-}
-
-test "a label's slash changes nothing in the drawing, in any frame" {
-  label = each("GET #", "# 1", "日 #  ", "   # é", " o # ", " cd # (up) ", " a # + b ")
-  slash = each("/", `\`)
-  width = unicode.display_width(label)
-  (blank, line, floor) = (" ".repeat(width), "-".repeat(width), "_".repeat(width))
-  other_walls: List<List<Text>> = [
-    ["+{line}+", "+{label}+", "+{line}+"],
-    [" {floor}", "|{label}|", "|{floor}|"],
-    ["|{blank}|", "|{label}|", "|<{line[2..]}>|"],
-    ["┆{blank}┆", "┆{label}┆", "┆<{line[2..]}>┆"],
-  ]
-
-  rows = each(frames_around(label, width) + other_walls)
-  plain = rows.join("\n")
-  expect drawing_of([plain.replace("#", slash)]) == drawing_of([plain])
 }

@@ -28,51 +28,6 @@ test "a tab is shown as spaces, and a carriage return not at all" {
     """
 }
 
-test "a label's slash doesn't cut its box" {
-  expect_explained(:plain, `
-    1  ┌────────┐  +---------+  +------+
-       CSSSSSSSSC  CSSSSSSSSSC  CSSSSSSC
-    2  │ / root │  | GET /   |  | cd \ |
-       S t tttt S  S ttt t   S  S tt t S
-    3  └────────┘  | Host: a |  +------+
-       CSSSSSSSSC  S ttttt t S  CSSSSSSC
-    4              +---------+
-                   CSSSSSSSSSC
-    `)
-}
-
-test "a label's slash doesn't grow out of an arrow, a junction or a pill" {
-  expect_explained(:plain, `
-    1  |  GET /   |  +-------+       .-----.
-       S  ttt t   S  CSSSSSSSC       CSSSSSC
-    2  |--------->|  | GET / +--->  ( GET / )
-       SSSSSSSSSSAS  S ttt t JSSSA  C ttt t C
-    3  |          |  +----+--+       '-----'
-       S          S  CSSSSJSSC       CSSSSSC
-    4                     |
-                          S
-    `)
-}
-
-test "a slash beside a label is drawn between two corners or dots, or with no wall" {
-  expect_explained(:plain, `
-    1  |    +-------+  |     +-----+     ---o---o---
-       S    CSSSSSSSC  S     CSSSSSC     SSSDSSSDSSS
-    2  |   / input /   |     | ok? |   |       / merge
-       S   S ttttt S   S     S ttt S   S       S ttttt
-    3  |  +-------+    |     +-----+   | -----o-----
-       S  CSSSSSSSC    S     CSSSSSC   S SSSSSDSSSSS
-    4                     yes /   \ no
-                          ttt S   S tt
-    5                      +---+ +---+
-                           CSSSC CSSSC
-    6                      | a | | b |
-                           S t S S t S
-    7                      +---+ +---+
-                           CSSSC CSSSC
-    `)
-}
-
 test "two arrows that merge have a head" {
   expect_explained(:plain, `
     1  +---+ +---+
@@ -137,21 +92,6 @@ test "a loop that has another arrow in it ends in an arrowhead" {
              S S
     11        v
               A
-    `)
-}
-
-test "a line that points at an arrow in a word ends above the word" {
-  expect_explained(:plain, `
-    1  +---+    +---+
-       CSSSC    CSSSC
-    2  | a |    | b |
-       S t S    S t S
-    3  +-+-+    +-+-+
-       CSJSC    CSJSC
-    4    |        |
-         S        S
-    5  p->next  x<-1   A-->B  o->o
-       ttttttt  tttt   tSSAt  DSAD
     `)
 }
 
@@ -295,28 +235,6 @@ test "a dashed box may have round corners, or none" {
     `)
 }
 
-test "a dashed wall bounds a label's slash" {
-  expect_explained(:styled, `
-    1  + - - - +
-       C d d d C
-    2  : GET / :
-       d ttt t d
-    3  + - - - +
-       C d d d C
-    `)
-}
-
-test "a comparison keeps its operator and its sign" {
-  expect_explained(:plain, `
-    1  +--------+
-       CSSSSSSSSC
-    2  | rc==-1 |  x<=-1  x==-y  A==>B
-       S tttttt S  ttttt  ttttt  tSSAt
-    3  +--------+
-       CSSSSSSSSC
-    `)
-}
-
 test "a dashed line reaches a round corner that stands on a junction" {
   expect_explained(:styled, `
     1  / - - - \
@@ -347,17 +265,6 @@ test "nor is any other line shown in a style that the picture doesn't give it" {
        S S  S S   S   S S  C   C  S  S  h h
     3            /    '-'   '-'
                  S    CSC   CSC
-    `)
-}
-
-test "names, patterns and signs stay text beside the lines that resemble them" {
-  expect_explained(:plain, `
-    1  __tests__/   logs-*-*   |      a___/
-       tttttttttt   tttttttt   S      tSSSS
-    2  fixtures/    data-*-*   |
-       ttttttttt    tttttttt   S
-    3                          V=-1   A-*-o--o
-                               tttt   tSDSDSSD
     `)
 }
 

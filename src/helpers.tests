@@ -52,6 +52,8 @@ pub fn expect_explained(mode: Mode, expected: Str) {
 
 pub fn drawing_of(rows: [Str]) -> Drawing { Drawing.of(Grid.parse(rows.join("\n"))) }
 
+pub fn strokes_of(rows: [Str]) -> List<Text> { strokes.join(drawing_of(rows).mesh).map(show) }
+
 // The three rows of each kind of frame, around a label that's this many columns wide.
 pub fn frames_around(label: Str, width: Int) -> List<List<Text>> {
   long = "-".repeat(width)
