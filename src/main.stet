@@ -1,12 +1,12 @@
 // The `strokes` command. This is the only module that reads or writes anything.
 import cli
-import file_details
 import io
 import system { Setting }
 import ./drawing { Drawing }
 import ./explanation
+import ./file_ids { FileId }
 import ./grid { Grid, Unreadable }
-import ./plans { FileId, Plan }
+import ./plans { Plan }
 import ./styles { Styles }
 import ./svg
 
@@ -49,17 +49,17 @@ table exit_code(failure: Failure) -> u8 {
 
 // `file` identifies where the bytes came from. It's none if standard input can only be read in
 // order, as when it's a pipe, or a file that's partly read already.
-type Source { bytes: List<u8>, file: io.Stat? }
+type Source { bytes: List<u8>, file: FileId? }
 
 fn read_source(path: Path?) -> Source {
   claim never uses files except [files.read]
 
   if path is some(named) {
-    return Source { bytes: io.reader(named).read_all(), file: io.stat(named) }
+    return Source { bytes: io.reader(named).read_all(), file: file_ids.existing(named) }
   }
 
   if io.open_stdin() is some(redirected) {
-    return Source { bytes: redirected.read_all(), file: redirected.stat() }
+    return Source { bytes: redirected.read_all(), file: FileId.of(redirected.stat()) }
   }
 
   Source { bytes: io.read_stdin(), file: none }
@@ -69,12 +69,14 @@ fn Source.is_at(self, path: Path?) -> Bool {
   claim never uses files except [files.read]
 
   named = path else return false
-  other = io.stat(named) else return false
-  if @file is some(own) { return own.is_same_file(other) }
-  other.kind is :file and io.is_same_file("/dev/stdin", named)
+  other = file_ids.existing(named) else return false
+  if @file is some(own) { return own == other }
+  other.is_regular and file_ids.existing("/dev/stdin") == other
 }
 
 fn render(grid: Grid, options: Options) -> Text {
+  claim never uses files
+
   (drawing, looks) = if options.styles {
     styles.draw(grid)
   } else {
@@ -112,30 +114,6 @@ fn report(failure: Failure) -> u8 {
   }
 }
 
-fn id_of(stat: io.Stat) -> FileId { FileId { device: stat.device, inode: stat.inode } }
-
-// Returns none if the path can't be looked at, or has no folder to be in.
-fn identify(path: Path) -> FileId? {
-  claim never uses files except [files.read]
-
-  {
-    var target = path
-    if io.stat_no_follow(path) is some(entry) {
-      if entry.kind is not :link { return id_of(entry) }
-      if io.stat(path) is some(found) { return id_of(found) }
-
-      // A save follows a link even if there's nothing at its end.
-      target = file_details.resolve_link(path)
-    }
-
-    folder = try io.stat(target.parent() else ".")
-    name = try target.name()
-    some(FileId { ..id_of(folder), name_inside: name.bytes })
-  } catch _ {
-    none
-  }
-}
-
 fn picture_name(figure: cli.File) -> Setting? { figure.setting().with_extension("svg") }
 
 // The files of a run with --beside.
@@ -151,10 +129,10 @@ fn Figures.of(files: [cli.File]) -> Figures {
   var identities = Set<FileId>(), planned = List<Plan>()
   for file in files {
     // What can't be looked at can't be read or written either, which is reported in its turn.
-    figure = identify(file.path())
+    figure = file_ids.foreseen(file.path())
     if figure is some(identity) { identities.add(identity) }
     name = picture_name(file) else continue
-    picture = identify("{name}") else continue
+    picture = file_ids.foreseen("{name}") else continue
     planned.push(Plan { argument: file.setting().exact_bytes(), figure, picture })
   }
 
@@ -167,17 +145,15 @@ fn Figures.has_rival(self, figure: cli.File) -> Bool { @rivals.has(figure.settin
 fn Figures.objection(self, figure: Path, out: Path) -> Failure? {
   claim never uses files except [files.read]
 
-  stat = try io.stat(out)
-  if stat.kind is :file and @identities.has(id_of(stat)) { return :replaces_figure }
+  older = try file_ids.existing(out)
+  if older.is_regular and @identities.has(older) { return :replaces_figure }
 
   // A rival can't always be foreseen, since a disk that ignores case takes two new names for one.
-  // The path is compared too, in case that picture was replaced, and its inode used again.
-  earlier = try @saved.get(id_of(stat))
-  if io.is_same_file(earlier.picture, out) and not io.is_same_file(earlier.figure, figure) {
-    return :shares_picture
-  }
-
-  none
+  // The path is looked at again, in case that picture was replaced, and its inode used again.
+  earlier = try @saved.get(older)
+  if file_ids.existing(earlier.picture) != older { return none }
+  first = file_ids.existing(earlier.figure) else return :shares_picture
+  if file_ids.existing(figure) == first { none } else { :shares_picture }
 }
 
 // Returns the picture's path, as it's to be printed.
@@ -206,7 +182,7 @@ fn save_beside(figure: cli.File, edit figures: Figures, options: Options) -> Lis
 
   // A durable save syncs after its rename, so it can fail with the older picture already gone.
   io.save(out, picture, durable: false) catch e { fail Failure.cannot_write(e) }
-  if identify(out) is some(identity) {
+  if file_ids.foreseen(out) is some(identity) {
     figures.saved[identity] = Saved { figure: figure.path(), picture: out }
   }
 
@@ -259,12 +235,11 @@ fn main() -> u8 {
     Source.is_at(_, path) returned false and Figures.objection(_, _, path) returned none
   }
 
-  // Only these four read a file or look at one, and each claims to change none.
+  // Only these three read a file or look at one, and each claims to change none.
   claim never uses files except [
     read_source,
-    Source.is_at,
-    identify,
-    Figures.objection,
+    file_ids.existing,
+    file_ids.foreseen,
     io.save_or_print,
     io.save,
   ]

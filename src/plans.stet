@@ -1,8 +1,5 @@
 // Finds the figures of a run whose pictures would be one file.
-
-// A file, which is the same by any name or link. One that isn't there yet goes by its folder, and
-// the name that it would have there.
-pub data FileId { device: Int, inode: Int, name_inside: List<u8>? = none }
+import ./file_ids { FileId }
 
 // `figure` is none if it can't be looked at. It can't be read either, so it saves nothing.
 pub data Plan { argument: List<u8>, figure: FileId?, picture: FileId }
