@@ -4,8 +4,9 @@ import io
 import system { Setting }
 import ./drawing { Drawing }
 import ./explanation
+import ./failures { Failure, exit_code, report }
 import ./file_ids { FileId }
-import ./grid { Grid, Unreadable }
+import ./grid { Grid }
 import ./plans { Plan }
 import ./styles { Styles }
 import ./svg
@@ -29,22 +30,6 @@ Options is cli.Cli { files as "FILE", out as "-o --out FILE" }
 
 fn names_only_files(files: [cli.FileOrDash]) -> Bool {
   not files.is_empty() and files.all(given => given.file() is not none)
-}
-
-// Why a figure gave no output.
-type Failure =
-  | not_text(Unreadable)
-  | cannot_read(io.Error)
-  | replaces_figure
-  | shares_picture
-  | cannot_write(io.Error)
-
-table exit_code(failure: Failure) -> u8 {
-  :not_text(_)     => 1
-  :cannot_read(_)  => 2
-  :replaces_figure => 2
-  :shares_picture  => 2
-  :cannot_write(_) => 3
 }
 
 // `file` identifies where the bytes came from. It's none if standard input can only be read in
@@ -102,16 +87,6 @@ fn convert(figure: Path?, out: Path?, options: Options) -> Text {
 
   grid = Grid.parse(source.bytes) catch e { fail Failure.not_text(e) }
   render(grid, options)
-}
-
-fn report(failure: Failure) -> u8 {
-  code = exit_code(failure)
-  match failure {
-    :not_text(e) => io.report(code, "strokes: {e}")
-    :cannot_read(e) | :cannot_write(e) => io.report(code, "strokes: {e}")
-    :replaces_figure => cli.report(cli.invalid("strokes", "--out is the input"))
-    :shares_picture => panic("a single run has one figure")
-  }
 }
 
 fn picture_name(figure: cli.File) -> Setting? { figure.setting().with_extension("svg") }
@@ -189,24 +164,12 @@ fn save_beside(figure: cli.File, edit figures: Figures, options: Options) -> Lis
   name.exact_bytes()
 }
 
-fn report_figure(figure: cli.File, failure: Failure) -> u8 {
-  code = exit_code(failure)
-  match failure {
-    :not_text(e) => io.report(code, "strokes: {figure}: {e}")
-    :cannot_read(e) => io.report(code, "strokes: {e}")
-    :replaces_figure => io.report(code, "strokes: {figure}: its picture would replace a figure")
-    :shares_picture =>
-      io.report(code, "strokes: {figure}: another figure's picture would be the same file")
-    :cannot_write(e) => io.report(code, "strokes: {figure}: can't write {e}")
-  }
-}
-
 // Returns the exit code that this figure would give by itself.
 fn run_figure(figure: cli.File, edit figures: Figures, options: Options) -> u8 {
   claim before io.write_stdout(_) { save_beside returned _ }
   claim (result == 0) == (io.write_stdout returned _)
 
-  saved = save_beside(figure, edit figures, options) catch e { return report_figure(figure, e) }
+  saved = save_beside(figure, edit figures, options) catch e { return report(e, figure) }
   io.write_stdout(concat([saved, "\n"])) catch e {
     return io.report(exit_code(:cannot_write(e)), "strokes: {figure}: saved, but not listed: {e}")
   }
