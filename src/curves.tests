@@ -1,4 +1,5 @@
 import ./helpers { expect_writing, masked, strokes_of }
+import ./outline { paths_of }
 
 test "parentheses are drawn only between two corners" {
   expect masked([" .--.", "( ok )", " '--'"]) == [" ####", "# ok #", " ####"]
@@ -17,4 +18,13 @@ test "a circle stays whole around a label that has no word" {
 
 test "the last branch of a listing hangs from its folder" {
   expect strokes_of(["src", "`-- a"]) == ["1,2 1,3 6,3"]
+}
+
+test "slashes at the corners of a box are rounded like periods" {
+  expect paths_of([`/--\`, "|  |", `\--/`]) == paths_of([".--.", "|  |", "'--'"])
+}
+
+test "wide curves make a circle" {
+  circle = paths_of([" .-.", each("(   )", "|   |"), " '-'"])
+  expect circle.size == 1 and circle[0].count("A20,20") == 4
 }

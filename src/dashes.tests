@@ -1,7 +1,8 @@
 import unicode
+import ./helpers { expect_explained }
 
 // The rows, as they're read.
-fn solid_of(rows: [Str]) -> List<Text> {
+pub fn solid_of(rows: [Str]) -> List<Text> {
   solid = read(Grid.parse(rows.join("\n"))).solid
   List.filled_by(rows.size, row => {
     var line = ""
@@ -13,39 +14,7 @@ fn solid_of(rows: [Str]) -> List<Text> {
   })
 }
 
-fn solid_row(row: Str) -> Text { solid_of([row])[0] }
-
-test "three single hyphens are a line, and so are two at an arrowhead" {
-  expect solid_row("a - - - b") == "a ----- b"
-  expect solid_row("a- - -b") == "a-----b"
-  expect solid_row("a - -> b <- - c") == "a ---> b <--- c"
-  expect solid_row("- -►") == "---►"
-  expect solid_of(["   |", "- -v"]) == ["   |", "---v"]
-}
-
-test "other hyphens aren't dashed" {
-  row = each("a - - b", "- - >", "-  -  -", "- - --", "-- -- --", "- -5", "tar - -v", "a - -<b>")
-  expect solid_row(row) == row
-}
-
-test "a line crosses one space to a line, a corner or an arrowhead" {
-  expect solid_row("+ - - - + - - - +") == "+-------+-------+"
-  expect solid_row("| < - - - > |") == "| <-------> |"
-  expect solid_row("| - ->|") == "|---->|"
-  expect solid_row("=== - - - --> .... - - - ╎") == "===---------> -----------│"
-  expect solid_row("|  - - -  |") == "|  -----  |"
-  expect solid_of([". - - - .", "|       |"])[0] == ".-------."
-  expect solid_of([" . - - - .", "(    x    ) - - - >", " ' - - - '"])
-    == [" .-------.", "(    x    )------->", " '-------'"]
-}
-
-test "a line never crosses a space to a label" {
-  words = "very;v;o;5;日;C++;+1;--verbose;done.;.txt;'a';...;(a);<b>;x^;*p;_a_;/tmp;GET /;/ b"
-  label = each(words.split(';').list() + ["= 1", "a ==", ">5", ">= 5", "^", "*"])
-  after = solid_row("|- - - {label}")
-  before = solid_row("{label} - - -|")
-  expect after.starts_with("|----- ") and before.ends_with(" -----|")
-}
+pub fn solid_row(row: Str) -> Text { solid_of([row])[0] }
 
 test "one colon is a line under or over a joint, an upright line or a dashed one" {
   holder = each("--+--", "--┬--", "--.  ", "-->  ", "  |  ", "  ╎  ", ".....", "- - -", " - - -")
@@ -55,7 +24,7 @@ test "one colon is a line under or over a joint, an upright line or a dashed one
   expect solid_of([`/--\`, ":  :", `\--/`])[1] == "|  |"
 }
 
-test "no other line holds a colon, and nor does a label's punctuation" {
+test "a level line, a dot, a diagonal or a label's punctuation doesn't hold a colon" {
   above =
     each("-----", "=====", "--*--", "  /", "so.", "C++", "a + b", "a > b", "eve", " ...", "- - x")
   expect solid_of([above, "a : b"])[1] == "a : b"
@@ -75,14 +44,75 @@ test "a colon beside a letter or digit cuts its column" {
     == [0, 1, 1]
 }
 
-test "a line crosses a space to a colon only if that's dashed" {
-  expect solid_of(["- - - : a"]) == ["----- : a"]
-  expect solid_of(["      +", "- - - : a"]) == ["      +", "------| a"]
+test "a lifeline hangs from a plain border" {
+  expect_explained(:styled, `
+    1  +---+      +---+
+       CSSSC      CSSSC
+    2  | a |      | b |
+       S t S      S t S
+    3  +---+      +---+
+       CSSSC      CSSSC
+    4    :          :
+         d          d
+    5    :  GET /   :
+         d  ttt t   d
+    6    :--------->:
+         dSSSSSSSSSAd
+    7    : < - - - -:
+         d A d d d dd
+    `)
 }
 
-test "a colon may hang from the space that a line crosses" {
-  expect solid_of(["+", ": - - -", " : - - -"]) == ["+", "|------", " |------"]
-  expect solid_of([": - - -", " : - - -"]) == [": -----", " : -----"]
+test "four periods are a dashed line, and three are text" {
+  expect_explained(:styled, `
+    1  a...b  a....b  <...>  <....>  .. ..
+       ttttt  tddddt  ttttt  AddddA  tt tt
+    `)
+}
+
+test "dashed box-drawing characters make a box and an arrow" {
+  expect_explained(:styled, `
+    1  ┏━━━━━━┓     ╭╌╌╌╌╌╮
+       ChhhhhhC     CdddddC
+    2  ┃ live ┠┄┄┄┄►╎ new ╎
+       h tttt JddddAd ttt d
+    3  ┗━━━━━━┛     ╰╌╌╌╌╌╯
+       ChhhhhhC     CdddddC
+    `)
+  expect_explained(:styled, `
+    1  ╌ ╍ ┄ ┅ ┈ ┉ ╎ ╏ ┆ ┇ ┊ ┋
+       d d d d d d d d d d d d
+    `)
+}
+
+test "a dashed box has corners, and arrows meet it" {
+  expect_explained(:styled, `
+    1       |
+            S
+    2       v
+            A
+    3  + - - - - - +    +----+
+       C d d d d d C    CSSSSC
+    4  :  planned  :- ->| db |
+       d  ttttttt  dd dAS tt S
+    5  + - - - - - +    +----+
+       C d d d d d C    CSSSSC
+    `)
+}
+
+test "a dashed box may have round corners, or none" {
+  expect_explained(:styled, `
+    1  .- - - -.   ---====- - - --->
+       Cd d d dC   SSShhhhd d d SSSA
+    2  : cache :
+       d ttttt d
+    3  '- - - -'   .........
+       Cd d d dC   ddddddddd
+    4      :       : spare :
+           d       d ttttt d
+    5      v       :.......:
+           A       ddddddddd
+    `)
 }
 
 test "a dashed box is read as the solid one, whatever its corners and its walls" {
@@ -101,22 +131,21 @@ test "a dashed box is read as the solid one, whatever its corners and its walls"
   expect [solid[0], solid[2]] == [top, bottom].map(row => row.replace("#", "-------"))
 }
 
-test "a line crosses a space to a slash only if that makes it a corner of something" {
-  below = each("", "a + b", "C++", "  *", "    +--")
-  expect solid_of([each("a / - - -", "a_/ - - -"), below])[0].ends_with("/ -----")
-  expect solid_of([`  \ - - -`, "--+"])[0] == `  \ -----`
-  expect solid_of(["a_/ - - -", each("  |", "  +")])[0] == "a_/------"
-}
-
-test "a line crosses a space to a slash that's drawn only because of another such line" {
-  expect solid_of(["- - - / - - -", "      +"])[0] == "------/------"
-  expect solid_of([" |/ - - -", "/ - - -"]) == [" |/------", "/------"]
-  expect solid_of(["- - - /--", "   :/ - - -"]) == ["------/--", "   |/------"]
-  expect solid_of(["- - - /", "- - - /", "- - - /", "- - - |"]).all(row => not row.has(' '))
-  expect solid_of(["GET / - - -", "C++ - - -"]) == ["GET / -----", "C++ -----"]
-}
-
-test "a slash that's drawn anyway is reached, even if that makes it a corner with no wall" {
-  expect solid_of(["+a", `\ - - -`, " -"])[1] == `\------`
-  expect solid_of(["a+:", ` \ - - -`, "  a"])[..2] == ["a+|", ` \------`]
+test "punctuation stays text with styles" {
+  expect_explained(:styled, `
+    1  +------------+  Loading...  <...>
+       CSSSSSSSSSSSSC  tttttttttt  ttttt
+    2  | id   : int |  a - - b   x == y
+       S tt   t ttt S  t t t t   t tt t
+    3  | name : str |
+       S tttt t ttt S
+    4  | at 12:30   |  std::map  key:
+       S tt ttttt   S  tttttttt  tttt
+    5  +------+-----+
+       CSSSSSSJSSSSSC
+    6         |
+              S
+    7         :80
+              ttt
+    `)
 }

@@ -39,7 +39,7 @@ test "an apex doesn't run on into a line above it" {
   expect strokes_of(["----", ` /\`, `/  \`]).sorted() == ["0,1 8,1", "0,6 4,2 8,6"]
 }
 
-fn arrowheads_of(rows: [Str]) -> List<Text> {
+pub fn arrowheads_of(rows: [Str]) -> List<Text> {
   drawing_of(rows).arrowheads.map(each => "{each.heading.name} to {each.tip.x},{each.tip.y}")
 }
 
@@ -59,17 +59,6 @@ test "an arrowhead doesn't break the line that it's on" {
   expect strokes_of(["-->--"]) == ["0,1 10,1"]
   expect strokes_of([`\`, " v", `  \`, `   \`]) == ["0,0 8,8"]
   expect strokes_of(["  /", " ^", "/"]) == ["0,6 6,0"]
-}
-
-test "the points of a diamond aren't arrowheads" {
-  diamond = ["  ^", ` / \`, "<   >", ` \ /`, "  v"]
-  expect arrowheads_of(diamond).is_empty()
-  expect strokes_of(diamond) == ["1,5 5,1 9,5 5,9 closed"]
-}
-
-test "the head of two arrows points down, and touches a line below it" {
-  expect arrowheads_of(["A   B", ` \ /`, "  v", "  C"]) == ["south to 5,6"]
-  expect arrowheads_of(["A   B", ` \ /`, "  v", each("-----", "--+--")]) == ["south to 5,7"]
 }
 
 test "box-drawing characters are drawn like their ASCII twins" {

@@ -1,4 +1,4 @@
-// Turns a stroke into the data of SVG paths, with its corners rounded.
+// Turns a stroke into the data of SVG paths, with its corners rounded. It knows nothing of styles.
 import math { pi }
 import ./drawing { Drawing }
 import ./geometry { Direction, Point }
@@ -6,7 +6,6 @@ import ./glyphs { Bend }
 import ./mesh { edge_from }
 import ./pixels { Pixel, cell_height, cell_width }
 import ./strokes { Stroke }
-import ./styles { Style, Styles }
 
 pub fn path_data(drawing: Drawing, stroke: Stroke) -> Text {
   var pen = Pen {}
@@ -21,97 +20,24 @@ pub fn path_data(drawing: Drawing, stroke: Stroke) -> Text {
   if stroke.is_closed { "{pen.commands} Z" } else { pen.commands }
 }
 
-// As much of a stroke as has one style. Its length is in pixels.
-pub data Stretch { style: Style, path_data: Text, length: F64 }
-
-// The rounded stroke is cut up, and not the mesh, so that it lies where it would with no styles.
-pub fn stretches(drawing: Drawing, styles: Styles, stroke: Stroke) -> List<Stretch> {
-  var pieces = pieces_of(drawing, styles, stroke)
-  first = pieces[0].style
-  change = pieces.find_where(piece => piece.style != first) else return [
-    Stretch { style: first, path_data: path_data(drawing, stroke), length: length_of(pieces) },
-  ]
-
-  // Otherwise a loop would be cut where it happens to start.
-  if stroke.is_closed { pieces.rotate_left(change) }
-  pieces.chunks_by(piece => piece.style).map(run => {
-    var pen = Pen {}
-    for piece in run { pen.draw(piece.course) }
-    Stretch { style: run[0].style, path_data: pen.commands, length: length_of(run) }
-  })
-}
-
 // A wide curve reaches this many cells from its corner.
 const max_cells_to_corner = Bend.wide.radius / cell_width
 
-// The style in which the picture has a stroke leave the center of a cell. That's the style of any
-// curve that reaches so far.
-pub fn style_of_arm(drawing: Drawing, styles: Styles, center: Point, arm: Direction) -> Style {
+// The curve that has taken the place of all of a stroke that leaves the center of a cell, if any.
+pub fn curve_over(drawing: Drawing, center: Point, arm: Direction) -> Curve? {
   back = arm.opposite()
   for cells in 1..=max_cells_to_corner {
     vertex = center.step(arm, 2 * cells)
     bend = drawing.bend(vertex) else continue
     [ahead] = drawing.mesh.arms(vertex).list().filter(other => other != back) else continue
     curve = Curve.around(drawing, vertex, bend, back, ahead)
-    if curve.radius >= 2 * cells * pixels.step_length(arm) { return curve.style(styles, vertex) }
+    if curve.radius >= 2 * cells * pixels.step_length(arm) { return curve }
   }
 
-  styles.of_edge(center, arm)
+  none
 }
 
-type Course = line(from: Pixel, to: Pixel) | curve(Curve)
-type Piece { style: Style, course: Course }
-
-fn length_of(pieces: [Piece]) -> F64 {
-  pieces.sum(piece => match piece.course {
-    :line(from, to) => F64(to.x - from.x).hypot(F64(to.y - from.y))
-    :curve(curve) => curve.length()
-  })
-}
-
-fn pieces_of(drawing: Drawing, styles: Styles, stroke: Stroke) -> List<Piece> {
-  var pieces = List<Piece>()
-  count = stroke.vertices.size
-  curves = List.filled_by(count, index => curve_at(drawing, stroke, index))
-  for index, vertex in stroke.vertices {
-    if curves[index] is some(curve) {
-      pieces.push(Piece { style: curve.style(styles, vertex), course: :curve(curve) })
-    }
-
-    if index + 1 == count and not stroke.is_closed { break }
-    next = (index + 1) % count
-    from = curves[index]?.end else Pixel.at(vertex)
-    to = curves[next]?.start else Pixel.at(stroke.vertices[next])
-    pieces.append(lines_of(styles, vertex, vertex.direction_to(stroke.vertices[next]), from, to))
-  }
-
-  pieces
-}
-
-// Cuts a segment that leaves `vertex` wherever its style changes. Curves have taken all of it that
-// isn't between `from` and `to`.
-fn lines_of(
-  styles: Styles,
-  vertex: Point,
-  heading: Direction,
-  from: Pixel,
-  to: Pixel,
-) -> List<Piece> {
-  var lines = List<Piece>(), start = from, point = vertex
-  while start != to {
-    style = styles.of_edge(point, heading)
-    point = point.step(heading)
-    end = if Pixel.at(point).is_past(to, heading) { to } else { Pixel.at(point) }
-    if end.is_past(start, heading) and (end == to or styles.of_edge(point, heading) != style) {
-      lines.push(Piece { style, course: :line(start, end) })
-      start = end
-    }
-  }
-
-  lines
-}
-
-fn curve_at(drawing: Drawing, stroke: Stroke, index: Int) -> Curve? {
+pub fn curve_at(drawing: Drawing, stroke: Stroke, index: Int) -> Curve? {
   count = stroke.vertices.size
   vertex = stroke.vertices[index]
   bend = try drawing.bend(vertex)
@@ -120,10 +46,10 @@ fn curve_at(drawing: Drawing, stroke: Stroke, index: Int) -> Curve? {
   Curve.around(drawing, vertex, bend, back, ahead)
 }
 
-// It leaves the line that goes `back` from its corner at `start`, and joins the other at `end`.
-type Curve {
+// It leaves the line that goes `back` from `vertex` at `start`, and joins the other at `end`.
+pub data Curve {
   start: Pixel,
-  corner: Pixel,
+  vertex: Point,
   end: Pixel,
   back: Direction,
   ahead: Direction,
@@ -145,7 +71,7 @@ fn Curve.around(
   corner = Pixel.at(vertex)
   Curve {
     start: corner.moved(back, radius),
-    corner,
+    vertex,
     end: corner.moved(ahead, radius),
     back,
     ahead,
@@ -153,25 +79,19 @@ fn Curve.around(
   }
 }
 
-// The lighter style can't blunt a tip that the curve leads to.
-fn Curve.style(self, styles: Styles, vertex: Point) -> Style {
-  back = styles.of_edge(vertex, @back)
-  ahead = styles.of_edge(vertex, @ahead)
-  if Int(back) < Int(ahead) { back } else { ahead }
-}
-
 fn Curve.is_square(self) -> Bool { not @back.is_diagonal() and not @ahead.is_diagonal() }
 
 // Enough to measure a parabola to a hundredth of a pixel.
 const parabola_slices = 64
 
-fn Curve.length(self) -> F64 {
+pub fn Curve.length(self) -> F64 {
   if @is_square() { return F64(@radius) * pi / 2.0 }
+  corner = Pixel.at(@vertex)
   var speeds = 0.0
   for slice in 0..parabola_slices {
     t = (F64(slice) + 0.5) / F64(parabola_slices)
-    across = F64(@corner.x - @start.x) * (1.0 - t) + F64(@end.x - @corner.x) * t
-    down = F64(@corner.y - @start.y) * (1.0 - t) + F64(@end.y - @corner.y) * t
+    across = F64(corner.x - @start.x) * (1.0 - t) + F64(@end.x - corner.x) * t
+    down = F64(corner.y - @start.y) * (1.0 - t) + F64(@end.y - corner.y) * t
     speeds += 2.0 * across.hypot(down)
   }
 
@@ -196,32 +116,22 @@ fn room(drawing: Drawing, corner: Point, heading: Direction) -> Int {
   if drawing.bend(corner.step(heading, steps)) is none { length } else { length / 2 }
 }
 
-type Pen { commands: Text = "", at: Pixel? = none }
+pub data Pen { commands: Text = "", at: Pixel? = none }
 
-fn Pen.go_to(edit self, target: Pixel) {
+pub fn Pen.go_to(edit self, target: Pixel) {
   if @at == target { return }  // One curve may start where another ends.
   @commands.add(if @at is none { "M{target}" } else { " L{target}" })
   @at = target
 }
 
-fn Pen.draw(edit self, course: Course) {
-  match course {
-    :line(from, to) => {
-      @go_to(from)
-      @go_to(to)
-    }
-    :curve(curve) => @draw_curve(curve)
-  }
-}
-
 // A square corner becomes a quarter of a circle, and any other a parabola.
-fn Pen.draw_curve(edit self, curve: Curve) {
+pub fn Pen.draw_curve(edit self, curve: Curve) {
   @go_to(curve.start)
   if curve.is_square() {
     sweep = if curve.back == curve.ahead.turned(2) { 1 } else { 0 }
     @commands.add(" A{curve.radius},{curve.radius} 0 0 {sweep} {curve.end}")
   } else {
-    @commands.add(" Q{curve.corner} {curve.end}")
+    @commands.add(" Q{Pixel.at(curve.vertex)} {curve.end}")
   }
 
   @at = curve.end

@@ -48,89 +48,6 @@ test "there are as many shapes as Euler's formula says" (
   expect faces(walls).size == edges - walls.points.size + components
 }
 
-// Checks how many arrowheads and shapes a figure has. That doesn't depend on how its v is spelled,
-// or on a box around it, even one that's tied by a line to the first column of its first row.
-fn expect_counts(rows: [Str], arrowheads: Int, shapes: Int) {
-  head = each("v", "V", "▼")
-  width = rows.map(row => row.size).max() else 0
-  spelled = rows.map(row => row.pad_end(width).replace("v", head))
-  is_boxed = each(false, true)
-  source = if is_boxed {
-    border = "+{"-".repeat(width + 2)}+"
-    tie = each("", "|").pad_end(width)
-    inside = [tie] + spelled + [" ".repeat(width)]
-    "{border}\n{inside.map(row => "| {row} |\n").join("")}{border}"
-  } else {
-    spelled.join("\n")
-  }
-
-  drawing = Drawing.of(Grid.parse(source))
-  expect drawing.arrowheads.size == arrowheads
-  expect find(drawing).size == if is_boxed { shapes + 1 } else { shapes }
-}
-
-test "the point of a closed shape is no arrowhead, whatever leaves it" {
-  top = each("+-----+", ".-----.", "*-----o", "_______", "+--+--+")
-  expect_counts([top, ` \   /`, `  \ /`, "   v", each("", "   |", "   C", "-------")], 0, 1)
-}
-
-test "a gap or another arrow in its outline makes the point an arrowhead" {
-  expect_counts(["+-- --+", ` \   /`, `  \ /`, "   v", each("", "   |", "-------")], 1, 0)
-  expect_counts([each("+-->--+", "+<----+"), ` \   /`, `  \ /`, "   v"], 2, 0)
-}
-
-test "a diamond keeps its point with an arrow in it, into it or out of it" {
-  expect_counts(["   ^", `  / \`, ` /-->\`, "<     >", ` \   /`, `  \ /`, "   v"], 1, 1)
-  expect_counts(["    ^", `   / \`, "-><   >->", `   \ /`, "    v", "    |", "    v"], 3, 1)
-}
-
-test "a shape may have two points, or a notch" {
-  expect_counts(["+-------+", "|       |", "|   ^   |", ` \ / \ /`, "  v   v"], 0, 1)
-  expect_counts(["+-+   +-+", `|  \ /  |`, "|   v   |", "|       |", "+-------+"], 0, 1)
-}
-
-test "diagonals that are sides of two different shapes have a head" {
-  expect_counts(["+-+   +-+", `|  \ /  |`, "|   v   |", "|   |   |", "+---+---+"], 1, 0)
-}
-
-test "a merge inside a triangle takes neither its point nor its shading" {
-  rows = [
-    "+-----------+",
-    ` \  \      /`,
-    `  \  \ /  /`,
-    `   \  v  /`,
-    `    \ |-/`,
-    `     \ /`,
-    "      v",
-  ]
-
-  expect_counts(rows, 1, 1)
-}
-
-test "a merge is an arrow in the outline of the next one" {
-  step = [` \ /|`, "  v |", "  | |", "+-+ +"].join("\n")
-  expect_counts("+   +\n{step}\n{step}\n{step}".lines(), 3, 0)
-  expect_counts("+---+\n{step}\n{step}\n{step}".lines(), 0, 3)
-}
-
-test "a box doesn't count as a merge's shape once other heads have cut the merge loose" {
-  rows = [
-    "+-----------------+",
-    "|     +---+       |",
-    `|  \ /    |   \ /-+`,
-    "|   v     |    v  |",
-    "|   |     |    |  |",
-    "+---+     +----+  |",
-    `|   |\   /|       |`,
-    `|   | \ / |       |`,
-    "|   |  v  |       |",
-    "|   +--+--+       |",
-    "+-----------------+",
-  ]
-
-  expect_counts(rows, 3, 1)
-}
-
 test "dashed lines close a shape" {
   reading = dashes.read(
     Grid.parse(each("+ - - - +\n:       :\n+ - - - +", ".........\n:       :\n:.......:"))

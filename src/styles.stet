@@ -1,10 +1,13 @@
 // Which lines are dashed or heavy. A style changes how a line looks, and never where it lies.
+//
+// `of_edge` and `of_curve` give the style that's really drawn. The picture and the overlays both
+// take it from them.
 import ./dashes { Reading }
 import ./drawing { Arrowhead, Drawing, Role }
-import ./geometry { Direction, Place, Point, sides }
+import ./geometry { Direction, Directions, Place, Point, sides }
 import ./glyphs
 import ./grid { Grid }
-import ./outline
+import ./outline { Curve }
 
 // These are in order of weight. `role` is that of a stroke in this style.
 pub table Style | role: Role {
@@ -16,8 +19,8 @@ pub table Style | role: Role {
 // What isn't listed is plain. An arm runs from the center of a cell to its edge.
 pub type Styles {
   pub readonly legend: List<Role>,  // the roles that the overlays may show
-  strokes: Map<Place, Style> = Map(),
   arms: Map<(Point, Direction), Style> = Map(),
+  typed: Map<Place, Style> = Map(),  // the style that `role` looks for in the cell of each line
 }
 
 // Every line is plain.
@@ -37,14 +40,13 @@ fn Styles.of(grid: Grid, drawing: Drawing, dashed: Set<Place>) -> Styles {
   var styles = Styles { legend: copy Role.all }
   for place in dashed {
     line = glyphs.for_symbol(grid.symbol(place)) else panic("a solid line is a glyph")
-    for end in line.ends().list() { styles.add_end(grid, drawing, place, end, :dashed) }
+    styles.add_character(grid, drawing, place, line.ends(), :dashed)
   }
 
   places = grid.places()
   for place in places {
-    for end in glyphs.heavy_ends(grid.symbol(place)).list() {
-      styles.add_end(grid, drawing, place, end, :heavy)
-    }
+    ends = glyphs.heavy_ends(grid.symbol(place))
+    if not ends.is_empty() { styles.add_character(grid, drawing, place, ends, :heavy) }
   }
 
   for place in places { styles.run_into_shoulder(grid, drawing, place) }
@@ -63,20 +65,24 @@ fn say_in(grid: Grid, drawing: Drawing, place: Place, arm: Direction) -> Say {
 
 // Of two neighbors, the one with more say styles the whole way from center to center. With an equal
 // say, each styles its own half.
-fn Styles.add_end(
+fn Styles.add_character(
   edit self,
   grid: Grid,
   drawing: Drawing,
   place: Place,
-  end: Direction,
+  ends: Directions,
   style: Style,
 ) {
-  next = place.step(end)
-  own = Int(say_in(grid, drawing, place, end))
-  other = Int(say_in(grid, drawing, next, end.opposite()))
-  if drawing.role(place) == :text or own < other { return }
-  if drawing.role(place) == :stroke { @strokes[place] = style }
-  @paint(place.center(), end, if own > other { 2 } else { 1 }, style)
+  role = drawing.role(place)
+  if role == :text { return }
+  if role == :stroke { @typed[place] = style }
+  for end in ends.list() {
+    own = Int(say_in(grid, drawing, place, end))
+    other = Int(say_in(grid, drawing, place.step(end), end.opposite()))
+    if own >= other {
+      @paint(place.center(), end, if own > other { 2 } else { 1 }, style)
+    }
+  }
 }
 
 // A wide curve turns in the blank cell beside its period, so a line's style lasts until there.
@@ -121,17 +127,29 @@ pub fn Styles.of_edge(self, from: Point, heading: Direction) -> Style {
   @arms.get(arm_along(from, heading)) else :plain
 }
 
+// A curve has the lighter style of its two lines, which can't blunt a tip that it leads to.
+pub fn Styles.of_curve(self, curve: Curve) -> Style {
+  back = @of_edge(curve.vertex, curve.back)
+  ahead = @of_edge(curve.vertex, curve.ahead)
+  if Int(back) < Int(ahead) { back } else { ahead }
+}
+
 pub fn Styles.are_all_plain(self) -> Bool { @arms.is_empty() }
 
-// The role that the overlays show. A line may have none of its own style left, as when it's only
-// drawn as the point of two diagonals.
+// The role that the overlays show. A line has that of its style only if some of it is drawn so, and
+// it may not be, as when it's only the point of two diagonals.
 pub fn Styles.role(self, drawing: Drawing, place: Place) -> Role {
-  style = @strokes.get(place) else return drawing.role(place)
+  style = @typed.get(place) else return drawing.role(place)
+  if @is_drawn_in(drawing, place, style) { style.role } else { :stroke }
+}
+
+// Whether any stroke leaves the center of this cell in a style.
+fn Styles.is_drawn_in(self, drawing: Drawing, place: Place, style: Style) -> Bool {
   center = place.center()
   arms = drawing.mesh.arms(center)
-  is_shown = Direction.all.any(
-    arm => arms.has(arm) and outline.style_of_arm(drawing, self, center, arm) == style
-  )
-
-  if is_shown { style.role } else { :stroke }
+  Direction.all.any(arm => {
+    if not arms.has(arm) { return false }
+    curve = outline.curve_over(drawing, center, arm) else return @of_edge(center, arm) == style
+    @of_curve(curve) == style
+  })
 }

@@ -4,9 +4,10 @@ import ./drawing { Arrowhead, Dot, Drawing, Role, Tick }
 import ./geometry { Place }
 import ./grid { Grid }
 import ./labels { Label }
-import ./outline { Stretch }
+import ./outline
 import ./pixels { Pixel, cell_height, cell_width }
 import ./shapes
+import ./stretches { Stretch }
 import ./strokes { Stroke }
 import ./styles { Styles }
 
@@ -87,7 +88,7 @@ fn stroke_layer(drawing: Drawing, styles: Styles) -> Html {
 
 fn stroke_elements(drawing: Drawing, styles: Styles, stroke: Stroke) -> Html {
   if styles.are_all_plain() { return path_element(drawing, stroke) }
-  Html.join(outline.stretches(drawing, styles, stroke).map(stretch_element))
+  Html.join(stretches.of(drawing, styles, stroke).map(stretch_element))
 }
 
 // The class is on the path itself, so that a page's rule for it outranks these attributes.

@@ -14,6 +14,6 @@ test "a dashed line of any length ends with a whole dash" (tenths: Tenths) {
   expect_to_end_with_a_dash(F64(tenths) / 10.0)
 }
 
-test "so does a short one" {
+test "a short dashed line ends with a whole dash" {
   for length in 1..500 { expect_to_end_with_a_dash(F64(length)) }
 }

@@ -46,7 +46,7 @@ test "a name's slash is drawn if it's a corner, or leads on to a diagonal or an 
   expect masked(["a___/"]) == ["a####"]
 }
 
-test "no other line takes a name's slash or its underscores" {
+test "a level or upright line doesn't take a name's slash or its underscores" {
   expect masked([each("   |", "----", "    +--", "  |"), "a__/"])[1] == "a__/"
   expect masked(["a__/---", "", "a__\u{2571}"]) == ["a__/###", "", "a__#"]
 }
