@@ -1,24 +1,22 @@
 #!/usr/bin/env python3
 """Checks the rules in NOTES.md on the SVG that $PROGRAM writes for random figures.
 
-This knows nothing of how characters are classified. It only compares the source with the output.
+This takes from the output which characters were drawn. It checks that the picture is true to them, and,
+with its own model of the rules for labels, that none of them should have stayed text.
 """
 import math
-import os
 import random
 import re
-import subprocess
 import unicodedata
-from collections import Counter, defaultdict, namedtuple
-from pathlib import Path
+from collections import Counter, defaultdict
 from xml.etree import ElementTree
 
-CELL_WIDTH, CELL_HEIGHT = 10, 20
-FIGURES = int(os.environ.get("FIGURES", 1300))
-TAB_WIDTH = 8
-ACCENTS, ZERO_WIDTH_SPACE = "\u0301\u0308", "\u200b"
-GALLERY = (Path(__file__).resolve().parents[1] / "examples/gallery.txt").read_text("utf-8").splitlines()
-BOX_DRAWING = "".join(each for each in map(chr, range(0x2500, 0x2580)) if "DASH" not in unicodedata.name(each))
+from cells import (ACCENTS, BOX_DRAWING, DIRECTIONS, EAST, ENDS, NORTH, SOUTH, WEST, ZERO_WIDTH_SPACE,
+                   by_column, by_symbol, step, visible_in)
+from picture import (CELL_HEIGHT, CELL_WIDTH, Routes, characters_of, check_runs_are_whole, layer, numbers_in,
+                     pieces_of, pixel, pixels_between, read_overlay, run, steps_of)
+from trials import FIGURES, GALLERY, insist
+
 ALPHABETS = [
     "---|||++  ",
     "---|||..''+   ",
@@ -39,26 +37,6 @@ ALPHABETS = [
 BORDERS = [["+-"], ["--", "-", "+"], ["-+-", "=", "_", "|", "/", "\\", " "], [" "]]
 LABEL_PARTS = ["a", "a", "1", " ", " ", " ", "|", *".,'`+*ov", "_", "a__", "__a", "/", "/", "\\", "-*", "-*-", "-", "="]
 
-EAST, SOUTH, WEST, NORTH = (1, 0), (0, 1), (-1, 0), (0, -1)
-RISING, FALLING = [(1, -1), (-1, 1)], [(1, 1), (-1, -1)]
-DIRECTIONS = [EAST, SOUTH, WEST, NORTH, *RISING, *FALLING]
-
-
-def by_symbol(table):
-    return {symbol: value for symbols, value in table.items() for symbol in symbols}
-
-
-def named_ends(symbol):
-    """Reads them from a name such as BOX DRAWINGS DOWN LIGHT AND HORIZONTAL HEAVY."""
-    ends = {"UP": [NORTH], "DOWN": [SOUTH], "LEFT": [WEST], "RIGHT": [EAST],
-            "VERTICAL": [NORTH, SOUTH], "HORIZONTAL": [EAST, WEST]}
-    return [end for word in unicodedata.name(symbol).split() for end in ends.get(word, [])]
-
-
-# Where each line runs to from the center of its cell, as a step in columns and rows.
-ENDS = {symbol: named_ends(symbol) for symbol in BOX_DRAWING} | by_symbol({
-    "-=": [EAST, WEST], "|": [NORTH, SOUTH], "/╱": RISING, "\\╲": FALLING, "╳": RISING + FALLING,
-})
 FRONTS = by_symbol({">►": EAST, "<◄": WEST, "^▲": NORTH, "vV▼": SOUTH})
 OPENINGS = by_symbol({".,": SOUTH, "'`": NORTH})
 
@@ -74,105 +52,6 @@ ROLE_SYMBOLS = {
     "dot": "*o",
 }
 
-# A segment or a curve. `points` follow its ink, and `route` goes by the corner that a curve rounds.
-Piece = namedtuple("Piece", "corner points route")
-
-
-def run(source, *options):
-    command = [os.environ["PROGRAM"], *options]
-    return subprocess.run(command, input=source.encode(), capture_output=True, check=True).stdout
-
-
-def layer(svg, name):
-    return list(svg.find(f".//*[@class='{name}']"))
-
-
-def width_of(character):
-    return 2 if unicodedata.east_asian_width(character[0]) in "WF" else 1
-
-
-def lay_out(line, row, column=0):
-    """The visible characters of a line, each with its accents, by the cell where an editor puts it."""
-    cells = {}
-    for character in re.findall(f"[\t{ZERO_WIDTH_SPACE}]|.[{ACCENTS}]*", line):
-        if character == "\t":
-            column += TAB_WIDTH - column % TAB_WIDTH
-        elif character != ZERO_WIDTH_SPACE:
-            if not character.isspace():
-                cells[column, row] = character
-            column += width_of(character)
-    return cells
-
-
-def by_column(cells):
-    """Repeats a wide character in its second column."""
-    return {step(cell, EAST, offset): character for cell, character in cells.items()
-            for offset in range(width_of(character))}
-
-
-def characters_of(text):
-    column, row = int(text.get("x")) // CELL_WIDTH, int(text.get("y")) // CELL_HEIGHT
-    cells = lay_out(text.text, row, column)
-    assert int(text.get("textLength")) == (max(by_column(cells))[0] + 1 - column) * CELL_WIDTH
-
-    # A browser drops leading and repeated spaces, and gives an accent no room of its own.
-    shifts = text.text[0] in " " + ACCENTS or "  " in text.text
-    assert len(cells) == 1 or not shifts, f"{text.text!r} would leave its columns"
-    return list(cells.items())
-
-
-def pixels_between(start, end):
-    dx, dy = end[0] - start[0], end[1] - start[1]
-    steps = math.gcd(dx, dy)
-    return [(start[0] + dx * i // steps, start[1] + dy * i // steps) for i in range(steps + 1)]
-
-
-def segment(start, end):
-    points = pixels_between(start, end)
-    return Piece(None, points, points)
-
-
-def curve(start, corner, end):
-    def at(t):
-        return tuple((1 - t) ** 2 * a + 2 * t * (1 - t) * b + t * t * c
-                     for a, b, c in zip(start, corner, end))
-    route = pixels_between(start, corner) + pixels_between(corner, end)[1:]
-    return Piece(corner, [at(i / 16) for i in range(17)], route)
-
-
-def pieces_of(path):
-    first = at = None
-    for verb, arguments in re.findall(r"([A-Z])([^A-Z]*)", path.get("d")):
-        numbers = [int(number) for number in arguments.replace(",", " ").split()]
-        end = tuple(numbers[-2:]) or first
-        if verb == "M":
-            first = end
-        elif verb == "Q":
-            yield curve(at, tuple(numbers[:2]), end)
-        elif verb == "A":
-            assert numbers[0] == numbers[1] == abs(end[0] - at[0]) == abs(end[1] - at[1])
-            starts_level = ((end[0] - at[0]) * (end[1] - at[1]) > 0) == bool(numbers[4])
-            corner = (end[0], at[1]) if starts_level else (at[0], end[1])
-            yield curve(at, corner, end)
-        elif verb == "L" or at != end:
-            yield segment(at, end)
-        at = end
-
-
-def steps_of(points):
-    return [frozenset(pair) for pair in zip(points, points[1:])]
-
-
-def check_runs_are_whole(pieces):
-    """No two segments with the same slope touch or overlap."""
-    seen = set()
-    for corner, points, _ in pieces:
-        if corner is None:
-            (x0, y0), (x1, y1) = sorted(points[:2])
-            marked = {(point, x1 - x0, y1 - y0) for point in points}
-            assert not seen & marked, f"a straight run is split at {seen & marked}"
-            seen |= marked
-
 
 def check_curves_leave_nothing_hanging(pieces):
     """Nothing else touches the part of a corner that a curve cuts off."""
@@ -180,30 +59,6 @@ def check_curves_leave_nothing_hanging(pieces):
     for corner, _, route in pieces:
         if corner:
             assert all(visits[point] == 1 for point in route[1:-1]), f"{corner} is cut too far"
-
-
-def step(cell, direction, count=1):
-    return cell[0] + direction[0] * count, cell[1] + direction[1] * count
-
-
-def pixel(cell, direction=(0, 0)):
-    """The center of a cell, or the point of its edge that's in this direction."""
-    return ((2 * cell[0] + 1 + direction[0]) * CELL_WIDTH // 2,
-            (2 * cell[1] + 1 + direction[1]) * CELL_HEIGHT // 2)
-
-
-class Routes:
-    """Where the strokes would go if no corner were rounded."""
-
-    def __init__(self, pieces):
-        self.steps = {each for piece in pieces for each in steps_of(piece.route)}
-
-    def join(self, *points):
-        return all(self.steps.issuperset(steps_of(pixels_between(start, end)))
-                   for start, end in zip(points, points[1:]) if start != end)
-
-    def arms(self, cell):
-        return {each for each in DIRECTIONS if self.join(pixel(cell), pixel(cell, each))}
 
 
 def inked_cells(pieces, drawn):
@@ -277,10 +132,6 @@ def check_strokes(pieces, drawn, written, roles, routes):
         assert routes.join(*points), f"there's a break along {points}"
 
 
-def numbers_in(mark, *attributes):
-    return tuple(int(number) for name in attributes for number in re.findall(r"-?\d+", mark.get(name)))
-
-
 def dot_product(first, second):
     return first[0] * second[0] + first[1] * second[1]
 
@@ -348,30 +199,11 @@ def check_roles(pieces, drawn, roles, routes):
         assert not (role == "junction" and is_turn(arms)), f"{cell} only turns"
 
 
-def check_overlays(source, svg, visible, written):
-    roles, overlaid = {}, ElementTree.fromstring(run(source, "--overlay"))
+def check_overlay(overlay, svg, written):
     for name in "shapes", "strokes", "marks":
-        below, plain = ([(each.tag, each.attrib) for each in layer(whole, name)] for whole in (overlaid, svg))
+        below, plain = ([(each.tag, each.attrib) for each in layer(whole, name)] for whole in (overlay.svg, svg))
         assert below == plain, "the overlay lies over another picture"
-
-    for tag in layer(overlaid, "overlay")[:len(visible)]:
-        [(cell, symbol)] = characters_of(tag.find("{*}text"))
-        assert visible[cell] == symbol
-        roles[cell] = tag.find("{*}title").text
-    assert roles.keys() == visible.keys()
-    assert {cell for cell, role in roles.items() if role == "text"} == written.keys()
-
-    shown, codes, lines = {}, {}, run(source, "--explain").decode().splitlines()[:-2]
-    for numbered, below in zip(lines[::2], lines[1::2]):
-        row = int(numbered[0]) - 1
-        shown |= lay_out(numbered[3:], row)
-        codes |= lay_out(below[3:].lower(), row)
-
-    # An accent that has no letter is shown on a space.
-    assert shown == {cell: " " * (symbol[0] in ACCENTS) + symbol for cell, symbol in visible.items()}
-    assert codes == {column: role[0] for cell, role in roles.items()
-                     for column in by_column({cell: visible[cell]})}
-    return roles
+    assert {cell for cell, role in overlay.roles.items() if role == "text"} == written.keys()
 
 
 def check_hyphens(visible, written):
@@ -525,9 +357,8 @@ def check_merges(shapes, drawn, roles, routes):
 def check(figure):
     source = "\n".join(map("".join, figure))
     svg = ElementTree.fromstring(run(source))
-    visible = {}
-    for row, line in enumerate(source.splitlines()):
-        visible |= lay_out(line, row)
+    visible, overlay = visible_in(source), read_overlay(source)
+    roles = overlay.roles
 
     labels = [pair for text in layer(svg, "labels") for pair in characters_of(text)]
     written = dict(labels)
@@ -536,7 +367,7 @@ def check(figure):
     check_arrows_in_words(visible, written)
     assert not set(written.values()) & set(BOX_DRAWING), "a box-drawing character was written"
     check_frame(svg, visible)
-    roles = check_overlays(source, svg, visible, written)
+    check_overlay(overlay, svg, written)
     drawn = {cell: visible[cell] for cell in visible if cell not in written}
     pieces = [piece for path in layer(svg, "strokes") for piece in pieces_of(path)]
     routes = Routes(pieces)
@@ -565,24 +396,6 @@ def check_box_drawing():
     routes = Routes([piece for path in layer(svg, "strokes") for piece in pieces_of(path)])
     wrong = [each for index, each in enumerate(BOX_DRAWING) if routes.arms((2 * index, 0)) != set(ENDS[each])]
     assert not wrong, f"{len(wrong)} aren't drawn as they look: {''.join(wrong)}"
-
-
-def fails(check, rows):
-    try:
-        check(rows)
-    except Exception:
-        return True
-    return False
-
-
-def shrunk(check, rows):
-    """Blanks out each character that the failure doesn't need."""
-    for row, line in enumerate(rows):
-        for index in range(len(line)):
-            simpler = [*rows[:row], [*rows[row][:index], " ", *rows[row][index + 1:]], *rows[row + 1:]]
-            if fails(check, simpler):
-                rows = simpler
-    return rows
 
 
 def noise(generator, alphabet):
@@ -614,20 +427,12 @@ def labeled_boxes(generator):
             for number in range(generator.randint(1, 9))]
 
 
-def insist(check, figure):
-    if fails(check, figure):
-        figure = shrunk(check, figure)
-        print("This figure failed:", *(repr("".join(row)) for row in figure), sep="\n", flush=True)
-        check(figure)
-        raise AssertionError("it passed the second time")
-
-
-if __name__ == "__main__":
-    check_box_drawing()
-    generator = random.Random(1)
-    for number in range(FIGURES):
-        [make] = generator.choices([noise, damaged_gallery, damaged_net], weights=[8, 2, 1])
-        figure = make(generator, ALPHABETS[number % len(ALPHABETS)])
-        insist(check, [row + generator.choice([[], ["\r"]]) for row in figure])  # LF or CR LF
-    for _ in range(FIGURES // 3):
-        insist(check, labeled_boxes(generator))
+check_box_drawing()
+check(GALLERY)  # Its line numbers have two digits, which no random figure's do.
+generator = random.Random(1)
+for number in range(FIGURES):
+    [make] = generator.choices([noise, damaged_gallery, damaged_net], weights=[8, 2, 1])
+    figure = make(generator, ALPHABETS[number % len(ALPHABETS)])
+    insist(check, [row + generator.choice([[], ["\r"]]) for row in figure])  # LF or CR LF
+for _ in range(FIGURES // 3):
+    insist(check, labeled_boxes(generator))

@@ -8,14 +8,14 @@ from collections import Counter
 from itertools import accumulate
 from xml.etree import ElementTree
 
-from rules import (BOX_DRAWING, CELL_HEIGHT, CELL_WIDTH, EAST, ENDS, FIGURES, GALLERY, NORTH, SOUTH, WEST,
-                   Routes, by_column, check_runs_are_whole, insist, lay_out, layer, named_ends, numbers_in,
-                   pieces_of, pixel, pixels_between, run, step, steps_of, width_of)
+from cells import (BOX_DRAWING, EAST, ENDS, NORTH, SOUTH, WEST, by_column, named_ends, step, visible_in,
+                   width_of)
+from picture import (CELL_HEIGHT, CELL_WIDTH, Routes, check_runs_are_whole, layer, numbers_in, pieces_of, pixel,
+                     pixels_between, read_overlay, run, steps_of)
+from trials import FIGURES, GALLERY, insist
 
 DASHED_BOX = "".join(each for each in map(chr, range(0x2500, 0x2580)) if "DASH" in unicodedata.name(each))
 SOLID = {each: "─" if EAST in named_ends(each) else "│" for each in DASHED_BOX} | {".": "-", ":": "|"}
-CODES = {"text": "t", "stroke": "S", "junction": "J", "curve": "C", "arrowhead": "A", "dot": "D",
-         "dashed": "d", "heavy": "h"}
 VOCABULARIES = [
     ["- ", "- - ", "- - -", " ", " ", "+", "|", ":", ">", "<", "a", "--"],
     ["- ", "- - -", " ", "  ", ":", ":", ".", "'", "v", "^", "/", "\\", "(", ")", "o", "*", "=", "_", "日", "|"],
@@ -37,22 +37,6 @@ def heavy_ends(symbol):
         is_heavy = bool(re.search("HEAVY|DOUBLE", part)) or is_heavy and not re.search("LIGHT|SINGLE", part)
         found += [end for word in part.split() for end in ends.get(word, []) if is_heavy]
     return found
-
-
-def visible_in(source):
-    return {cell: symbol for row, line in enumerate(source.splitlines()) for cell, symbol in lay_out(line, row).items()}
-
-
-def roles_in(source, *options):
-    """Both overlays have to give the same ones."""
-    visible = visible_in(source)
-    tags = layer(ElementTree.fromstring(run(source, "--overlay", *options)), "overlay")
-    roles = {cell: tag.find("{*}title").text for cell, tag in zip(visible, tags)}
-    codes, lines = {}, run(source, "--explain", *options).decode().splitlines()[:-2]
-    for numbered, below in zip(lines[::2], lines[1::2]):
-        codes |= lay_out(below[3:], int(numbered[0]) - 1)
-    assert codes == {column: CODES[roles[cell]] for cell in visible for column in by_column({cell: visible[cell]})}
-    return roles
 
 
 def lines_of(columns):
@@ -122,7 +106,7 @@ def check_corners(source, visible, dashed):
         for side in (WEST, EAST) if symbol in "/\\" else ():
             gap, end = step(cell, side), step(cell, side, 2)
             if end in dashed and visible.get(end) == "-" and gap not in dashed | by_column(visible).keys():
-                roles = roles_in(typed_solid(source, dashed | {gap}))
+                roles = read_overlay(typed_solid(source, dashed | {gap})).roles
                 wall = step(cell, SOUTH if (symbol == "/") == (side == EAST) else NORTH)
                 assert roles[cell] not in ("curve", "junction") or roles.get(wall, "text") == "text", (
                     "a dashed line stops short of its corner")
@@ -192,7 +176,7 @@ def check_tips(paths, marks):
 
 def check(figure):
     source = "\n".join(map("".join, figure))
-    visible, roles = visible_in(source), roles_in(source, "--styles")
+    visible, roles = visible_in(source), read_overlay(source, "--styles").roles
     svg = ElementTree.fromstring(run(source, "--styles"))
     paths, marks = layer(svg, "strokes"), layer(svg, "marks")
     dashed = dashed_cells(visible, roles)
@@ -204,7 +188,7 @@ def check(figure):
 
     solid = typed_solid(source, dashed)
     check_same_places(svg, ElementTree.fromstring(run(solid)))
-    for cell, role in roles_in(solid).items():
+    for cell, role in read_overlay(solid).roles.items():
         style = "dashed" if cell in dashed else "heavy" if role == "stroke" and heavy_ends(visible[cell]) else None
         shown = style if style and inked[style].arms(cell) else role
         assert roles.get(cell, shown) == shown, f"the overlays don't show what was drawn at {cell}"
