@@ -47,7 +47,12 @@ table for_ordinary(symbol: Char) -> Glyph? {
   else              => none
 }
 
-pub fn is_box_drawing(symbol: Char) -> Bool { for_box_drawing(symbol) is not none }
+// The range only saves time, since it settles most characters without the table.
+pub fn is_box_drawing(symbol: Char) -> Bool {
+  claim result == (for_box_drawing(symbol) is not none)
+
+  symbol is '─'..='╿' and for_box_drawing(symbol) is not none
+}
 
 // These are only ever drawing. A range holds one shape in each mix of weights.
 table for_box_drawing(symbol: Char) -> Glyph? {
