@@ -53,6 +53,12 @@ fn Proposal.of(grid: Grid) -> Proposal {
 }
 
 fn Proposal.cells(self) -> Set<Place> {
+  claim every place in result {
+    @marks.has(place)
+      or (any run in @runs { run.covers(place) })
+      or any gap in @gaps { gap.place == place }
+  }
+
   var cells = Set.of(@marks)
   for run in @runs { cells.extend(run.cells()) }
   for gap in @gaps {
@@ -84,6 +90,8 @@ fn settle(grid: Grid, proposal: Proposal) -> Reading {
 
   var dashed = proposal.cells()
   loop {
+    invariant every place in dashed { may_be_dashed(grid, place) }
+
     solid = grid.retyped(dashed, solid_twin)
     drawing = Drawing.of(solid)
     kept = confirmed(grid, proposal, dashed, drawing)
