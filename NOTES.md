@@ -24,7 +24,7 @@ The text:
 - An invisible character, such as a joiner, doesn't change the one that it follows. But a `▶` that's made an emoji is text.
 
 Labels:
-- `o` and `v` count as letters, so `o-o` is text, though `o--o` is drawn. `→`, `●` and an `X` where diagonals cross are always text.
+- Digits count as letters, and so do `o` and `v`. So `o-o` is text, though `o--o` is drawn. `→`, `●` and an `X` where diagonals cross are always text.
 - Three or more hyphens or underscores are a line even where they touch a word. One or two hyphens that touch a word are text, unless they end at a part of the drawing, as in `+-Title` or `A-->B`.
 - A `->` or `<-` with a letter or digit right on each side is read as if no line pointed at it. So it's text, as in `x<-1`, unless it's joined to one of those letters that's itself drawn, as in `o->o`.
 - A single `|`, `/` or `\` that touches no other stroke is drawn only if it leads from one character to another, and isn't in a sentence.
